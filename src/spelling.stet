@@ -1,0 +1,48 @@
+// Facts about English spelling that nouns, verbs and adjectives share. The words that these
+// functions take are in lower case, unless a comment says otherwise.
+import unicode
+
+pub fn is_vowel(letter: u8) -> Bool { letter is 'a' | 'e' | 'i' | 'o' | 'u' }
+
+pub fn has_vowel(word: Str) -> Bool { word.bytes.any(letter => is_vowel(letter) or letter == 'y') }
+
+// In these three, the list is words with spaces between them.
+pub fn is_among(word: Str, list: Str) -> Bool { list.words().any(each => each == word) }
+
+pub fn starts_with_any(word: Str, list: Str) -> Bool {
+  list.words().any(each => word.starts_with(each))
+}
+
+pub fn ends_with_any(word: Str, list: Str) -> Bool {
+  list.words().any(each => word.ends_with(each))
+}
+
+// Returns "pupp" for "puppy", and none for "toy", whose y stays before an ending.
+pub fn before_changing_y(word: Str) -> Str? {
+  stem = try word.strip_suffix("y")
+  last = try stem.bytes.last()
+  if last.is_letter() and not is_vowel(last) { stem } else { none }
+}
+
+// Adds the ending of "boxes", "flies" and "jumps".
+pub fn add_s(word: Str) -> Text {
+  if before_changing_y(word) is some(stem) { return "{stem}ies" }
+  if ends_with_any(word, "quiz whiz fez") { return "{word}zes" }
+  has_hard_ch = ends_with_any(word, "stomach monarch epoch tech") or word == "loch"
+  if ends_with_any(word, "s x z ch sh") and not has_hard_ch { "{word}es" } else { "{word}s" }
+}
+
+// Splits "wisdom tooth" into "wisdom " and "tooth", and "sea-lion" into "sea-" and "lion".
+pub fn split_last_word(phrase: Str) -> (Str, Str) {
+  unicode.split_suffix_where(phrase, letter => letter is not ' ' | '-')
+}
+
+pub fn capitalize(text: Str) -> Text {
+  (first, size) = text.bytes.decode_char(0) else return ""
+  "{unicode.title_char(first)}{text[size..]}"
+}
+
+expect capitalize("éclair time") == "Éclair time"
+
+expect ["box", "fly", "toy", "quiz", "stomach"].map(word => add_s(word))
+  == ["boxes", "flies", "toys", "quizzes", "stomachs"]
