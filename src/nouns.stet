@@ -1,6 +1,6 @@
 // A noun, and the words that have to agree with it.
 import ./articles { Article, article_for }
-import ./spelling { add_s, ends_with_any, is_among, split_last_word }
+import ./spelling { add_s, ends_with_any, is_among, paired_with, split_last_word }
 
 pub type Form =
   | countable(article: Article, plural: Text)  // a trombone, two trombones
@@ -89,10 +89,7 @@ fn plural_of_word(word: Str) -> Text {
   if is_among(word, unchanged_words) or ends_with_any(word, unchanged_endings) { return word }
   if is_among(word, not_men) { return "{word}s" }
   if is_among(word, takes_oes) { return "{word}es" }
-  for pair in irregular_words.words() {
-    if pair.cut(':') is (singular, some(plural)) and word == singular { return plural }
-  }
-
+  if paired_with(word, irregular_words) is some(plural) { return plural }
   for pair in irregular_endings.words() {
     if pair.cut(':') is (singular, some(plural)) and word.strip_suffix(singular) is some(front) {
       return "{front}{plural}"

@@ -46,3 +46,35 @@ expect capitalize("éclair time") == "Éclair time"
 
 expect ["box", "fly", "toy", "quiz", "stomach"].map(word => add_s(word))
   == ["boxes", "flies", "toys", "quizzes", "stomachs"]
+
+// Returns the other half of the word's pair, in a list such as "ox:oxen die:dice".
+pub fn paired_with(word: Str, pairs: Str) -> Text? {
+  for pair in pairs.words() {
+    if pair.cut(':') is (first, some(second)) and first == word { return second }
+  }
+
+  none
+}
+
+// An estimate, which counts runs of vowels and leaves out a silent e.
+pub fn syllable_count(word: Str) -> Int {
+  var count = 0, was_vowel = false
+  for letter in word.bytes {
+    is_sounded = is_vowel(letter) or letter == 'y'
+    if is_sounded and not was_vowel { count += 1 }
+    was_vowel = is_sounded
+  }
+
+  has_silent_e = word.bytes is [.., before, 'e'] and not is_vowel(before) and before != 'y'
+  ends_like_little = word.bytes is [.., before, 'l', 'e'] and not is_vowel(before)
+  if count > 1 and has_silent_e and not ends_like_little { count - 1 } else { count }
+}
+
+// Whether the word ends in one vowel and one consonant that can be doubled, as "hop" does.
+pub fn ends_in_short_syllable(word: Str) -> Bool {
+  // The u of "squat" is part of a consonant.
+  [.., before, vowel, last] = word.replace("qu", "qw").bytes else return false
+  not is_vowel(before) and is_vowel(vowel) and "bdfgklmnprstvz".has(last)
+}
+
+pub fn double_last_letter(word: Str) -> Text { "{word}{word.last_bytes(1)}" }

@@ -1,0 +1,126 @@
+// The endings of verbs, with British spelling.
+import ./spelling {
+  add_s, before_changing_y, double_last_letter, ends_in_short_syllable, ends_with_any, has_vowel,
+  is_among, paired_with, split_last_word, syllable_count,
+}
+
+// The plain form, in lower case. It may be a phrase, such as "throw up" or "tap dance".
+pub data Verb { plain: Text }
+
+// These two are for a singular subject, as in "Dad jumps" and "Dad jumped".
+pub fn Verb.present(self) -> Text { @inflect(present_of) }
+pub fn Verb.past(self) -> Text { @inflect(past_of) }
+
+pub fn Verb.participle(self) -> Text { @inflect(participle_of) }
+
+// Whether it seems to have an ending already, as "running", "ran" and "runs" do.
+pub fn Verb.seems_inflected(self) -> Bool {
+  (_, word, _) = @split_at_head()
+  if irregular_past(word) is not none or is_among(word, only_look_inflected) { return false }
+  if irregular_pasts.words().any(pair => pair.ends_with(":{word}")) { return true }
+  if word.strip_suffix("ing") is some(stem) { return has_vowel(stem) }
+  if word.strip_suffix("ed") is some(stem) { return has_vowel(stem) and not stem.ends_with("e") }
+  word.ends_with("s") and not ends_with_any(word, "ss us")
+}
+
+const only_look_inflected = "saw found ground wound bore bound embed bobsled boing gas"
+
+// A phrase that ends in one of these takes its ending there, as in "tap danced".
+const last_word_verbs = """
+  dance skate ski dive surf flop five jump walk wrestle climb board paint hoop glide ride hop roll
+  race bomb slide fry
+  """
+
+// Returns the word that takes the ending, between the text before it and the text after it.
+fn Verb.split_at_head(self) -> (Str, Str, Str) {
+  (first, _) = @plain.cut(' ')
+  (_, last) = split_last_word(@plain)
+  is_compound = @plain.count(" ") == 1 and is_among(last, last_word_verbs) and first != "go"
+  through_head = if is_compound { @plain[..] } else { first }
+  (front, head) = split_last_word(through_head)
+  (front, head, @plain[through_head.size..])
+}
+
+fn Verb.inflect(self, form_of: fn(Str) -> Text) -> Text {
+  (front, head, rest) = @split_at_head()
+  "{front}{form_of(head)}{rest}"
+}
+
+fn present_of(word: Str) -> Text {
+  if paired_with(word, "be:is have:has") is some(form) { return form }
+  takes_es = is_among(word, "go do undo redo outdo overdo undergo echo veto torpedo")
+  if takes_es { "{word}es" } else { add_s(word) }
+}
+
+fn past_of(word: Str) -> Text {
+  if irregular_past(word) is some(past) { return past }
+  if word.ends_with("e") { return "{word}d" }
+  if before_changing_y(word) is some(stem) { return "{stem}ied" }
+  "{stem_before_vowel(word)}ed"
+}
+
+fn participle_of(word: Str) -> Text {
+  if is_among(word, "be singe whinge sortie") or ends_with_any(word, "ee oe ye") {
+    return "{word}ing"
+  }
+
+  if is_among(word, "die lie tie vie untie retie") { return "{word.trim_suffix("ie")}ying" }
+  if word.strip_suffix("e") is some(stem) and not stem.ends_with("i") { return "{stem}ing" }
+  "{stem_before_vowel(word)}ing"
+}
+
+// The spelling doesn't show which longer verbs stress their last syllable, and so double its end.
+const doubling_endings = """
+  admit commit omit permit submit transmit emit outwit acquit prefer refer defer confer infer
+  transfer deter occur recur concur regret forget begin forbid upset reset offset equip embed
+  kidnap catnap zigzag program format worship hiccup leapfrog flop hop drop step flip skip slap
+  chat sit run swim spin stop plug wrap zip strap trot sled pop knit cut dig plan spit
+  """
+
+// These end as one of those does, but don't double.
+const not_doubling = "vomit visit revisit deposit transit"
+
+fn stem_before_vowel(word: Str) -> Text {
+  if word.ends_with("ic") or word == "bivouac" { return "{word}k" }
+  is_stressed = syllable_count(word) == 1
+    or (ends_with_any(word, doubling_endings) and not is_among(word, not_doubling))
+
+  doubles = (ends_in_short_syllable(word) and (is_stressed or word.ends_with("l")))
+    or is_among(word, "dial duel fuel refuel up")
+
+  if doubles { double_last_letter(word) } else { word }
+}
+
+fn irregular_past(word: Str) -> Text? {
+  if paired_with(word, irregular_pasts) is some(past) { return past }
+  for prefix in "un re over out under mis with fore baby sight sun".words() {
+    if word.strip_prefix(prefix) is some(root)
+        and paired_with(root, irregular_pasts) is some(past) {
+      return "{prefix}{past}"
+    }
+  }
+
+  none
+}
+
+// "relay" is here only so that it isn't taken for re- and "lay".
+const irregular_pasts = """
+  arise:arose awake:awoke be:was bear:bore beat:beat become:became begin:began behold:beheld
+  bend:bent bet:bet bid:bid bind:bound bite:bit bleed:bled blow:blew break:broke breed:bred
+  bring:brought broadcast:broadcast build:built burst:burst buy:bought cast:cast catch:caught
+  choose:chose cling:clung come:came cost:cost creep:crept cut:cut deal:dealt dig:dug do:did
+  draw:drew drink:drank drive:drove eat:ate fall:fell feed:fed feel:felt fight:fought find:found
+  flee:fled fling:flung fly:flew forbid:forbade forget:forgot forgive:forgave forsake:forsook
+  freeze:froze get:got give:gave go:went grind:ground grow:grew hang:hung have:had hear:heard
+  hide:hid hit:hit hold:held hurt:hurt keep:kept kneel:knelt know:knew lay:laid lead:led leap:leapt
+  leave:left lend:lent let:let lie:lay light:lit lose:lost make:made mean:meant meet:met pay:paid
+  put:put quit:quit read:read relay:relayed rid:rid ride:rode ring:rang rise:rose run:ran say:said
+  see:saw seek:sought sell:sold send:sent set:set shake:shook shed:shed shine:shone shoot:shot
+  shrink:shrank shut:shut sing:sang sink:sank sit:sat slay:slew sleep:slept slide:slid sling:slung
+  slink:slunk slit:slit smite:smote speak:spoke speed:sped spend:spent spin:spun spit:spat
+  split:split spread:spread spring:sprang stand:stood steal:stole stick:stuck sting:stung
+  stink:stank stride:strode strike:struck string:strung strive:strove swear:swore sweep:swept
+  swim:swam swing:swung take:took teach:taught tear:tore tell:told think:thought throw:threw
+  thrust:thrust tread:trod upset:upset wake:woke wear:wore weave:wove weep:wept win:won wind:wound
+  wring:wrung write:wrote
+  """
