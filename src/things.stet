@@ -1,0 +1,70 @@
+// The things that the game knows, from its own list or because a family taught it.
+import unicode
+import ./facts { Facts }
+import ./nouns { Noun }
+
+pub data Thing { noun: Noun, facts: Facts }
+
+// Two spellings are the same word if they have the same key.
+pub fn key_of(word: Str) -> Text { unicode.name_key(word) }
+
+pub fn Thing.key(self) -> Text { key_of(@noun.word) }
+
+// `entry` is the thing as it's stored. `as_given` differs from it if the word was its plural.
+pub data Found { entry: Thing, as_given: Thing }
+
+// What the family has taught comes before the game's own list. A word that's a thing in its own
+// right, such as "glasses", comes before a plural.
+pub fn look_up(word: Str, taught: [Thing]) -> Found? {
+  key = key_of(word)
+  find_word(key, taught)
+    else find_word(key, familiar)
+    else find_plural(key, taught)
+    else find_plural(key, familiar)
+}
+
+fn find_word(key: Str, things: [Thing]) -> Found? {
+  entry = try things.first_where(thing => thing.key() == key)
+  Found { entry, as_given: entry }
+}
+
+fn find_plural(key: Str, things: [Thing]) -> Found? {
+  for entry in things {
+    if entry.noun.form is :countable(_, plural) and key_of(plural) == key {
+      as_given = Thing { noun: Noun { word: plural, form: :several }, facts: entry.facts }
+      return Found { entry, as_given }
+    }
+  }
+
+  none
+}
+
+const familiar_list: Str = embed "familiar.txt"
+
+// A mistake in the list stops the build.
+pub const familiar: List<Thing> = parse_list(familiar_list)
+
+fn parse_list(list: Str) -> List<Thing> {
+  var things = List<Thing>()
+  for line in list.lines() {
+    if line.is_blank() or line.starts_with("#") { continue }
+    (phrases, some(properties)) = line.cut(':') else panic("a line of the list has no colon")
+    known = facts.parse(properties) else panic("the list has an unknown property")
+    for phrase in phrases.split(',') {
+      things.push(Thing { noun: parse_noun(phrase.trim()), facts: known })
+    }
+  }
+
+  things
+}
+
+fn parse_noun(phrase: Str) -> Noun {
+  match phrase.cut(' ') {
+    ("a", some(word)) => Noun { word, form: :countable(:a, nouns.plural_of(word)) }
+    ("an", some(word)) => Noun { word, form: :countable(:an, nouns.plural_of(word)) }
+    ("some", some(word)) => Noun { word, form: :stuff }
+    ("several", some(word)) => Noun { word, form: :several }
+    ("the", some(word)) => Noun { word, form: :only_one }
+    else => Noun { word: phrase, form: :name }
+  }
+}

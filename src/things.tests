@@ -1,0 +1,33 @@
+fn first_mention(word: Str, taught: [Thing] = []) -> Text? {
+  look_up(word, taught).map(found => found.as_given.noun.indefinite())
+}
+
+test "a familiar thing is found in any case, and by its plural" {
+  expect first_mention("TROMBONE") == "a trombone"
+  expect first_mention("geese") == "some geese"
+  expect first_mention("sheep") == "a sheep"
+  expect first_mention("grandma") == "Grandma"
+  expect first_mention("zorp") is none
+  expect look_up("geese", [])?.entry.noun.word == "goose"
+}
+
+test "what a family taught comes first" {
+  taught = [Thing { noun: nouns.countable("trombone"), facts: Facts { floats: :yes } }]
+  expect look_up("trombones", taught)?.as_given.facts.floats == :yes
+  expect look_up("trombones", [])?.as_given.facts.floats == :no
+}
+
+test "a word of its own comes before a plural" {
+  taught = [Thing { noun: nouns.countable("glass"), facts: Facts {} }]
+  expect look_up("glasses", taught)?.entry.noun.word == "glasses"
+}
+
+test "nothing is listed twice" {
+  expect Set.of(familiar.map(thing => thing.key())).size == familiar.size
+}
+
+test "the list's articles, which were written by hand, agree with the rules" {
+  for thing in familiar {
+    if thing.noun.form is :countable(_, _) { expect thing.noun == nouns.countable(thing.noun.word) }
+  }
+}
