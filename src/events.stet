@@ -1,0 +1,54 @@
+// What can happen on a trip. A plot is a list of these events, with no words in it yet.
+import ./jobs { Job }
+
+pub const item_count = 6
+
+// One of the things that were packed, by its place in the packing list.
+pub type Item = Int where 0 <= it < item_count
+
+pub type Fate = at_hand | eaten | broken | sunk | adrift | vanished
+
+pub type Event =
+  | scene(Scene)
+  | solved(Job, Item)
+  | flopped(Job, Item)  // It was tried, and is known to be no good.
+  | missed(Job, Item)   // It would have done the job, but it's gone.
+  | appeared(Cameo, Item)
+  | lost(Loss, Item)
+  | recovered(Recovery, Item)
+
+// Something that happens to the family, and involves none of the things.
+pub type Scene = pitching | tent_stays_flat
+
+// A moment in which a thing is present, but solves nothing and stays as it is.
+pub type Cameo = pulled_from_tent | carried | climbed | swam | idled
+
+pub table Loss | fate: Fate {
+  gull_ate     | :eaten
+  snapped      | :broken
+  sat_on       | :broken
+  sank         | :sunk
+  launched     | :sunk
+  floated_off  | :adrift
+  swept_off    | :vanished  // Nobody knows whether it floats, so nobody sees which way it goes.
+}
+
+// A recovery that has a job has to come straight after that job is done.
+pub table Recovery | undoes: Fate | job: Job? {
+  glued            | :broken      | :glue
+  hooked           | :adrift      | :hook
+  picked_up        | :adrift      | none
+  washed_ashore    | :adrift      | none
+  low_tide         | :sunk        | none
+}
+
+// Returns the thing that the event is about.
+pub fn Event.item(self) -> Item? {
+  match self {
+    :scene(_) => none
+    :solved(_, item) | :flopped(_, item) | :missed(_, item) => item
+    :appeared(_, item) => item
+    :lost(_, item) => item
+    :recovered(_, item) => item
+  }
+}
