@@ -18,7 +18,22 @@ pub type Event =
   | recovered(Recovery, Item)
 
 // Something that happens to the family, and involves none of the things.
-pub type Scene = pitching | tent_stays_flat
+pub type Scene =
+  | pitching
+  | tent_stays_flat
+  | tent_falls
+  | gull_arrives
+  | gull_stays
+  | wind_rises
+  | tent_blows_away
+  | suppertime
+  | no_supper
+  | darkness
+  | stumble
+  | stubbed_toe
+  | rain_on_tent
+  | soaked_in_tent
+  | soaked_in_the_open
 
 // A moment in which a thing is present, but solves nothing and stays as it is.
 pub type Cameo = pulled_from_tent | carried | climbed | swam | idled

@@ -1,0 +1,99 @@
+// Plots a trip. This code only proposes events, and the Trip decides which of them can happen.
+import random
+import ./events { Event, Item, Loss, Scene, item_count }
+import ./facts { Facts }
+import ./jobs { Job }
+import ./trip { Trip }
+
+part plot_camp
+
+// The same things and seed always give the same trip.
+pub fn plot(things: [Facts; item_count], seed: u32) -> Trip {
+  var plotter = Plotter { trip: Trip.new(things), rng: random.new(seed) }
+  plotter.camp()
+  plotter.trip
+}
+
+type Plotter {
+  trip: Trip,
+  rng: random.Rng,
+  pole: Item? = none,  // What's holding up the tent, if it's up.
+}
+
+fn Plotter.scene(edit self, scene: Scene) { _ = @trip.offer(:scene(scene)) }
+
+// Every thing, with those that have had the least to do first, and the tent's pole last.
+fn Plotter.candidates(edit self) -> List<Item> {
+  var items = List<Item>()
+  for item in 0..item_count { items.push(item) }
+  @rng.shuffle(edit items)
+  items.sorted_by(item => (item == @pole, @parts_played(item)))
+}
+
+fn Plotter.parts_played(self, item: Item) -> Int {
+  @trip.events.count(event => event.item() == item and event is not :appeared(_, _))
+}
+
+// Faces a problem that any of the jobs would solve, often with a false start. Returns what solved
+// it, or none if nothing at hand can.
+fn Plotter.attempt(edit self, jobs: [Job]) -> (Job, Item)? {
+  solution = @find_solution(jobs)
+  if solution is none or @rng.chance(0.4) { @flop(jobs) }
+  (job, item) = solution else {
+    @regret(jobs)
+    return none
+  }
+
+  @employ(job, item)
+  (job, item)
+}
+
+fn Plotter.find_solution(edit self, jobs: [Job]) -> (Job, Item)? {
+  for item in @candidates() {
+    suited = jobs.filter(job => @trip.allows(:solved(job, item)))
+    if @rng.choice(suited) is some(job) { return (job, item) }
+  }
+
+  none
+}
+
+// The pole can weigh the tent down from where it is, but any other job costs us the tent.
+fn Plotter.employ(edit self, job: Job, item: Item) {
+  if job != :weigh_tent { @pull_from_tent(item) }
+  if not @trip.offer(:solved(job, item)) { panic("the thing was at hand and suited the job") }
+}
+
+fn Plotter.pull_from_tent(edit self, item: Item) {
+  if item == @pole and @trip.offer(:appeared(:pulled_from_tent, item)) { @pole = none }
+}
+
+// Tries something that's no good for any of the jobs. No thing flops twice.
+fn Plotter.flop(edit self, jobs: [Job]) {
+  job = @rng.choice(jobs) else return
+  for item in @candidates() {
+    has_flopped = @trip.events.any(event => event is :flopped(_, _) and event.item() == item)
+    is_useful = jobs.any(other => other.suits(@trip.things[item]))
+    if item == @pole or has_flopped or is_useful { continue }
+    if @trip.offer(:flopped(job, item)) { return }
+  }
+}
+
+// Remembers a thing that would have done one of the jobs, if it weren't gone.
+fn Plotter.regret(edit self, jobs: [Job]) {
+  for item in @candidates() {
+    for job in jobs {
+      if @trip.offer(:missed(job, item)) { return }
+    }
+  }
+}
+
+// Returns whether the loss could befall the thing. If that was the pole, the tent goes too.
+fn Plotter.lose(edit self, loss: Loss, item: Item) -> Bool {
+  if not @trip.offer(:lost(loss, item)) { return false }
+  if item == @pole {
+    @pole = none
+    @scene(:tent_falls)
+  }
+
+  true
+}

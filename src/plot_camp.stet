@@ -1,0 +1,72 @@
+// The day and the evening, before the tide comes in.
+part of plot
+
+// Two or three troubles out of four keep the story short enough to read aloud.
+fn Plotter.camp(edit self) {
+  @pitch_tent()
+  has_gull = @rng.chance(0.5)
+  if has_gull { @gull() }
+  if not has_gull or @rng.chance(0.3) { @wind() }
+  @supper()
+  has_darkness = @rng.chance(0.65)
+  if has_darkness { @darkness() }
+  if not has_darkness or @rng.chance(0.3) { @rain() }
+}
+
+fn Plotter.pitch_tent(edit self) {
+  @scene(:pitching)
+  (_, item) = @attempt([:prop_tent, :drape_tent]) else return @scene(:tent_stays_flat)
+  @pole = item
+}
+
+fn Plotter.gull(edit self) {
+  @scene(:gull_arrives)
+  if @attempt([:scare_gull]) is not none { return }
+  for item in @candidates() {
+    if @lose(:gull_ate, item) { break }
+  }
+
+  @scene(:gull_stays)
+}
+
+fn Plotter.wind(edit self) {
+  @scene(:wind_rises)
+  if @attempt([:weigh_tent, :tie_tent]) is not none { return }
+  if @pole is some(pole) and @lose(:snapped, pole) { return @mend(pole) }
+  @pole = none
+  @scene(:tent_blows_away)
+}
+
+fn Plotter.supper(edit self) {
+  @scene(:suppertime)
+  if @attempt([:be_supper]) is none { @scene(:no_supper) }
+}
+
+fn Plotter.darkness(edit self) {
+  @scene(:darkness)
+  if @attempt([:light_way]) is not none { return }
+  @scene(:stumble)
+  for item in @candidates() {
+    if @lose(:sat_on, item) { return @mend(item) }
+  }
+
+  @scene(:stubbed_toe)
+}
+
+fn Plotter.mend(edit self, broken: Item) {
+  (job, glue) = @find_solution([:glue]) else return @regret([:glue])
+  @employ(job, glue)
+  _ = @trip.offer(:recovered(:glued, broken))
+}
+
+fn Plotter.rain(edit self) {
+  if @pole is none { return @scene(:soaked_in_the_open) }
+  @scene(:rain_on_tent)
+
+  // Pulling out the pole to catch the drips would only make us wetter.
+  if @find_solution([:catch_drips]) is some((_, item)) and item == @pole {
+    return @scene(:soaked_in_tent)
+  }
+
+  if @attempt([:catch_drips]) is none { @scene(:soaked_in_tent) }
+}
