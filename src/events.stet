@@ -34,6 +34,17 @@ pub type Scene =
   | rain_on_tent
   | soaked_in_tent
   | soaked_in_the_open
+  | tide_comes_in
+  | tide_takes_camp
+  | on_the_rock
+  | shivering
+  | stays_cold
+  | stranded
+  | lifeboat
+  | paddled_ashore
+  | ridden_ashore
+  | drifted_ashore
+  | long_night
 
 // A moment in which a thing is present, but solves nothing and stays as it is.
 pub type Cameo = pulled_from_tent | carried | climbed | swam | idled

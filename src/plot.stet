@@ -5,12 +5,15 @@ import ./facts { Facts }
 import ./jobs { Job }
 import ./trip { Trip }
 
-part plot_camp
+part plot_camp, plot_tide
 
 // The same things and seed always give the same trip.
 pub fn plot(things: [Facts; item_count], seed: u32) -> Trip {
   var plotter = Plotter { trip: Trip.new(things), rng: random.new(seed) }
   plotter.camp()
+  plotter.tide()
+  plotter.wait_on_rock()
+  plotter.escape()
   plotter.trip
 }
 
@@ -18,14 +21,19 @@ type Plotter {
   trip: Trip,
   rng: random.Rng,
   pole: Item? = none,  // What's holding up the tent, if it's up.
+  raft: Item? = none,  // What we're sitting on, once we've put to sea.
 }
 
 fn Plotter.scene(edit self, scene: Scene) { _ = @trip.offer(:scene(scene)) }
 
-// Every thing, with those that have had the least to do first, and the tent's pole last.
+// Every thing but the raft, with those that have had the least to do first, and the tent's pole
+// last.
 fn Plotter.candidates(edit self) -> List<Item> {
   var items = List<Item>()
-  for item in 0..item_count { items.push(item) }
+  for item in 0..item_count {
+    if item != @raft { items.push(item) }
+  }
+
   @rng.shuffle(edit items)
   items.sorted_by(item => (item == @pole, @parts_played(item)))
 }
@@ -74,7 +82,11 @@ fn Plotter.flop(edit self, jobs: [Job]) {
     has_flopped = @trip.events.any(event => event is :flopped(_, _) and event.item() == item)
     is_useful = jobs.any(other => other.suits(@trip.things[item]))
     if item == @pole or has_flopped or is_useful { continue }
-    if @trip.offer(:flopped(job, item)) { return }
+    if not @trip.offer(:flopped(job, item)) { continue }
+
+    // A raft that doesn't float is a costly mistake.
+    if job == :be_raft { _ = @lose(:launched, item) }
+    return
   }
 }
 

@@ -34,6 +34,8 @@ fn jobs_given_up(scene: Scene) -> List<Job> {
     :tent_blows_away => [:weigh_tent, :tie_tent]
     :no_supper => [:be_supper]
     :stumble => [:light_way]
+    :stays_cold => [:keep_warm]
+    :long_night => [:be_raft, :call_help, :signal_help]
     else => []
   }
 }
@@ -62,5 +64,42 @@ test "the tent is up only while its pole is in it" (things: [Facts; item_count],
       :solved(:weigh_tent, _) | :scene(_) => {}
       else => expect event.item() != pole
     }
+  }
+}
+
+test "a trombone may hold up the tent, summon help or sink" {
+  things = facts_of(["trombone", "sausage", "sock", "bucket", "brick", "pencil"])
+  trips = List.filled_by(seeds, seed => plot(things, u32(seed)))
+  expect trips.all(trip => trip.events.has(:solved(:prop_tent, 0)))
+  expect trips.any(trip => follows(trip, :solved(:call_help, 0), :scene(:lifeboat)))
+  expect trips.any(trip => trip.events.has(:lost(:sank, 0)))
+
+  // Nothing else that we packed can get us off the rock.
+  for trip in trips.filter(trip => trip.events.has(:lost(:sank, 0))) {
+    expect trip.has_scene(:long_night)
+  }
+}
+
+test "a raft isn't its own paddle" {
+  things = facts_of(["surfboard", "sausage", "sock", "ball", "brick", "pencil"])
+  trips = List.filled_by(seeds, seed => plot(things, u32(seed)))
+  expect trips.any(trip => trip.has_scene(:drifted_ashore))
+  expect not trips.any(trip => trip.has_scene(:paddled_ashore))
+}
+
+test "the tide deals with every thing, and the trip has one ending" (
+  things: [Facts; item_count],
+  seed: u32,
+) {
+  trip = plot(things, seed)
+  endings = [Scene.lifeboat, :paddled_ashore, :ridden_ashore, :drifted_ashore, :long_night]
+  expect endings.count(ending => trip.has_scene(ending)) == 1
+
+  var replay = Trip.new(things), saved = List<Item>()
+  for event in trip.events {
+    expect replay.offer(event)
+    if event is :appeared(:carried | :climbed | :swam, item) { saved.push(item) }
+    if event != :scene(:on_the_rock) { continue }
+    for item in 0..item_count { expect (replay.fate(item) == :at_hand) == saved.has(item) }
   }
 }

@@ -1,0 +1,99 @@
+// The tide, the rock, and how we got off it.
+part of plot
+
+const armfuls = 2
+const escapes = [Job.be_raft, :call_help, :signal_help]
+
+fn Plotter.tide(edit self) {
+  @scene(:tide_comes_in)
+  var objects = List<Item>()
+  for item in @candidates() {
+    if @trip.fate(item) != :at_hand { continue }
+    if @trip.things[item].has(:creature) { @leave_on_foot(item) } else { objects.push(item) }
+  }
+
+  // We grab things at random, and always leave the sea at least one.
+  @rng.shuffle(edit objects)
+  portable = objects.filter(item => is_portable(@trip.things[item]))
+  carried = portable.first_items(min(armfuls, max(objects.size - 1, 0)))
+  for item in carried {
+    @pull_from_tent(item)
+    _ = @trip.offer(:appeared(:carried, item))
+  }
+
+  @scene(:tide_takes_camp)
+  for item in objects {
+    if carried.has(item) { continue }
+    _ = @lose(:floated_off, item) or @lose(:sank, item) or @lose(:swept_off, item)
+  }
+}
+
+// A boat can be towed, but a piano has to stay.
+fn is_portable(thing: Facts) -> Bool {
+  thing.has(:floats) or not (thing.has(:big) and thing.has(:heavy))
+}
+
+fn Plotter.leave_on_foot(edit self, creature: Item) {
+  @pull_from_tent(creature)
+  _ = @trip.offer(:appeared(:swam, creature)) or @trip.offer(:appeared(:climbed, creature))
+}
+
+fn Plotter.wait_on_rock(edit self) {
+  @scene(:on_the_rock)
+  @fish_something_out()
+  is_wet = @trip.has_scene(:soaked_in_tent) or @trip.has_scene(:soaked_in_the_open)
+  if is_wet or @rng.chance(0.4) {
+    @scene(:shivering)
+    if @attempt([:keep_warm]) is none { @scene(:stays_cold) }
+  }
+
+  // One thing that has had no part, and won't get us home, has a moment of its own.
+  for item in @candidates() {
+    is_idle = @parts_played(item) == 0 and not escapes.any(job => job.suits(@trip.things[item]))
+    if is_idle and @trip.offer(:appeared(:idled, item)) { break }
+  }
+}
+
+fn Plotter.fish_something_out(edit self) {
+  adrift = @candidates().filter(item => @trip.fate(item) == :adrift)
+  wanted = @rng.choice(adrift) else return
+  (job, hook) = @find_solution([:hook]) else return
+  @employ(job, hook)
+  _ = @trip.offer(:recovered(:hooked, wanted))
+}
+
+fn Plotter.escape(edit self) {
+  @scene(:stranded)
+  match @attempt(escapes) {
+    some((:be_raft, raft)) => @put_to_sea(raft)
+    some(_) => {
+      @scene(:lifeboat)
+      @recover_one(:picked_up)
+    }
+    none => {
+      @scene(:long_night)
+      @recover_one(:low_tide)
+    }
+  }
+}
+
+fn Plotter.put_to_sea(edit self, raft: Item) {
+  @raft = raft
+  if @trip.things[raft].has(:creature) {
+    @scene(:ridden_ashore)
+  } else if @attempt([:paddle]) is not none {
+    @scene(:paddled_ashore)
+  } else {
+    @scene(:drifted_ashore)
+  }
+
+  @recover_one(:washed_ashore)
+}
+
+// The sea gives back one thing at most, and not always.
+fn Plotter.recover_one(edit self, recovery: events.Recovery) {
+  if @rng.chance(0.3) { return }
+  for item in @candidates() {
+    if @trip.offer(:recovered(recovery, item)) { return }
+  }
+}
