@@ -1,0 +1,76 @@
+// Works out what goes in the script's blanks, from the words that the family gave.
+import random
+import ./adjectives { Adjective }
+import ./articles { with_article }
+import ./events { item_count }
+import ./script { Blanks }
+import ./spelling { is_among }
+import ./things { Thing, key_of }
+import ./verbs { Verb }
+
+pub data Words { things: [Thing; item_count], verbs: [Verb; 3], adjectives: [Adjective; 3] }
+
+// There are enough of these to be left with a family, whichever of them were packed.
+const adults = ["Dad", "Mum", "Grandpa", "Gran", "Uncle Ron", "Aunt Viv", "Uncle Otto", "Aunt Bea"]
+const children = ["Tilly", "Pip", "Alfie", "Mo", "Nell", "Barnaby", "Dot"]
+
+// The blanks that stay the same all through a story.
+pub fn for_story(words: Words, edit rng: random.Rng) -> Blanks {
+  var couple = copy not_packed(adults, words)[..2]
+  rng.shuffle(edit couple)
+  child = rng.choice(not_packed(children, words)) else panic("there are more children than things")
+  var blanks: Blanks =
+    Map.of_pairs([("leader", couple[0]), ("partner", couple[1]), ("child", child)])
+  for at, verb in words.verbs {
+    blanks["verb{at + 1}"] = verb.plain
+    blanks["verb{at + 1}-s"] = verb.present()
+    blanks["verb{at + 1}-ed"] = verb.past()
+    blanks["verb{at + 1}-ing"] = verb.participle()
+  }
+
+  for at, adjective in words.adjectives {
+    blanks["adj{at + 1}"] = adjective.plain
+    blanks["a-adj{at + 1}"] = with_article(adjective.plain)
+    blanks["adj{at + 1}-er"] = adjective.comparative()
+    blanks["adj{at + 1}-est"] = adjective.superlative()
+  }
+
+  blanks["everything"] = in_a_list(words.things.map(thing => thing.noun.indefinite()))
+  blanks
+}
+
+fn not_packed(names: [Str], words: Words) -> List<Text> {
+  names.filter_map(name => {
+    if words.things.any(thing => thing.key() == key_of(name)) { none } else { some(Text(name)) }
+  })
+}
+
+// Adds the blanks for the thing that a passage is about.
+pub fn add_thing(edit blanks: Blanks, thing: Thing) {
+  the = definite(thing)
+  is_plural = thing.noun.form is :several
+
+  // Nobody said whether a teacher is a he or a she, and "it" would be rude.
+  has_no_pronoun = not is_plural and (thing.facts.has(:creature) or thing.noun.form is :name)
+  blanks["the"] = the
+  blanks["it"] = if has_no_pronoun { the } else if is_plural { "they" } else { "it" }
+  blanks["them"] = if has_no_pronoun { the } else if is_plural { "them" } else { "it" }
+  blanks["was"] = if is_plural { "were" } else { "was" }
+  blanks["is"] = if is_plural { "are" } else { "is" }
+}
+
+// The script has its own tent, rock and so on, which mustn't be mistaken for one that was packed.
+const scenery = "tent canvas beach sea tide wave water wind rain gull rock lighthouse lifeboat car"
+
+pub fn definite(thing: Thing) -> Text {
+  is_scenery = thing.noun.form is not :name and is_among(thing.key(), scenery)
+  if is_scenery { "the spare {thing.noun.word}" } else { thing.noun.definite() }
+}
+
+pub fn in_a_list(phrases: [Text]) -> Text {
+  match phrases {
+    [] => "nothing"
+    [only] => only
+    [.., last] => "{phrases[..phrases.size - 1].join(", ")} and {last}"
+  }
+}
