@@ -6,6 +6,8 @@ pub const item_count = 6
 // One of the things that were packed, by its place in the packing list.
 pub type Item = Int where 0 <= it < item_count
 
+pub fn every_item() -> List<Item> { List.filled_by(item_count, item => Item(item)) }
+
 pub type Fate = at_hand | eaten | broken | sunk | adrift | vanished
 
 pub type Event =

@@ -29,11 +29,7 @@ fn Plotter.scene(edit self, scene: Scene) { _ = @trip.offer(:scene(scene)) }
 // Every thing but the raft, with those that have had the least to do first, and the tent's pole
 // last.
 fn Plotter.candidates(edit self) -> List<Item> {
-  var items = List<Item>()
-  for item in 0..item_count {
-    if item != @raft { items.push(item) }
-  }
-
+  var items = events.every_item().filter(item => item != @raft)
   @rng.shuffle(edit items)
   items.sorted_by(item => (item == @pole, @parts_played(item)))
 }

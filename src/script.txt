@@ -399,3 +399,56 @@
 
 = recovered low_tide
 - On the way we found {the}, lying where {it} sank, and took {them} back from a limpet.
+
+# ---- Home again
+
+= home
+> We drove home with {survivors}.
+> When we unpacked the car, we still had {survivors}.
+
+= home empty
+> We drove home with nothing at all. It made the unpacking very quick.
+
+= ended eaten
+- {The}, having been eaten, {is} now only a memory.
+- We don't mention {the} at mealtimes.
+
+= ended broken
+- {The} {is} still in pieces. {leader} is going to see to {them} next weekend.
+
+= ended sunk
+- {The} {is} still down there, puzzling the crabs.
+- Somewhere on the seabed, a lobster is very proud of {the}.
+- {The} never came up again.
+
+= ended adrift
+- {The} {was} last seen heading for Norway.
+- As far as we know, {the} {is} still sailing round the world.
+- We never had so much as a postcard from {the}.
+
+= ended vanished
+- Nobody has seen {the} since.
+- What became of {the} is between {them} and the sea.
+
+= after hunger
+- Having missed supper, we stopped at the first café and ate everything but the menu.
+
+= after cold
+- We all had colds for a week, and sneezed in shifts.
+
+= after gull
+- The gull came too. It has the spare room.
+
+# Has {adj3-er} and {verb3-s}.
+= moral
+> {leader} has been a good deal {adj3-er} ever since, and still {verb3-s} at the sound of a running
+  tap.
+> {partner} says that the trip made us {adj3-er} as a family. {leader} just {verb3-s} whenever it's
+  mentioned.
+
+= next year
+- Next year we're taking {doubled}.
+- But we have learned our lesson. Next year we're packing {doubled}.
+
+= next year one
+- And we will never forget {the}.

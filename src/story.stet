@@ -1,21 +1,61 @@
 // Tells a trip in words.
+import arrays
 import random
+import unicode
+import unicode/wrapping
 import ./blanks { Words }
-import ./events { Event, Item }
+import ./events { Event, Item, every_item }
 import ./jobs { Job }
+import ./nouns { Noun }
+import ./plot
 import ./script { Blanks, Passage }
+import ./spelling { capitalize, is_among }
 import ./trip { Trip }
 
 const script_text: Str = embed "script.txt"
 const passages: Map<Text, List<Passage>> = script.parse(script_text)
 
-// Returns the story's paragraphs. The trip has to be one that was plotted for these words' things.
-pub fn tell(words: Words, trip: Trip, seed: u32) -> List<Text> {
+pub data Story { title: Text, paragraphs: List<Text> }
+
+// The same words and seed always give the same story.
+pub fn tell(words: Words, seed: u32) -> Story {
+  trip = plot.plot(arrays.map(words.things, thing => thing.facts), seed)
   var narrator = Narrator.new(words, trip, seed)
   narrator.say("packing")
   narrator.say("journey")
   for event in trip.events { narrator.narrate(event) }
-  narrator.paragraphs
+  narrator.take_stock()
+  hero = hero_of(trip)
+  narrator.sign_off(hero)
+  Story { title: title_for(words.things[hero].noun), paragraphs: narrator.paragraphs }
+}
+
+// The thing that solved the most problems.
+fn hero_of(trip: Trip) -> Item {
+  every_item().max_by(item => trip.events.count(event => event is :solved(_, by) and by == item))
+    else panic("something was packed")
+}
+
+fn title_for(hero: Noun) -> Text {
+  title_words = hero.indefinite().words().map(word => {
+    keeps_case = is_among(word, "a an the of in on") or word != unicode.lower(word)
+    if keeps_case { Text(word) } else { capitalize(word) }
+  })
+
+  "We Packed {title_words.join(" ")}"
+}
+
+const page_width = 72.0
+
+// The story as it's printed.
+pub fn Story.lines(self) -> List<Text> {
+  var lines: List<Text> = [@title, "=".repeat(unicode.display_width(@title))]
+  for paragraph in @paragraphs {
+    lines.push("")
+    lines += wrapping.at_spaces(paragraph, page_width, word => F64(unicode.display_width(word)))
+  }
+
+  lines
 }
 
 type Narrator {
@@ -55,6 +95,27 @@ fn Narrator.flaw_name(self, job: Job, item: Item) -> Text {
     :lacks(property) => property.name
     :too_bendy => "too_bendy"
   }
+}
+
+// Says what came home, what didn't, and what else we had to show for the trip.
+fn Narrator.take_stock(edit self) {
+  kept = every_item().filter(item => @so_far.fate(item) == :at_hand)
+  @blanks["survivors"] = blanks.in_a_list(kept.map(item => blanks.definite(@words.things[item])))
+  @say(if kept.is_empty() { "home empty" } else { "home" })
+  for item in every_item() {
+    if not kept.has(item) { @say_about(item, "ended {@so_far.fate(item).name}") }
+  }
+
+  if @so_far.has_scene(:no_supper) { @say("after hunger") }
+  if @so_far.has_scene(:stays_cold) { @say("after cold") }
+  if @so_far.has_scene(:gull_stays) { @say("after gull") }
+}
+
+fn Narrator.sign_off(edit self, hero: Item) {
+  @say("moral")
+  doubled = @words.things[hero].noun.doubled() else return @say_about(hero, "next year one")
+  @blanks["doubled"] = doubled
+  @say("next year")
 }
 
 fn Narrator.say_about(edit self, item: Item, cue: Str) {

@@ -1,10 +1,6 @@
-import arrays
-import ./events { item_count }
+import ./events { Cameo, Fate, Loss, Recovery, Scene, item_count }
 import ./facts { Facts }
-import ./nouns
 import ./packing { familiar_things, words_with }
-import ./plot
-import ./spelling
 import ./things { Thing }
 
 // Nonsense words can't turn up in the script by chance.
@@ -16,10 +12,7 @@ fn nonsense_words(known: [Facts; item_count]) -> Words {
   words_with(things)
 }
 
-fn story_text(words: Words, seed: u32) -> Text {
-  trip = plot.plot(arrays.map(words.things, thing => thing.facts), seed)
-  tell(words, trip, seed).join("\n")
-}
+fn story_text(words: Words, seed: u32) -> Text { tell(words, seed).lines().join(" ") }
 
 test "every word is in the story, with its article or ending" (
   known: [Facts; item_count],
@@ -27,7 +20,9 @@ test "every word is in the story, with its article or ending" (
 ) {
   text = story_text(nonsense_words(known), seed)
   expect text.contains("a zorp, an ibbet, a quangle, a flumph, an oggin and a snerd.")
-  for form in ["swam", "yodelling", "biggest", "an honest"] { expect text.contains(form) }
+  for form in ["swam", "yodelling", "biggest", "an honest", "cries", "smellier"] {
+    expect text.contains(form)
+  }
 }
 
 test "the words of an event name its thing and no other" (known: [Facts; item_count], seed: u32) {
@@ -48,6 +43,8 @@ test "every passage is whole sentences, whatever thing is in it" {
   words = words_with(familiar_things(["oboe", "scissors", "teacher", "Dad", "sand", "moon"]))
   var narrator = Narrator.new(words, Trip.new([Facts {}; item_count]), 0)
   blanks.add_thing(edit narrator.blanks, words.things[each(0..item_count)])
+  narrator.blanks["survivors"] = "the oboe"
+  narrator.blanks["doubled"] = "two oboes"
   for _, group in passages {
     for passage in group {
       text = passage.fill(narrator.blanks)
@@ -59,4 +56,46 @@ test "every passage is whole sentences, whatever thing is in it" {
 
 fn ends_like_a_sentence(text: Str) -> Bool {
   spelling.ends_with_any(text.trim_suffix("\""), ". ! ?")
+}
+
+test "the ending lists as kept just what's still at hand" (known: [Facts; item_count], seed: u32) {
+  trip = plot.plot(known, seed)
+  paragraphs = tell(nonsense_words(known), seed).paragraphs
+  (kept, some(others)) =
+    (paragraphs[paragraphs.size - 2] + " ").cut_text(". ") else panic("no sentence")
+  for item, word in nonsense {
+    expect kept.contains(word) == (trip.fate(item) == :at_hand)
+    expect others.contains(word) == (trip.fate(item) != :at_hand)
+  }
+}
+
+test "the script has a cue for everything that can happen" {
+  var cues = Scene.all.map(scene => "scene {scene.name}")
+  cues += Cameo.all.map(cameo => "appeared {cameo.name}")
+  cues += Loss.all.map(loss => "lost {loss.name}")
+  cues += Recovery.all.map(recovery => "recovered {recovery.name}")
+  for fate in Fate.all {
+    if fate != :at_hand { cues += ["missed {fate.name}", "ended {fate.name}"] }
+  }
+
+  for job in Job.all {
+    cues.push("solved {job.name}")
+
+    // Gluing and hooking are done at the first try or not at all.
+    if job is :glue | :hook { continue }
+    cues += ["tried {job.name}", "flaw {job.needs.name}"]
+    if job.also_needs is some(property) { cues.push("flaw {property.name}") }
+  }
+
+  expect cues.filter(cue => not passages.has(cue)).is_empty()
+}
+
+// Only the umbrella is any use.
+test "the title names the most useful thing, and the last line doubles it" {
+  words = words_with(familiar_things(["pen", "book", "leaf", "pencil", "comb", "umbrella"]))
+  story = tell(words, 1)
+  expect story.title == "We Packed an Umbrella"
+  expect story.paragraphs.last() is some(last) and last.ends_with("two umbrellas.")
+  expect story.lines().all(line => line.char_count() <= 72)
+  expect title_for(nouns.countable("bag of iPads")) == "We Packed a Bag of iPads"
 }
