@@ -1,0 +1,129 @@
+// Makes sense of what the family types.
+import unicode
+import ./adjectives { Adjective }
+import ./articles
+import ./facts { Answer, Property }
+import ./nouns { Noun }
+import ./spelling { capitalize, ends_with_any, is_among }
+import ./verbs { Verb }
+
+// Tidies the spaces and the punctuation around a word. Returns none if there's no word there.
+pub fn tidy(line: Str) -> Text? {
+  word = unicode.words(unicode.trim_where(line, is_wrapping)).join(" ")
+  if word.char_list().any(c => c.is_unsafe_to_print()) { return none }
+  if word.char_list().any(c => unicode.is_letter(c) or c.is_digit()) { word } else { none }
+}
+
+fn is_wrapping(c: Char) -> Bool { c.is_space() or c is '.' | ',' | '!' | '?' | '"' | '“' | '”' }
+
+// Takes off any article, and guesses what kind of noun is left.
+pub fn noun(tidied: Str) -> Noun {
+  (determiner, as_typed) = match tidied.cut(' ') {
+    (first, some(rest)) if is_among(first.lower_ascii(), "a an the some my our your") => {
+      (first.lower_ascii(), rest)
+    }
+    else => ("", tidied)
+  }
+
+  // A short word in capitals may be initials, but a long one is only shouting.
+  word = if as_typed.size > 4 and as_typed == unicode.upper(as_typed) {
+    unicode.lower(as_typed)
+  } else {
+    Text(as_typed)
+  }
+
+  (head, _) = word.cut_text(" of ")
+  is_capitalized = word != unicode.upper(word) and word[0] is 'A'..='Z'
+  if determiner is "a" | "an" { return nouns.countable(word) }
+  if is_capitalized and determiner == "the" { return Noun { word, form: :only_one } }
+  if is_capitalized and determiner == "" { return Noun { word, form: :name } }
+  if head.ends_with("s") and not ends_with_any(head, "ss us is") {
+    return Noun { word, form: :several }
+  }
+
+  is_stuff = determiner == "some" or is_among(spelling.split_last_word(head).1, usually_stuff)
+  if is_stuff { Noun { word, form: :stuff } } else { nouns.countable(word) }
+}
+
+const usually_stuff = """
+  water milk juice tea coffee lemonade sauce cream gravy mustard sugar salt flour oil soap shampoo
+  paper paint glitter dust snow ice grass seaweed wool wood gold money homework furniture luggage
+  underwear cheese bread soup rice pasta meat tape
+  """
+
+// The ways that a noun might be used, in the order that the family is shown them.
+pub fn wordings(word: Str) -> [Noun; 5] {
+  [
+    nouns.countable(word),
+    Noun { word, form: :stuff },
+    Noun { word, form: :several },
+    Noun { word: capitalize(word), form: :name },
+    Noun { word, form: :only_one },
+  ]
+}
+
+// Reads a choice among the wordings, or a correction such as "an ox, two oxen".
+pub fn wording(line: Str, guess: Noun) -> Noun? {
+  if line.is_blank() or answer(line) == :yes { return guess }
+  if line.trim().to_int() is some(number) {
+    return if 1 <= number <= 5 { wordings(guess.word)[number - 1] } else { none }
+  }
+
+  (one, some(two)) = line.cut_last(',') else return none
+  (article, some(word)) = (try tidy(one)).cut(' ') else return none
+  (count, some(plural)) = (try tidy(two)).cut(' ') else return none
+  if not is_among(count.lower_ascii(), "two 2") or not unicode.equals_no_case(word, guess.word) {
+    return none
+  }
+
+  Noun {
+    word: guess.word,
+    form: :countable(try articles.Article.from_name(article.lower_ascii()), plural),
+  }
+}
+
+pub fn verb(tidied: Str) -> Verb { Verb { plain: unicode.lower(tidied).trim_prefix("to ") } }
+
+// A capital is kept only on a word such as "French" or "Victorian".
+pub fn adjective(tidied: Str) -> Adjective {
+  is_proper = ends_with_any(tidied, "an ish ese French Dutch Welsh Greek Swiss Thai")
+    and not is_among(tidied, "Clean Mean Lean Tan")
+
+  Adjective { plain: if is_proper { Text(tidied) } else { unicode.lower(tidied) } }
+}
+
+pub fn answer(line: Str) -> Answer? {
+  match line.trim().trim_chars(ascii_set(".!")).lower_ascii() {
+    "y" | "yes" | "yeah" | "yep" => :yes
+    "n" | "no" | "nope" => :no
+    "?" | "maybe" | "sometimes" | "not sure" | "unsure" | "dunno" | "don't know" => :unsure
+    else => none
+  }
+}
+
+// The properties that are asked about all together, in the order of their numbers.
+pub const extras = [Property.long, :big, :heavy, :loud, :shiny, :hollow, :soft, :sticky, :breakable]
+
+// Reads a list of extras by number or name, such as "1, 4?" or "long and loud". One that's left out
+// is false. Returns an answer for each of the extras.
+pub fn extra_answers(line: Str) -> [Answer; 9]? {
+  if answer(line) == :unsure { return [Answer.unsure; 9] }
+  var answers = [Answer.no; 9]
+  if answer(line) == :no { return answers }
+  for word in line.lower_ascii().replace(",", " ").words() {
+    if word is "and" | "none" | "0" { continue }
+    name = word.trim_suffix("?")
+    at = try find_extra(name)
+    answers[at] = if name == word { :yes } else { :unsure }
+  }
+
+  answers
+}
+
+fn find_extra(name_or_number: Str) -> Int? {
+  for at, extra in extras {
+    if name_or_number == extra.name or name_or_number == "{at + 1}" { return at }
+  }
+
+  none
+}

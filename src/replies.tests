@@ -1,0 +1,50 @@
+test "a word is tidied, and a line with no word is refused" {
+  expect tidy("  \"rubber \t chicken!\" ") == "rubber chicken"
+  expect tidy(each("", "  ", "?!", "--", "a\u{1b}[2J")) is none
+}
+
+test "a noun's kind is guessed from how it was typed" {
+  expect noun("a urinal") == nouns.countable("urinal")
+  expect noun("an lens") == nouns.countable("lens")
+  expect noun("SPATULA") == nouns.countable("spatula")
+  expect noun("my UFO") == nouns.countable("UFO")
+  expect noun("bag of crisps").form is :countable(_, _)
+  expect noun("some gunk") == Noun { word: "gunk", form: :stuff }
+  expect noun("orange juice").form == :stuff
+  expect noun("tweezers").form == :several
+  expect noun("Elvis").form == :name
+  expect noun("The Eiffel Tower") == Noun { word: "Eiffel Tower", form: :only_one }
+}
+
+test "the family can take the guess, choose another or correct it" {
+  guess = nouns.countable("herb")
+  expect wording(each("", "y", "1"), guess) == guess
+  expect wording("4", guess) == Noun { word: "Herb", form: :name }
+  expect wording("an herb, two herben", guess)?.form == :countable(:an, "herben")
+  expect wording(each("0", "6", "no", "a cat, two cats", "the herb, two herbs"), guess) is none
+}
+
+test "verbs and adjectives lose their stray capitals" {
+  expect verb("To Jump").plain == "jump"
+  expect adjective("Smelly").plain == "smelly" and adjective("French").plain == "French"
+}
+
+test "an answer is yes, no or not sure, and nothing else counts as one" {
+  expect [answer("Yes!"), answer(" n"), answer("?")] == [some(Answer.yes), some(:no), some(:unsure)]
+  expect answer(each("", "banana", "yes no")) is none
+}
+
+test "extras are picked by number or name" {
+  expect extra_answers("1, 9? and Loud") == [:yes, :no, :no, :yes, :no, :no, :no, :no, :unsure]
+  expect extra_answers(each("", "none", "no")) == [Answer.no; 9]
+  expect extra_answers("?") == [Answer.unsure; 9]
+  expect extra_answers(each("10", "yes", "not loud")) is none
+}
+
+test "any line can be read" (line: Text) {
+  _ = extra_answers(line)
+  word = tidy(line) else return
+  guess = noun(word)
+  _ = wording(line, guess)
+  expect [guess.word, verb(word).plain, adjective(word).plain].all(text => not text.is_blank())
+}
