@@ -2,20 +2,21 @@
 
 pub type Answer = yes | no | unsure
 
-pub type Property =
-  | creature  // a person or an animal
-  | floats
-  | bends
-  | edible
-  | long    // as long as an umbrella
-  | big     // big enough to ride on
-  | heavy   // as heavy as a brick
-  | loud    // can make a loud noise
-  | shiny   // gleams or gives light
-  | hollow  // holds water
-  | soft    // good to cuddle
-  | sticky
-  | breakable  // breaks if it's sat on
+pub table Property | meaning: Str {
+  creature         | "a person or an animal"
+  floats           | "stays up in water"
+  bends            | "bends easily"
+  edible           | "can be eaten"
+  long             | "as long as an umbrella, or longer"
+  big              | "big enough to ride on"
+  heavy            | "as heavy as a brick, or heavier"
+  loud             | "can make a loud noise"
+  shiny            | "gleams or gives light"
+  hollow           | "can hold water"
+  soft             | "good to cuddle"
+  sticky           | "would do as glue"
+  breakable        | "would break if you sat on it"
+}
 
 pub data Facts {
   creature: Answer = :unsure,

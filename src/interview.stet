@@ -1,0 +1,159 @@
+// Asks the family for their words, and about the things that the game doesn't know.
+import io
+import system
+import ./adjectives { Adjective }
+import ./blanks { Words }
+import ./facts { Answer, Facts }
+import ./nouns { Noun }
+import ./replies
+import ./things { Thing }
+import ./verbs { Verb }
+
+pub data InputEnded {}
+
+// Asks for the words in a mixed order, as the party game does. It calls `on_learned` as soon as the
+// family has described a new thing.
+pub fn ask_for_words(taught: [Thing], on_learned: fn(Thing)) -> Words {
+  Console.print("Give me twelve words. You'll see the story when I have them all.")
+  var packing = Packing { known: copy taught }
+  thing1 = packing.ask_for_thing(1, "any thing at all", on_learned)
+  adjective1 = ask_for_adjective(2, "like \"wobbly\"")
+  thing2 = packing.ask_for_thing(3, "something in your house", on_learned)
+  verb1 = ask_for_verb(4, "like \"sneeze\"")
+  thing3 = packing.ask_for_thing(5, "something that you're fond of", on_learned)
+  adjective2 = ask_for_adjective(6, "to describe your left foot")
+  thing4 = packing.ask_for_thing(7, "something from a shop", on_learned)
+  verb2 = ask_for_verb(8, "for something not to do in a library")
+  thing5 = packing.ask_for_thing(9, "something that won't fit in a pocket", on_learned)
+  adjective3 = ask_for_adjective(10, "to describe a neighbour")
+  thing6 = packing.ask_for_thing(11, "the silliest that you can think of", on_learned)
+  verb3 = ask_for_verb(12, "any that you like")
+  Words {
+    things: [thing1, thing2, thing3, thing4, thing5, thing6],
+    verbs: [verb1, verb2, verb3],
+    adjectives: [adjective1, adjective2, adjective3],
+  }
+}
+
+// Reads lines until one makes sense, and prints the hint after each that doesn't.
+fn read_reply<T: Owned>(hint: Str, understand: fn(Str) -> T?) -> T {
+  loop {
+    line = io.read_stdin_line(system.no_limit) else fail InputEnded {}
+    if line.utf8() is some(text) and understand(text) is some(reply) { return reply }
+    Console.print(hint)
+  }
+}
+
+fn read_word() -> Text { read_reply("I need a word. Try again:", replies.tidy) }
+
+fn prompt(number: Int, kind: Str, idea: Str) { Console.print("\n{number} of 12. {kind}, {idea}:") }
+
+// Spelling can mislead, so a word that seems to have an ending is accepted if it's typed twice.
+fn read_plain_word(example: Str, seems_inflected: fn(Str) -> Bool) -> Text {
+  var word = read_word()
+  while seems_inflected(word) {
+    Console.print("I add the endings, so give me {example}. Or type yours again to keep it:")
+    if replace(edit word, read_word()) == word { break }
+  }
+
+  word
+}
+
+fn ask_for_verb(number: Int, idea: Str) -> Verb {
+  prompt(number, "A verb", idea)
+  replies.verb(
+    read_plain_word("\"hop\", not \"hopping\"", word => replies.verb(word).seems_inflected())
+  )
+}
+
+fn ask_for_adjective(number: Int, idea: Str) -> Adjective {
+  prompt(number, "An adjective", idea)
+  word =
+    read_plain_word("\"big\", not \"bigger\"", word => replies.adjective(word).seems_inflected())
+  replies.adjective(word)
+}
+
+type Packing { known: List<Thing>, packed_keys: Set<Text> = Set() }
+
+// Two of one thing would make it look as though a lost one had come back.
+fn Packing.ask_for_thing(edit self, number: Int, idea: Str, on_learned: fn(Thing)) -> Thing {
+  prompt(number, "A noun", idea)
+  loop {
+    guess = replies.noun(read_word())
+    found = things.look_up(guess.word, @known) else {
+      Console.print("That's a new one on me!")
+      thing = ask_about(guess)
+      on_learned(thing)
+      @known.push(thing)
+      @packed_keys.add(thing.key())
+      return thing
+    }
+
+    if @packed_keys.has(found.entry.key()) {
+      Console.print("We've had that one. Give me a different noun:")
+      continue
+    }
+
+    @packed_keys.add(found.entry.key())
+    return found.as_given
+  }
+}
+
+// Asks six questions, or five about a creature.
+fn ask_about(guess: Noun) -> Thing {
+  noun = ask_for_wording(guess)
+  the = noun.definite()
+  is_plural = noun.form is :several
+  does = if is_plural { "Do" } else { "Does" }
+  var known = Facts {}
+  known.creature = ask_whether(
+    if is_plural { "Are {the} people or animals" } else { "Is {the} a person or an animal" }
+  )
+
+  known.floats =
+    ask_whether("{does} {the} {if known.has(:creature) { "float or swim" } else { "float" }}")
+  known.bends = ask_whether("{does} {the} bend easily")
+  known.edible = if known.has(:creature) { :no } else { ask_whether("Can you eat {the}") }
+  for at, answer in ask_for_extras(the) { known.set(replies.extras[at], answer) }
+  Thing { noun, facts: known }
+}
+
+fn ask_for_wording(guess: Noun) -> Noun {
+  Console.print("Which sounds right? Type its number, or press Enter for the one marked *.")
+  for at, noun in replies.wordings(guess.word) {
+    example = match noun.form {
+      :countable(_, plural) => ", two {plural}"
+      :stuff => " (as in \"some sand\")"
+      :several => " (as in \"some socks\")"
+      :name => " (a name)"
+      :only_one => " (there's only one)"
+    }
+
+    Console.print(
+      "  {if noun == guess { "*" } else { " " }} {at + 1}  {noun.indefinite()}{example}"
+    )
+  }
+
+  Console.print("Or put me right, like this: an ox, two oxen")
+  read_reply(
+    "Type a number from 1 to 5, or just press Enter:",
+    line => replies.wording(line, guess),
+  )
+}
+
+fn ask_whether(question: Str) -> Answer {
+  Console.print("{question}? (y, n, or ? if you're not sure)")
+  read_reply("Type y, n or ?:", replies.answer)
+}
+
+fn ask_for_extras(the: Str) -> [Answer; 9] {
+  Console.print("Last one! Which of these describe {the}?")
+  for at, extra in replies.extras { Console.print("    {at + 1}  {extra.name}: {extra.meaning}") }
+  Console.print(
+    "Type all the numbers that do, like 1 4 5. Press Enter for none, or ? if you're not sure."
+  )
+  read_reply(
+    "Type numbers from 1 to 9 with spaces between, or just press Enter:",
+    replies.extra_answers,
+  )
+}
