@@ -1,7 +1,14 @@
 // These tests run the real main on a simulated machine.
-import server/scenarios { CommandResult, becomes_true, run_command, start_command }
+import server/scenarios {
+  CommandResult, becomes_true, check_all_or_nothing, check_concurrent, read_file, run_command,
+  start_command, write_file,
+}
 
-fn on_machine(scene: fn()) { scenarios.run(main, autostart: false, scene) }
+const usual_file = "home/.local/share/trombone/things.json"
+
+fn on_machine(scene: fn()) {
+  scenarios.run(main, autostart: false, settings: ["HOME=home"], scene)
+}
 
 // Everything after the first noun, all of it familiar. A comma stands for the end of a line.
 const other_words = "big,bucket,swim,geese,honest,an egg,yodel,sand,smelly,Grandma,cry"
@@ -100,4 +107,58 @@ test "input that ends early is reported" with scenarios {
     expect result.stderr == "trombone: the input ended before the questions did\n"
     expect run_command("--story many").exit_code == 2
   })
+}
+
+test "answers are remembered for later games, even doubts and corrections" with scenarios {
+  on_machine(() => {
+    first = run_command(
+      "--story 1",
+      input: "zorp\nan zorp, two zorpen\n" + as_input("n,?,n,n,1 4?,{other_words}"),
+    )
+    expect question_count(first) == 6 and story_in(first).contains("an zorp")
+
+    second = play_with("Zorp,{other_words}")
+    expect question_count(second) == 0 and story_in(second) == story_in(first)
+
+    plural = play_with("zorpen,{other_words}")
+    expect question_count(plural) == 0 and story_in(plural).contains("some zorpen")
+
+    expect question_count(play_with("zorp,{about_zorp},{other_words}", "--memory other.json")) == 6
+  })
+}
+
+test "answers are remembered even if the game is abandoned" with scenarios {
+  on_machine(() => {
+    expect play_with("zorp,{about_zorp}").exit_code == 1
+    expect question_count(play_with("zorp,{other_words}")) == 0
+  })
+}
+
+test "a damaged memory is reported before any word is asked for, and left alone" with scenarios {
+  damaged = each("", `{"things": [`, `{"things": [], "from_the_future": 1}`)
+  on_machine(() => {
+    write_file(usual_file, damaged)
+    result = play_with("zorp,{about_zorp},{other_words}")
+    expect result.exit_code == 2 and result.stdout == "" and result.stderr.contains("is damaged")
+    expect read_file(usual_file) == damaged
+  })
+}
+
+test "the story is still told if the answers can't be saved" with scenarios {
+  on_machine(() => {
+    result = play_with("zorp,{about_zorp},{other_words}", "--memory nowhere/things.json")
+    expect result.exit_code == 3 and result.stdout.contains("THE END")
+    expect result.stderr.contains("I can't save that for next time")
+  })
+}
+
+test "two games at once keep each other's answers" with scenarios {
+  on_machine(
+    () => check_concurrent(
+      "--story 1",
+      "--story 2",
+      first_input: as_input("zorp,{about_zorp},{other_words}"),
+      second_input: as_input("ibbet,{about_zorp},{other_words}"),
+    )
+  )
 }

@@ -2,8 +2,16 @@
 # Plays the built program, $PROGRAM, through a pipe. It runs in an empty folder.
 set -eu
 
+export XDG_DATA_HOME="$PWD/data"
 other_words='big bucket swim geese honest egg yodel sand smelly Grandma cry'
 
 printf '%s\n' trombone $other_words | "$PROGRAM" > out
 tr '\n' ' ' < out | grep -qF 'a trombone, a bucket, some geese, an egg, some sand and Grandma.'
+grep -qF 'THE END' out
+
+# An unfamiliar thing is asked about once.
+printf '%s\n' zorp 1 n y n n '1 4' $other_words | "$PROGRAM" > out
+grep -qF 'Does the zorp float?' out
+printf '%s\n' zorp $other_words | "$PROGRAM" > out
+if grep -qF 'Does the zorp float?' out; then exit 1; fi
 grep -qF 'THE END' out
