@@ -100,7 +100,7 @@ fn Packing.ask_for_thing(edit self, number: Int, idea: Str, on_learned: fn(Thing
 }
 
 // Asks six questions, or five about a creature.
-fn ask_about(guess: Noun) -> Thing {
+pub fn ask_about(guess: Noun) -> Thing {
   noun = ask_for_wording(guess)
   the = noun.definite()
   is_plural = noun.form is :several
@@ -120,7 +120,7 @@ fn ask_about(guess: Noun) -> Thing {
 
 fn ask_for_wording(guess: Noun) -> Noun {
   Console.print("Which sounds right? Type its number, or press Enter for the one marked *.")
-  for at, noun in replies.wordings(guess.word) {
+  for at, noun in replies.wordings(guess) {
     example = match noun.form {
       :countable(_, plural) => ", two {plural}"
       :stuff => " (as in \"some sand\")"

@@ -5,15 +5,20 @@ import json
 import settings
 import ./interview
 import ./memory
+import ./replies
 import ./story
+import ./things { Thing }
 
 // Asks for twelve words, and tells a story with them.
 data Options {
   story: u32?,        // tell story number N, to hear it again with the same words
+  teach: Text?,       // answer the questions about NOUN afresh, in place of playing
   memory: cli.File?,  // keep your answers in this file, in place of the usual one
 }
 
-Options is cli.Cli { story as "--story N", memory as "--memory FILE" }
+Options is cli.Cli {
+  story as "--story N", teach as "--teach NOUN", memory as "--memory FILE"
+}
 
 fn memory_file(options: Options) -> Path {
   if options.memory is some(named) { return named.path() }
@@ -26,13 +31,23 @@ fn memory_file(options: Options) -> Path {
   "{folder}/things.json"
 }
 
-// Returns the exit code. A failure to save is reported at once, but doesn't spoil the game.
+const not_saved: u8 = 3
+
+// Reports a failure, and returns whether the thing was saved.
+fn save(file: Path, thing: Thing) -> Bool {
+  memory.remember(file, thing) catch e {
+    Log.line("trombone: I can't save that for next time: {e}")
+    return false
+  }
+
+  true
+}
+
+// Returns the exit code. A failure to save doesn't spoil the game.
 fn play(file: Path, seed: u32) -> u8 {
   var exit_code: u8 = 0
   words = interview.ask_for_words(memory.load(file), thing => {
-    memory.remember(file, thing) catch e {
-      exit_code = io.report(3, "trombone: I can't save that for next time: {e}")
-    }
+    if not save(file, thing) { exit_code = not_saved }
   })
 
   Console.print("\n")
@@ -41,10 +56,25 @@ fn play(file: Path, seed: u32) -> u8 {
   exit_code
 }
 
+fn teach(file: Path, word: Str) -> u8 {
+  tidied = replies.tidy(word) else return io.report(2, "trombone: --teach needs a noun")
+  guess = replies.noun(tidied)
+  noun = things.look_up(guess.word, memory.load(file))?.entry.noun else guess
+  thing = interview.ask_about(noun)
+  if not save(file, thing) { return not_saved }
+  Console.print("Thank you. I'll remember that.")
+  0
+}
+
+fn run(options: Options, file: Path) -> u8 {
+  if options.teach is some(word) { return teach(file, word) }
+  play(file, options.story else u32(Random.below(100_000)))
+}
+
 fn main() -> u8 {
   options = cli.read<Options>("trombone") catch e { return cli.report(e) }
   file = memory_file(options) catch e { return io.report(2, "trombone: {e}") }
-  play(file, options.story else u32(Random.below(100_000))) catch e {
+  run(options, file) catch e {
     match e {
       interview.InputEnded(_) => io.report(1, "trombone: the input ended before the questions did")
       io.Error(reason) => io.report(2, "trombone: {reason}")

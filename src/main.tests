@@ -162,3 +162,23 @@ test "two games at once keep each other's answers" with scenarios {
     )
   )
 }
+
+test "a thing can be taught afresh, even a familiar one" with scenarios {
+  on_machine(() => {
+    _ = run_command("--teach trombones", input: "a trombone, two tromboni\n" + as_input("n,n,n,n,"))
+    lesson = run_command("--teach trombone", input: as_input(",n,n,n,y,"))
+    expect lesson.exit_code == 0 and lesson.stdout.contains("* 1  a trombone, two tromboni")
+    expect read_file(usual_file)?.count("tromboni") == 1
+
+    text = story_in(play_with("trombone,big,pen,swim,sock,honest,comb,yodel,leaf,smelly,book,cry"))
+    expect text.contains("ate the trombone") or text.contains("look at the trombone. We ate it")
+    expect run_command("--teach ?").exit_code == 2
+  })
+}
+
+test "a crash or a failing disk loses no earlier answer" with scenarios {
+  on_machine(() => {
+    expect run_command("--teach ibbet", input: as_input(about_zorp)).exit_code == 0
+    check_all_or_nothing("--teach zorp", input: as_input(about_zorp))
+  })
+}

@@ -52,9 +52,10 @@ const usually_stuff = """
   """
 
 // The ways that a noun might be used, in the order that the family is shown them.
-pub fn wordings(word: Str) -> [Noun; 5] {
+pub fn wordings(guess: Noun) -> [Noun; 5] {
+  word = guess.word
   [
-    nouns.countable(word),
+    if guess.form is :countable(_, _) { guess } else { nouns.countable(word) },
     Noun { word, form: :stuff },
     Noun { word, form: :several },
     Noun { word: capitalize(word), form: :name },
@@ -66,7 +67,7 @@ pub fn wordings(word: Str) -> [Noun; 5] {
 pub fn wording(line: Str, guess: Noun) -> Noun? {
   if line.is_blank() or answer(line) == :yes { return guess }
   if line.trim().to_int() is some(number) {
-    return if 1 <= number <= 5 { wordings(guess.word)[number - 1] } else { none }
+    return if 1 <= number <= 5 { wordings(guess)[number - 1] } else { none }
   }
 
   (one, some(two)) = line.cut_last(',') else return none
