@@ -60,7 +60,10 @@ pub fn add_thing(edit blanks: Blanks, thing: Thing) {
 }
 
 // The script has its own tent, rock and so on, which mustn't be mistaken for one that was packed.
-const scenery = "tent canvas beach sea tide wave water wind rain gull rock lighthouse lifeboat car"
+const scenery = """
+  tent canvas roof floor car brochure luggage menu beach cliff seaweed sea tide wave water sun wind
+  rain gull crabs rock lighthouse lifeboat captain
+  """
 
 pub fn definite(thing: Thing) -> Text {
   is_scenery = thing.noun.form is not :name and is_among(thing.key(), scenery)

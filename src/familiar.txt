@@ -1,20 +1,23 @@
 # The things that the game knows without asking.
 #
 # A line has some nouns, and then what's true of them all. A property that's left out is false, and
-# one with a question mark depends on the thing. src/facts.stet says what each property means.
+# one with a question mark depends on the thing. src/facts.stet says what each property means, and
+# a thing floats only if it still does when it's swamped.
 # A noun starts with "a" or "an", "some" (sand), "several" (scissors) or "the", or else is a name.
 
 # Music
 a trombone: long loud shiny hollow? breakable
 a trumpet, a bugle, a saxophone, a horn: loud shiny hollow? breakable
 a tuba: heavy loud shiny hollow long? breakable?
-a guitar, a banjo: long loud breakable floats?
+a guitar: floats long loud breakable
+a banjo: long loud breakable floats?
 a violin, a ukulele: floats loud breakable
 a cello: floats long loud breakable heavy? big?
 a flute, a harmonica: loud shiny breakable?
-an oboe, a clarinet, a recorder: loud breakable floats?
+an oboe, a clarinet: loud breakable
+a recorder: loud breakable floats?
 a drum: floats loud breakable hollow?
-a piano: big heavy loud floats? long?
+a piano: big heavy loud long?
 an accordion: bends heavy loud breakable floats?
 several bagpipes: bends loud floats? breakable?
 a whistle, a kazoo: loud floats? shiny?
@@ -28,14 +31,18 @@ a potato, a carrot, a grape: edible
 a tomato, a strawberry, a pickle, a mushroom, a pea, a pear: edible floats?
 an egg: edible breakable
 a sausage, a hot dog, a noodle: edible bends floats?
-a sandwich, a pizza, a pancake, a burger, a hamburger, a taco, a waffle: edible bends floats?
+a sandwich, a waffle: floats edible bends
+a pizza, a pancake, a burger, a hamburger, a taco: edible bends floats?
 a baguette: floats edible long breakable
-a cake, a cupcake, a doughnut, a donut, a pie: edible sticky floats? breakable?
+a cake, a cupcake, a doughnut, a donut: floats edible sticky breakable?
+a pie: edible breakable floats? sticky?
 a biscuit, a cookie, a cracker: edible breakable floats?
 a marshmallow: floats bends edible soft sticky
 a lollipop: edible sticky breakable
-some cheese, some chocolate, some rice, some broccoli, some soup: edible floats? bends?
-some spaghetti, some bacon: edible bends floats?
+some cheese, some chocolate, some rice: edible bends?
+some broccoli: floats edible bends?
+some soup: edible floats? bends?
+some spaghetti, some bacon: edible bends
 some bread, some toast, some popcorn, some butter: floats edible bends?
 some jam, some honey, some custard, some ketchup, some porridge: edible sticky bends?
 some peanut butter, some chewing gum: bends sticky edible? floats?
@@ -45,8 +52,8 @@ some ice cream: floats edible sticky bends?
 # Around the house
 a spoon, a fork, a knife, a key, a coin: shiny
 several scissors: shiny
-a saucepan, a frying pan, a kettle: loud shiny hollow floats? heavy?
-a teapot, a cup, a mug, a bowl, a vase: hollow breakable floats?
+a saucepan, a frying pan, a kettle: loud shiny hollow heavy?
+a teapot, a cup, a mug, a bowl, a vase: hollow breakable
 a bottle, a jar: floats hollow breakable? shiny?
 a plate: breakable shiny?
 a bucket: floats hollow loud?
@@ -54,17 +61,18 @@ a toaster: shiny breakable? heavy?
 a fridge, a refrigerator, a washing machine: big heavy floats? hollow? long?
 a bath, a bathtub: big heavy hollow long floats?
 a toilet, a sink, a kitchen sink: heavy hollow big?
-a sofa, a couch, a bed: big heavy long soft floats?
+a sofa, a couch, a bed: floats big heavy long soft
 a mattress: floats bends big heavy long soft
 a table, a door, a wardrobe: floats big heavy long
 a chair: heavy floats? big?
 a pillow, a cushion, a teddy, a teddy bear: floats bends soft
-a blanket, a towel, a sleeping bag, a scarf: bends long soft floats?
-a lamp, a lantern: shiny breakable floats?
+a blanket, a towel, a scarf: bends long soft
+a sleeping bag: bends long soft floats?
+a lamp, a lantern: shiny breakable
 a torch, a flashlight: shiny floats?
 a candle: floats shiny breakable
 a mirror: shiny breakable
-a television, a TV, a computer, a laptop: loud shiny breakable heavy? floats?
+a television, a TV, a computer, a laptop: loud shiny breakable heavy?
 a phone, a telephone, an iPad: loud shiny breakable
 a radio, an alarm clock: loud breakable floats?
 a clock: breakable loud? floats?
@@ -76,7 +84,7 @@ some toilet paper: bends soft floats? long?
 a sponge: floats bends soft hollow?
 a broom, a mop, a stick, an oar, a plank: floats long breakable?
 a ladder, a spade, a shovel, a rake: long floats? heavy?
-an umbrella: long hollow breakable floats?
+an umbrella: long hollow breakable
 a rope, a hose, some string: bends long floats?
 a hammer: heavy loud?
 a brick, a rock, a stone, an anvil, an anchor: heavy
@@ -84,8 +92,8 @@ a box: floats breakable bends? big?
 a suitcase: heavy floats? hollow?
 
 # Clothes
-a sock, a glove, a jumper, a sweater, a coat, a wig, a T-shirt: bends soft floats?
-several trousers, several pants, several underpants, several pyjamas: bends soft floats? long?
+a sock, a glove, a jumper, a sweater, a coat, a wig, a T-shirt: bends soft
+several trousers, several pants, several underpants, several pyjamas: bends soft long?
 a hat, a shoe: bends floats? hollow?
 a boot, a welly: bends hollow floats?
 a helmet: hollow floats? shiny?

@@ -147,7 +147,7 @@ fn ask_whether(question: Str) -> Answer {
 }
 
 fn ask_for_extras(the: Str) -> [Answer; 9] {
-  Console.print("Last one! Which of these describe {the}?")
+  Console.print("And which of these describe {the}?")
   for at, extra in replies.extras { Console.print("    {at + 1}  {extra.name}: {extra.meaning}") }
   Console.print(
     "Type all the numbers that do, like 1 4 5. Press Enter for none, or ? if you're not sure."

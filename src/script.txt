@@ -44,7 +44,7 @@
 > We had hardly sat down when {a-adj3} gull walked into the camp as if it had booked.
 
 = scene gull_stays
-- The gull then settled on {leader}'s head, and became one of the family.
+- With nothing to scare it off, the gull settled on {leader}'s head and became one of the family.
 - After that there was no getting rid of the gull. {child} named it Kevin.
 
 = scene wind_rises
@@ -161,12 +161,12 @@
   sneezed.
 
 = solved weigh_tent
-- We tucked one corner under {the}. The wind tugged until it was out of breath, but {it} {was} much
-  too heavy for that.
+- We tucked one corner under {the}. The wind tugged until it was out of breath, but {the} {was} much
+  too heavy to budge.
 - {partner} pinned the canvas under {the}, and the wind went off to find someone with lighter luggage.
 
 = solved weigh_tent creature
-- {The} lay down heavily on one corner, and that was the end of the argument.
+- {The} {was} heavy enough to hold down one corner just by being on it, and that was the end of the argument.
 
 = solved tie_tent
 - {partner} bent {the} into a knot, and tied the tent to {leader}'s leg until the wind dropped.
@@ -286,6 +286,7 @@
 
 = flaw heavy
 - {It} {was} so light that the wind didn't even notice.
+- {It} weighed next to nothing, and the tent kept going.
 
 = flaw loud
 - {It} made about as much noise as a cloud.
@@ -303,6 +304,7 @@
 
 = flaw soft
 - It was like cuddling a bus stop.
+- {It} {was} about as cosy as a drainpipe.
 
 = flaw floats
 - {It} did not float.
@@ -333,7 +335,7 @@
 = appeared pulled_from_tent
 - {leader}'s eye fell on {the}, which {was} holding up the tent. "Don't," said {partner}. Out {it}
   came, and down came the tent.
-- That meant pulling {the} out of the tent, which lay down with a sigh.
+- We needed {the}, but so did the tent. We pulled {them} out, and the tent lay down with a sigh.
 
 = appeared pulled_from_tent creature
 - {The} resigned as tent pole, and the tent lay down with a sigh.
@@ -371,6 +373,7 @@
 - {The} sank with a small, polite glug.
 - {The} went straight to the bottom.
 - {The} sank, leaving three bubbles.
+- {The} turned out to be excellent at sinking.
 
 = lost launched
 - We watched {them} sink all the way down. "Ah," said {leader}.
@@ -382,6 +385,8 @@
 
 = lost swept_off
 - {The} {was} washed away in the dark, and we never did learn whether {it} could float.
+- A wave washed {the} away while nobody was looking.
+- The sea swept {the} off, and wouldn't say where.
 
 # ---- A thing comes back
 
@@ -422,11 +427,13 @@
 - {The} never came up again.
 
 = ended adrift
+- If you should ever see {the} floating by, please let us know.
 - {The} {was} last seen heading for Norway.
 - As far as we know, {the} {is} still sailing round the world.
 - We never had so much as a postcard from {the}.
 
 = ended vanished
+- We put up a poster about {the}, but nobody has called.
 - Nobody has seen {the} since.
 - What became of {the} is between {them} and the sea.
 
