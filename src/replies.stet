@@ -22,6 +22,7 @@ pub fn noun(tidied: Str) -> Noun {
     (first, some(rest)) if is_among(first.lower_ascii(), "a an the some my our your") => {
       (first.lower_ascii(), rest)
     }
+    (first, some(rest)) if is_count(first) and rest.ends_with("s") => ("some", rest)
     else => ("", tidied)
   }
 
@@ -43,6 +44,11 @@ pub fn noun(tidied: Str) -> Noun {
 
   is_stuff = determiner == "some" or is_among(spelling.split_last_word(head).1, usually_stuff)
   if is_stuff { Noun { word, form: :stuff } } else { nouns.countable(word) }
+}
+
+// The story can't say "some two dogs".
+fn is_count(word: Str) -> Bool {
+  word.to_u64() is not none or is_among(word, "two three four five six seven eight nine ten")
 }
 
 const usually_stuff = """

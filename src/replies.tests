@@ -12,6 +12,7 @@ test "a noun's kind is guessed from how it was typed" {
   expect noun("some gunk") == Noun { word: "gunk", form: :stuff }
   expect noun("orange juice").form == :stuff
   expect noun("tweezers").form == :several
+  expect noun(each("two dogs", "12 dogs")) == Noun { word: "dogs", form: :several }
   expect noun("Elvis").form == :name
   expect noun("The Eiffel Tower") == Noun { word: "Eiffel Tower", form: :only_one }
 }

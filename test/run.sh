@@ -15,3 +15,8 @@ grep -qF 'Does the zorp float?' out
 printf '%s\n' zorp $other_words | "$PROGRAM" > out
 if grep -qF 'Does the zorp float?' out; then exit 1; fi
 grep -qF 'THE END' out
+
+# A word can be any length.
+long_word=$(head -c 200000 /dev/zero | tr '\0' z)
+printf '%s\n' "$long_word" 1 n y n n '1 4' $other_words | "$PROGRAM" > out
+grep -qF 'THE END' out
