@@ -9,6 +9,9 @@ part plot_camp, plot_tide
 
 // The same things and seed always give the same trip.
 pub fn plot(things: [Facts; item_count], seed: u32) -> Trip {
+  // The plot is judged by the facts that it was given.
+  claim result.things == things
+
   var plotter = Plotter { trip: Trip.new(things), rng: random.new(seed) }
   plotter.camp()
   plotter.tide()
