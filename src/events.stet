@@ -8,6 +8,10 @@ pub type Item = Int where 0 <= it < item_count
 
 pub fn every_item() -> List<Item> { List.filled_by(item_count, item => Item(item)) }
 
+pub fn one_per_item<T: Owned>(make: fn(Item) -> T) -> [T; item_count] {
+  [make(0), make(1), make(2), make(3), make(4), make(5)]
+}
+
 pub type Fate = at_hand | eaten | broken | sunk | adrift | vanished
 
 pub type Event =

@@ -1,10 +1,9 @@
 // Tells a trip in words.
-import arrays
 import random
 import unicode
 import unicode/wrapping
 import ./blanks { Words }
-import ./events { Event, Item, every_item }
+import ./events { Event, Item, every_item, one_per_item }
 import ./jobs { Job }
 import ./nouns { Noun }
 import ./plot
@@ -19,7 +18,7 @@ pub data Story { title: Text, paragraphs: List<Text> }
 
 // The same words and seed always give the same story.
 pub fn tell(words: Words, seed: u32) -> Story {
-  trip = plot.plot(arrays.map(words.things, thing => thing.facts), seed)
+  trip = plot.plot(one_per_item(item => words.things[item].facts), seed)
   var narrator = Narrator.new(words, trip, seed)
   narrator.say("packing")
   narrator.say("journey")

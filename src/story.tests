@@ -7,9 +7,10 @@ import ./things { Thing }
 const nonsense = ["zorp", "ibbet", "quangle", "flumph", "oggin", "snerd"]
 
 fn nonsense_words(known: [Facts; item_count]) -> Words {
-  var things = arrays.map(nonsense, word => Thing { noun: nouns.countable(word), facts: Facts {} })
-  for item, edit thing in things { thing.facts = known[item] }
-  words_with(things)
+  words_with(one_per_item(item => Thing {
+    noun: nouns.countable(nonsense[item]),
+    facts: known[item],
+  }))
 }
 
 fn story_text(words: Words, seed: u32) -> Text { tell(words, seed).lines().join(" ") }

@@ -1,4 +1,4 @@
-import arrays
+import ./events
 import ./facts
 
 const trombone: Item = 0
@@ -17,7 +17,9 @@ fn packed() -> Trip {
     "long bends",
     "floats? loud?",
   ]
-  Trip.new(arrays.map(lists, list => facts.parse(list) else panic("these are all properties")))
+  Trip.new(
+    events.one_per_item(item => facts.parse(lists[item]) else panic("these are all properties"))
+  )
 }
 
 test "only a thing that's known to suit a job can do it" {
