@@ -5,6 +5,8 @@
   adjectives.
 - It doesn't say whether adjectives and verbs have properties. Here they don't, and adjectives
   describe the scenery and the family, so that "inflatable" can't contradict what's known of an anvil.
+- It says that the things are the only equipment, but also speaks of a tent. The family has a tent,
+  with no poles or pegs.
 - It doesn't say whose English is right. The story uses British spelling, as in "yodelled".
 
 ## Rules that must always hold
@@ -16,3 +18,22 @@
 5. No person or animal that we packed is eaten, broken or lost.
 6. What we taught the game is remembered, so we aren't asked twice.
 7. We see nothing of the story until we've given every word.
+
+## Other rules that a user would notice
+- A thing is asked about once, as soon as it's given, and saved at once. "Not sure" is remembered too.
+- What a family has taught comes before the game's own list. Case doesn't matter, and a plural has
+  the facts of its singular.
+- The same thing can't be packed twice, even as its plural.
+- An article, "my" or a count before a noun is dropped, since the story supplies its own.
+- A verb or adjective that seems to have an ending already is asked for again, and kept if it's
+  typed a second time.
+- In the last question about a thing, a property that isn't picked is false, and "4?" means not sure.
+- A thing that may or may not float is swept away unseen, and never comes back.
+- A broken thing can be mended only with something sticky.
+- Using the tent's pole for another job brings the tent down, unless the job is to weigh it down.
+- When the tide comes, the family saves every creature and up to two other things, at random, and
+  leaves at least one. A big, heavy thing can be saved only if it floats.
+- A packed thing that the story has one of already is "the spare tent", "the spare rock" and so on.
+  If Dad is packed, somebody else leads the trip.
+- A damaged memory file stops the game before it starts, and is never overwritten. If an answer
+  can't be saved, the game says so and goes on.
