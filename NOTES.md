@@ -33,6 +33,8 @@
 - Using the tent's pole for another job brings the tent down, unless the job is to weigh it down.
 - When the tide comes, the family saves every creature and up to two other things, at random, and
   leaves at least one. A big, heavy thing can be saved only if it floats.
+- The pieces of a broken thing count as one thing at the tide. If they're saved, they go home still
+  broken. If they're left, the sea takes them for good, whether or not the thing floated.
 - A packed thing that the story has one of already is "the spare tent", "the spare rock" and so on.
   If Dad is packed, somebody else leads the trip.
 - A damaged memory file stops the game before it starts, and is never overwritten. If an answer

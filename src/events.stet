@@ -12,7 +12,8 @@ pub fn one_per_item<T: Owned>(make: fn(Item) -> T) -> [T; item_count] {
   [make(0), make(1), make(2), make(3), make(4), make(5)]
 }
 
-pub type Fate = at_hand | eaten | broken | sunk | adrift | vanished
+// A thing is scattered if it was broken, and then the sea took the pieces.
+pub type Fate = at_hand | eaten | broken | sunk | adrift | vanished | scattered
 
 pub type Event =
   | scene(Scene)
@@ -22,6 +23,8 @@ pub type Event =
   | appeared(Cameo, Item)
   | lost(Loss, Item)
   | recovered(Recovery, Item)
+  | pieces_saved(Item)  // It's carried out of the tide's way, still broken.
+  | pieces_lost(Item)
 
 // Something that happens to the family, and involves none of the things.
 pub type Scene =
@@ -82,5 +85,6 @@ pub fn Event.item(self) -> Item? {
     :appeared(_, item) => item
     :lost(_, item) => item
     :recovered(_, item) => item
+    :pieces_saved(item) | :pieces_lost(item) => item
   }
 }

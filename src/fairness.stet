@@ -12,6 +12,7 @@ pub spec fn fate_after(events: [Event], item: Int) -> Fate {
     :solved(:be_supper, which) if which == item => :eaten
     :lost(loss, which) if which == item => loss.fate
     :recovered(_, which) if which == item => :at_hand
+    :pieces_lost(which) if which == item => :scattered
     else => fate_after(events[..events.size - 1], item)
   }
 }
@@ -47,6 +48,7 @@ pub spec fn is_fair(things: [Facts; item_count], before: [Event], event: Event) 
       :picked_up | :washed_ashore => fate_after(before, item) == :adrift
       :low_tide => fate_after(before, item) == :sunk
     }
+    :pieces_saved(item) | :pieces_lost(item) => fate_after(before, item) == :broken
   }
 }
 

@@ -95,11 +95,15 @@ test "the tide deals with every thing, and the trip has one ending" (
   endings = [Scene.lifeboat, :paddled_ashore, :ridden_ashore, :drifted_ashore, :long_night]
   expect endings.count(ending => trip.has_scene(ending)) == 1
 
-  var replay = Trip.new(things), saved = List<Item>()
+  var replay = Trip.new(things), saved = List<Item>(), saved_in_pieces = List<Item>()
   for event in trip.events {
     expect replay.offer(event)
     if event is :appeared(:carried | :climbed | :swam, item) { saved.push(item) }
+    if event is :pieces_saved(item) { saved_in_pieces.push(item) }
     if event != :scene(:on_the_rock) { continue }
-    for item in 0..item_count { expect (replay.fate(item) == :at_hand) == saved.has(item) }
+    for item in 0..item_count {
+      expect (replay.fate(item) == :at_hand) == saved.has(item)
+      expect (replay.fate(item) == :broken) == saved_in_pieces.has(item)
+    }
   }
 }

@@ -8,7 +8,7 @@ fn Plotter.tide(edit self) {
   @scene(:tide_comes_in)
   var objects = List<Item>()
   for item in @candidates() {
-    if @trip.fate(item) != :at_hand { continue }
+    if @trip.fate(item) is not :at_hand | :broken { continue }
     if @trip.things[item].has(:creature) { @leave_on_foot(item) } else { objects.push(item) }
   }
 
@@ -18,13 +18,16 @@ fn Plotter.tide(edit self) {
   carried = portable.first_items(min(armfuls, max(objects.size - 1, 0)))
   for item in carried {
     @pull_from_tent(item)
-    _ = @trip.offer(:appeared(:carried, item))
+    _ = @trip.offer(:appeared(:carried, item)) or @trip.offer(:pieces_saved(item))
   }
 
   @scene(:tide_takes_camp)
   for item in objects {
     if carried.has(item) { continue }
-    _ = @lose(:floated_off, item) or @lose(:sank, item) or @lose(:swept_off, item)
+    _ = @lose(:floated_off, item)
+      or @lose(:sank, item)
+      or @lose(:swept_off, item)
+      or @trip.offer(:pieces_lost(item))
   }
 }
 

@@ -330,6 +330,9 @@
 = missed vanished
 - We thought longingly of {the}, wherever {it} {was}.
 
+= missed scattered
+- {The} would have done nicely, if {it} hadn't been broken and then washed away.
+
 # ---- A thing appears
 
 = appeared pulled_from_tent
@@ -388,6 +391,14 @@
 - A wave washed {the} away while nobody was looking.
 - The sea swept {the} off, and wouldn't say where.
 
+# ---- The tide reaches a broken thing
+
+= pieces saved
+- {partner} scooped up the pieces of {the}, and brought them along.
+
+= pieces lost
+- The sea tidied away the pieces of {the}.
+
 # ---- A thing comes back
 
 = recovered glued
@@ -414,6 +425,9 @@
 = home empty
 > We drove home with nothing at all. It made the unpacking very quick.
 
+= home pieces
+> We drove home with nothing that was in one piece.
+
 = ended eaten
 - {The}, having been eaten, {is} now only a memory.
 - We don't mention {the} at mealtimes.
@@ -436,6 +450,9 @@
 - We put up a poster about {the}, but nobody has called.
 - Nobody has seen {the} since.
 - What became of {the} is between {them} and the sea.
+
+= ended scattered
+- The sea still has every bit of {the}, and is welcome to try the jigsaw.
 
 = after hunger
 - Having missed supper, we stopped at the first café and ate everything but the menu.

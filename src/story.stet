@@ -84,6 +84,8 @@ fn Narrator.narrate(edit self, event: Event) {
     :appeared(cameo, item) => @say_about(item, "appeared {cameo.name}")
     :lost(loss, item) => @say_about(item, "lost {loss.name}")
     :recovered(recovery, item) => @say_about(item, "recovered {recovery.name}")
+    :pieces_saved(item) => @say_about(item, "pieces saved")
+    :pieces_lost(item) => @say_about(item, "pieces lost")
   }
 
   if not @so_far.offer(event) { panic("the event was fair when it was plotted") }
@@ -100,7 +102,8 @@ fn Narrator.flaw_name(self, job: Job, item: Item) -> Text {
 fn Narrator.take_stock(edit self) {
   kept = every_item().filter(item => @so_far.fate(item) == :at_hand)
   @blanks["survivors"] = blanks.in_a_list(kept.map(item => blanks.definite(@words.things[item])))
-  @say(if kept.is_empty() { "home empty" } else { "home" })
+  has_pieces = every_item().any(item => @so_far.fate(item) == :broken)
+  @say(if not kept.is_empty() { "home" } else if has_pieces { "home pieces" } else { "home empty" })
   for item in every_item() {
     if not kept.has(item) { @say_about(item, "ended {@so_far.fate(item).name}") }
   }

@@ -75,6 +75,7 @@ test "the script has a cue for everything that can happen" {
   cues += Cameo.all.map(cameo => "appeared {cameo.name}")
   cues += Loss.all.map(loss => "lost {loss.name}")
   cues += Recovery.all.map(recovery => "recovered {recovery.name}")
+  cues += ["pieces saved", "pieces lost"]
   for fate in Fate.all {
     if fate != :at_hand { cues += ["missed {fate.name}", "ended {fate.name}"] }
   }
@@ -99,4 +100,33 @@ test "the title names the most useful thing, and the last line doubles it" {
   expect story.paragraphs.last() is some(last) and last.ends_with("two umbrellas.")
   expect story.lines().all(line => line.char_count() <= 72)
   expect title_for(nouns.countable("bag of iPads")) == "We Packed a Bag of iPads"
+}
+
+// The first forty stories that these things can have.
+fn stories_with(packed: [Str; item_count]) -> List<Text> {
+  words = words_with(familiar_things(packed))
+  List.filled_by(40, seed => story_text(words, u32(seed)))
+}
+
+// This story once left the pencil to the tide, and then had it at home.
+test "a broken thing that's at home in the end was saved from the tide" {
+  text = stories_with(["underpants", "pencil", "unicorn", "bike", "apple", "scooter"])[11]
+  expect text.contains("scooped up the pieces of the pencil")
+  expect text.contains("The pencil is still in pieces")
+}
+
+test "pieces that were left to the tide aren't at home in the end" {
+  texts = stories_with(["sock", "pencil", "pen", "comb", "book", "leaf"])
+  left = texts.filter(text => text.contains("tidied away the pieces of the pencil"))
+  expect not left.is_empty()
+  for text in left {
+    expect text.contains("The sea still has every bit of the pencil")
+    expect not text.contains("still in pieces")
+  }
+}
+
+test "a family that saved only pieces doesn't go home with nothing at all" {
+  texts = stories_with(["egg", "plate", "piano", "fridge", "bike", "scooter"])
+  expect texts.any(text => text.contains("nothing that was in one piece."))
+  expect not texts.any(text => text.contains("nothing at all") and text.contains("still in pieces"))
 }

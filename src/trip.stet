@@ -35,6 +35,7 @@ pub fn Trip.offer(edit self, event: Event) -> Bool {
     :solved(:be_supper, item) => @fates[item] = :eaten
     :lost(loss, item) => @fates[item] = loss.fate
     :recovered(_, item) => @fates[item] = :at_hand
+    :pieces_lost(item) => @fates[item] = :scattered
     else => {}
   }
 
@@ -61,6 +62,7 @@ pub fn Trip.allows(self, event: Event) -> Bool {
         and (recovery.job is not some(job)
           or (@events.last() is some(:solved(done, _)) and done == job))
     }
+    :pieces_saved(_) | :pieces_lost(_) => @fates[item] == :broken
   }
 }
 
@@ -72,7 +74,7 @@ fn can_befall(loss: Loss, thing: Facts) -> Bool {
     :sunk => thing.floats == :no
     :adrift => thing.floats == :yes
     :vanished => thing.floats == :unsure
-    :at_hand => false
+    :at_hand | :scattered => false
   }
 }
 

@@ -58,3 +58,12 @@ test "the sea goes by what floats" {
   expect sea.filter(loss => trip.allows(:lost(loss, mystery))) == [:swept_off]
   expect not sea.any(loss => trip.allows(:lost(loss, dog)))
 }
+
+test "pieces that are saved stay broken, and those that the sea takes never come back" {
+  var trip = packed()
+  expect not trip.offer(:pieces_saved(trombone)) and not trip.offer(:pieces_lost(trombone))
+  expect trip.offer(:lost(:sat_on, trombone)) and trip.offer(:pieces_saved(trombone))
+  expect trip.fate(trombone) == :broken
+  expect trip.offer(:pieces_lost(trombone)) and trip.offer(:solved(:glue, jam))
+  expect not trip.offer(:recovered(each(events.Recovery.all), trombone))
+}
