@@ -1,6 +1,10 @@
-import ./packing { facts_of }
+import ./packing { facts_of, made_up_facts }
 
 const seeds = 200
+
+fn made_up_trips() -> List<Trip> {
+  List.filled_by(600, seed => plot(made_up_facts(seed), u32(seed)))
+}
 
 fn follows(trip: Trip, first: Event, second: Event) -> Bool {
   trip.events.find(first) is some(at) and trip.events.get(at + 1) == second
@@ -87,23 +91,63 @@ test "a raft isn't its own paddle" {
   expect not trips.any(trip => trip.has_scene(:paddled_ashore))
 }
 
+// Returns how many things were carried to the rock, whole or in pieces.
+fn check_tide(trip: Trip) -> Int {
+  endings = [Scene.lifeboat, :paddled_ashore, :ridden_ashore, :drifted_ashore, :long_night]
+  expect endings.count(ending => trip.has_scene(ending)) == 1
+
+  var replay = Trip.new(trip.things), in_camp = List<Item>()
+  var saved = List<Item>(), saved_in_pieces = List<Item>()
+  for event in trip.events {
+    expect replay.offer(event)
+    match event {
+      :scene(:tide_comes_in) => {
+        in_camp = events.every_item().filter(item => replay.fate(item) is :at_hand | :broken)
+      }
+      :appeared(:carried | :climbed | :swam, item) => saved.push(item)
+      :pieces_saved(item) => saved_in_pieces.push(item)
+      :scene(:on_the_rock) => for item in 0..item_count {
+        expect (replay.fate(item) == :at_hand) == saved.has(item)
+        expect (replay.fate(item) == :broken) == saved_in_pieces.has(item)
+      }
+      else => {}
+    }
+  }
+
+  expect trip.has_scene(:on_the_rock)
+  objects = in_camp.filter(item => trip.things[item].creature != :yes)
+  expect in_camp.all(item => objects.has(item) or saved.has(item))
+
+  // We save as many as the rules allow: two at most, never the last, and none that's too bulky.
+  bulky = objects.filter(
+    item => trip.things[item] is Facts { big: :yes, heavy: :yes, floats: :no | :unsure, .. }
+  )
+  carried = (saved + saved_in_pieces).filter(item => objects.has(item))
+  expect not carried.any(item => bulky.has(item))
+  expect carried.size == min(2, min(max(objects.size - 1, 0), objects.size - bulky.size))
+  carried.size
+}
+
 test "the tide deals with every thing, and the trip has one ending" (
   things: [Facts; item_count],
   seed: u32,
 ) {
-  trip = plot(things, seed)
-  endings = [Scene.lifeboat, :paddled_ashore, :ridden_ashore, :drifted_ashore, :long_night]
-  expect endings.count(ending => trip.has_scene(ending)) == 1
+  _ = check_tide(plot(things, seed))
+}
 
-  var replay = Trip.new(things), saved = List<Item>(), saved_in_pieces = List<Item>()
-  for event in trip.events {
-    expect replay.offer(event)
-    if event is :appeared(:carried | :climbed | :swam, item) { saved.push(item) }
-    if event is :pieces_saved(item) { saved_in_pieces.push(item) }
-    if event != :scene(:on_the_rock) { continue }
-    for item in 0..item_count {
-      expect (replay.fate(item) == :at_hand) == saved.has(item)
-      expect (replay.fate(item) == :broken) == saved_in_pieces.has(item)
-    }
+test "we save two things from the tide, or fewer if we must" {
+  expect Set.of(made_up_trips().map(trip => check_tide(trip))) == Set.of([0, 1, 2])
+}
+
+test "the sea gets the only thing that isn't a creature" {
+  things = facts_of(["dog", "cat", "horse", "Dad", "frog", "spoon"])
+  for seed in 0..seeds { expect plot(things, u32(seed)).events.has(:lost(:sank, 5)) }
+}
+
+test "any of the things may be saved from the tide, and any may be left" {
+  things = facts_of(["spoon", "fork", "knife", "key", "coin", "crown"])
+  trips = List.filled_by(seeds, seed => plot(things, u32(seed)))
+  for item in events.every_item() {
+    expect seeds / 5 < trips.count(trip => trip.events.has(:appeared(:carried, item))) < seeds / 2
   }
 }
