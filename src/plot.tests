@@ -30,33 +30,135 @@ test "if the gull gets the only food, we go hungry and remember it" {
   }
 }
 
-// Each of these scenes says that nothing could do any of its jobs.
-fn jobs_given_up(scene: Scene) -> List<Job> {
-  match scene {
-    :tent_stays_flat => [:prop_tent, :drape_tent]
-    :gull_stays => [:scare_gull]
-    :tent_blows_away => [:weigh_tent, :tie_tent]
-    :no_supper => [:be_supper]
-    :stumble => [:light_way]
-    :stays_cold => [:keep_warm]
-    :long_night => [:be_raft, :call_help, :signal_help]
+// Each of these events says that nothing could do any of its jobs.
+fn jobs_given_up(event: Event) -> List<Job> {
+  match event {
+    :scene(:tent_stays_flat) => [:prop_tent, :drape_tent]
+    :scene(:gull_stays) | :lost(:gull_ate, _) => [:scare_gull]
+    :scene(:tent_blows_away) | :lost(:snapped, _) => [:weigh_tent, :tie_tent]
+    :scene(:no_supper) => [:be_supper]
+    :scene(:stumble) | :lost(:sat_on, _) => [:light_way]
+    :scene(:soaked_in_tent) => [:catch_drips]
+    :scene(:stays_cold) => [:keep_warm]
+    :scene(:long_night) => [:be_raft, :call_help, :signal_help]
+    :scene(:drifted_ashore) => [:paddle]
     else => []
   }
 }
 
-test "we give up only if nothing at hand would do" (things: [Facts; item_count], seed: u32) {
-  var replay = Trip.new(things)
-  for event in plot(things, seed).events {
+// Whether a thing at hand suits the job. The pole can't also catch drips, or the raft paddle.
+fn could_do(trip: Trip, job: Job) -> Bool {
+  events.every_item().any(item => {
+    is_pole =
+      trip.events.has(:solved(:prop_tent, item)) or trip.events.has(:solved(:drape_tent, item))
+    is_raft = trip.events.has(:solved(:be_raft, item))
+    is_busy = (job == :catch_drips and is_pole) or (job == :paddle and is_raft)
+    trip.allows(:solved(job, item)) and not is_busy
+  })
+}
+
+fn has_fate(trip: Trip, fate: events.Fate) -> Bool {
+  events.every_item().any(item => trip.fate(item) == fate)
+}
+
+// Returns the jobs that were left undone.
+fn check_giving_up(trip: Trip) -> List<Job> {
+  var replay = Trip.new(trip.things), undone = List<Job>()
+  for event in trip.events {
+    var jobs = jobs_given_up(event)
+
+    // No scene marks these two, so we've given up if the story moves on. We hook one thing at most.
+    if event is :scene(scene) {
+      has_hooked = replay.events.any(earlier => earlier is :recovered(:hooked, _))
+      if scene != :tent_falls and has_fate(replay, :broken) { jobs.push(:glue) }
+      if scene == :stranded and has_fate(replay, :adrift) and not has_hooked { jobs.push(:hook) }
+    }
+
+    expect jobs.filter(job => could_do(replay, job)).is_empty()
     expect replay.offer(event)
-    :scene(scene) = event else continue
-    for job in jobs_given_up(scene) {
-      for item in 0..item_count { expect not replay.allows(:solved(job, item)) }
+    undone += jobs
+  }
+
+  undone
+}
+
+test "we give up only if nothing at hand would do" (things: [Facts; item_count], seed: u32) {
+  _ = check_giving_up(plot(things, seed))
+}
+
+test "every job is sometimes done, and sometimes rightly given up" {
+  trips = made_up_trips()
+  undone = trips.flat_map(trip => check_giving_up(trip))
+  for job in Job.all {
+    expect undone.has(job)
+    expect trips.any(trip => trip.events.any(event => event is :solved(done, _) and done == job))
+  }
+}
+
+test "the tent's pole isn't pulled out to catch the drips" {
+  things = facts_of(["umbrella", "brick", "sausage", "spoon", "sock", "bell"])
+  trips = List.filled_by(seeds, seed => plot(things, u32(seed)))
+  expect trips.any(trip => trip.has_scene(:soaked_in_tent))
+  expect not trips.any(trip => trip.events.has(:solved(:catch_drips, 0)))
+}
+
+// Returns the scene that poses the problem, if the event solves one or gives it up.
+fn problem_settled_by(event: Event) -> Scene? {
+  match event {
+    :solved(:prop_tent | :drape_tent, _) | :scene(:tent_stays_flat) => :pitching
+    :solved(:scare_gull, _) | :scene(:gull_stays) => :gull_arrives
+    :solved(:weigh_tent | :tie_tent, _) | :scene(:tent_blows_away) => :wind_rises
+    :lost(:snapped, _) => :wind_rises
+    :solved(:be_supper, _) | :scene(:no_supper) => :suppertime
+    :solved(:light_way, _) | :scene(:stumble) => :darkness
+    :solved(:catch_drips, _) | :scene(:soaked_in_tent) => :rain_on_tent
+    :solved(:keep_warm, _) | :scene(:stays_cold) => :shivering
+    :solved(:be_raft | :call_help | :signal_help, _) | :scene(:long_night) => :stranded
+    else => none
+  }
+}
+
+test "each problem is solved or given up before the next" {
+  for trip in made_up_trips() {
+    var open: Scene? = none
+    for event in trip.events {
+      if event is :scene(scene)
+          and scene is :pitching | :gull_arrives | :wind_rises | :suppertime | :darkness
+            | :rain_on_tent | :shivering | :stranded {
+        expect replace(edit open, scene) is none
+      }
+
+      if problem_settled_by(event) is some(problem) { expect open.take() == problem }
+    }
+
+    expect open is none
+  }
+}
+
+test "how we get ashore, and what the sea gives back, follow from what we did" {
+  for trip in made_up_trips() {
+    has_summoned = trip.events.any(event => event is :solved(:call_help | :signal_help, _))
+    has_sailed = trip.events.any(event => event is :solved(:be_raft, _))
+    has_paddled = trip.events.any(event => event is :solved(:paddle, _))
+    has_ridden = trip.events.any(
+      event => event is :solved(:be_raft, raft) and trip.things[raft].creature == :yes
+    )
+    expect trip.has_scene(:lifeboat) == has_summoned
+    expect trip.has_scene(:paddled_ashore) == has_paddled and (has_sailed or not has_paddled)
+    expect trip.has_scene(:ridden_ashore) == has_ridden
+    expect trip.has_scene(:drifted_ashore) == (has_sailed and not has_paddled and not has_ridden)
+    for event in trip.events {
+      match event {
+        :recovered(:picked_up, _) => expect has_summoned
+        :recovered(:washed_ashore, _) => expect has_sailed
+        :recovered(:low_tide, _) => expect trip.has_scene(:long_night)
+        else => {}
+      }
     }
   }
 }
 
-test "the tent is up only while its pole is in it" (things: [Facts; item_count], seed: u32) {
-  trip = plot(things, seed)
+fn check_tent(trip: Trip) {
   var pole: Item? = none
   for at, event in trip.events {
     match event {
@@ -69,6 +171,14 @@ test "the tent is up only while its pole is in it" (things: [Facts; item_count],
       else => expect event.item() != pole
     }
   }
+}
+
+test "the tent is up only while its pole is in it" (things: [Facts; item_count], seed: u32) {
+  check_tent(plot(things, seed))
+}
+
+test "the tent is up only while its pole is in it, on the made-up trips too" {
+  for trip in made_up_trips() { check_tent(trip) }
 }
 
 test "a trombone may hold up the tent, summon help or sink" {
