@@ -3,6 +3,7 @@
 # A passage may say only what its cue makes certain, since the thing in it could be anything.
 # A cue that ends in "creature" is used in place of the plain one for a person or an animal.
 # Every passage of a cue marked "Has" must keep those blanks, so that every word gets in the story.
+# Every passage needs a phrase in src/reader.tests, by which the tests tell what it says.
 
 # ---- Setting off
 

@@ -1,6 +1,7 @@
 import ./events { Cameo, Fate, Loss, Recovery, Scene, item_count }
 import ./facts { Facts }
-import ./packing { familiar_things, words_with }
+import ./packing { familiar_things, made_up_facts, words_with }
+import ./reader
 import ./things { Thing }
 
 // Nonsense words can't turn up in the script by chance.
@@ -40,15 +41,138 @@ test "the words of an event name its thing and no other" (known: [Facts; item_co
   }
 }
 
+// All that any passage about the thing could need.
+fn blanks_about(words: Words, item: Item) -> Blanks {
+  var rng = random.new(0)
+  var filled = blanks.for_story(words, edit rng)
+  blanks.add_thing(edit filled, words.things[item])
+  filled["survivors"] = "the oboe"
+  filled["doubled"] = "two oboes"
+  filled
+}
+
+test "every passage says what its cue means, and nothing else" {
+  filled = blanks_about(nonsense_words([Facts {}; item_count]), 0)
+  for cue, group in passages {
+    is_about_thing =
+      spelling.starts_with_any(cue, "solved tried missed appeared lost pieces recovered ended")
+    for passage in group {
+      readings = reader.read(passage.fill(filled), nonsense)
+      expect readings.map(reading => reading.meaning) == [cue]
+      if is_about_thing and cue != "lost launched" { expect readings[0].subject == 0 }
+    }
+  }
+}
+
+// What a story should say at one point, and of which thing.
+data Statement { meaning: Text, about: Item? = none }
+
+fn about(trip: Trip, item: Item, meaning: Str) -> Statement {
+  is_told_apart = trip.things[item].creature == :yes and reader.knows("{meaning} creature")
+  Statement { meaning: if is_told_apart { "{meaning} creature" } else { meaning }, about: item }
+}
+
+// The flaw that a reader is told of has to be true of the thing, and has to matter for the job.
+fn is_real_flaw(meaning: Str, thing: Facts, job: Job) -> Bool {
+  name = meaning.trim_prefix("flaw ").trim_suffix(" creature")
+  if name == "too_bendy" {
+    return thing.bends == :yes and job is :prop_tent | :drape_tent | :paddle
+  }
+
+  property = facts.Property.from_name(name) else return false
+  thing.get(property) == :no and (job.needs == property or job.also_needs == property)
+}
+
+fn statement_for(event: Event, so_far: Trip) -> Statement {
+  match event {
+    :scene(scene) => Statement { meaning: "scene {scene.name}" }
+    :solved(job, item) => about(so_far, item, "solved {job.name}")
+    :flopped(job, item) => about(so_far, item, "tried {job.name}")
+    :missed(_, item) => about(so_far, item, "missed {so_far.fate(item).name}")
+    :appeared(cameo, item) => about(so_far, item, "appeared {cameo.name}")
+    :lost(loss, item) => about(so_far, item, "lost {loss.name}")
+    :recovered(recovery, item) => about(so_far, item, "recovered {recovery.name}")
+    :pieces_saved(item) => about(so_far, item, "pieces saved")
+    :pieces_lost(item) => about(so_far, item, "pieces lost")
+  }
+}
+
+fn statements_at_home(trip: Trip) -> List<Statement> {
+  gone = every_item().filter(item => trip.fate(item) != :at_hand)
+  has_pieces = gone.any(item => trip.fate(item) == :broken)
+  home = if gone.size < item_count {
+    "home"
+  } else if has_pieces {
+    "home pieces"
+  } else {
+    "home empty"
+  }
+
+  var statements: List<Statement> = [Statement { meaning: home }]
+  statements += gone.map(item => about(trip, item, "ended {trip.fate(item).name}"))
+  for (scene, meaning) in [
+    (Scene.no_supper, "after hunger"),
+    (:stays_cold, "after cold"),
+    (:gull_stays, "after gull"),
+  ] {
+    if trip.has_scene(scene) { statements.push(Statement { meaning }) }
+  }
+
+  statements + [Statement { meaning: "moral" }, Statement { meaning: "next year" }]
+}
+
+// Reads the printed story against its plot, and returns the meanings that were found in it.
+fn check_telling(known: [Facts; item_count], seed: u32) -> List<Text> {
+  readings = reader.read(story_text(nonsense_words(known), seed), nonsense)
+  var unread = readings.reversed(), so_far = Trip.new(known)
+  expect_next(edit unread, Statement { meaning: "packing" })
+  expect_next(edit unread, Statement { meaning: "journey" })
+  for event in plot.plot(known, seed).events {
+    expect_next(edit unread, statement_for(event, so_far))
+    if event is :flopped(job, item) {
+      expect unread.pop() is some(flaw)
+        and flaw.subject == item
+        and is_real_flaw(flaw.meaning, known[item], job)
+    }
+
+    expect so_far.offer(event)
+  }
+
+  for statement in statements_at_home(so_far) { expect_next(edit unread, statement) }
+  expect unread.is_empty()
+  readings.map(reading => reading.meaning)
+}
+
+fn expect_next(edit unread: List<reader.Reading>, statement: Statement) {
+  reading = unread.pop() else panic("the story ends too soon")
+  expect reading.meaning == statement.meaning
+  if statement.about is some(item) { expect reading.subject == item }
+}
+
+test "a story reads as its plot, from start to end" (known: [Facts; item_count], seed: u32) {
+  _ = check_telling(known, seed)
+}
+
+test "everything that the script can say is read in some story, in its right place" {
+  var found = Set<Text>()
+  for seed in 0..600 { found.extend(check_telling(made_up_facts(seed), u32(seed))) }
+
+  // With so much that's too bulky to save, nothing whole may come home.
+  for last in ["plate", "car"] {
+    bulky = packing.facts_of(["egg", "piano", "fridge", "bike", "scooter", last])
+    for seed in 0..40 { found.extend(check_telling(bulky, u32(seed))) }
+  }
+
+  // The last line has another form for a thing with a name, which none of these is.
+  expect passages.keys().filter(cue => not found.has(cue)) == ["next year one"]
+}
+
 test "every passage is whole sentences, whatever thing is in it" {
   words = words_with(familiar_things(["oboe", "scissors", "teacher", "Dad", "sand", "moon"]))
-  var narrator = Narrator.new(words, Trip.new([Facts {}; item_count]), 0)
-  blanks.add_thing(edit narrator.blanks, words.things[each(0..item_count)])
-  narrator.blanks["survivors"] = "the oboe"
-  narrator.blanks["doubled"] = "two oboes"
+  filled = blanks_about(words, each(0..item_count))
   for _, group in passages {
     for passage in group {
-      text = passage.fill(narrator.blanks)
+      text = passage.fill(filled)
       expect ends_like_a_sentence(text)
       for sentence in text.split_text(". ") { expect sentence[0] is 'A'..='Z' | '"' }
     }
