@@ -35,12 +35,13 @@ const common_adjectives = """
   large huge nice sad mad strong weak bright dark sweet rude brave high low wide deep cute weird red
   """
 
-const irregular_comparatives = "good:better bad:worse far:further shy:shyer sly:slyer"
-const irregular_superlatives = "good:best bad:worst far:furthest shy:shyest sly:slyest"
+const irregular_comparatives = "good:better bad:worse well:better far:further shy:shyer sly:slyer"
+const irregular_superlatives = "good:best bad:worst well:best far:furthest shy:shyest sly:slyest"
 
 // These are short, but take "more" and "most".
 const never_take_endings = """
   fun real right wrong ill dead lost torn worn burnt bent stuck drunk broke chic beige prone main
+  royal loyal cruel neon cyan fluid dual stoic prior key male
   """
 
 // These are longer, but take an ending.

@@ -15,6 +15,10 @@ const comparisons = """
   quiet,quieter,quietest
   good,better,best
   bad,worse,worst
+  well,better,best
+  royal,more royal,most royal
+  neon,more neon,most neon
+  cyan,more cyan,most cyan
   fun,more fun,most fun
   fried,more fried,most fried
   bored,more bored,most bored

@@ -74,7 +74,8 @@ const doubling_endings = """
   admit commit omit permit submit transmit emit outwit acquit prefer refer defer confer infer
   transfer deter occur recur concur regret forget begin forbid upset reset offset equip embed
   kidnap catnap zigzag program format worship hiccup leapfrog flop hop drop step flip skip slap
-  chat sit run swim spin stop plug wrap zip strap trot sled pop knit cut dig plan spit
+  chat sit run swim spin stop plug wrap zip strap trot sled pop knit cut dig plan spit refit debug defrag
+  abhor demur handicap
   """
 
 // These end as one of those does, but don't double.
@@ -82,7 +83,8 @@ const not_doubling = "vomit visit revisit deposit transit"
 
 fn stem_before_vowel(word: Str) -> Text {
   if word.ends_with("ic") or word == "bivouac" { return "{word}k" }
-  is_stressed = syllable_count(word) == 1
+  root = word.strip_prefix("un") else word.strip_prefix("out") else word.trim_prefix("over")
+  is_stressed = syllable_count(root) == 1
     or (ends_with_any(word, doubling_endings) and not is_among(word, not_doubling))
 
   doubles = (ends_in_short_syllable(word) and (is_stressed or word.ends_with("l")))
@@ -93,7 +95,7 @@ fn stem_before_vowel(word: Str) -> Text {
 
 fn irregular_past(word: Str) -> Text? {
   if paired_with(word, irregular_pasts) is some(past) { return past }
-  for prefix in "un re over out under mis with fore baby sight sun".words() {
+  for prefix in "un re over out under mis with fore baby sight sun up proof way".words() {
     if word.strip_prefix(prefix) is some(root)
         and paired_with(root, irregular_pasts) is some(past) {
       return "{prefix}{past}"
@@ -105,22 +107,22 @@ fn irregular_past(word: Str) -> Text? {
 
 // "relay" is here only so that it isn't taken for re- and "lay".
 const irregular_pasts = """
-  arise:arose awake:awoke be:was bear:bore beat:beat become:became begin:began behold:beheld
-  bend:bent bet:bet bid:bid bind:bound bite:bit bleed:bled blow:blew break:broke breed:bred
-  bring:brought broadcast:broadcast build:built burst:burst buy:bought cast:cast catch:caught
-  choose:chose cling:clung come:came cost:cost creep:crept cut:cut deal:dealt dig:dug do:did
-  draw:drew drink:drank drive:drove eat:ate fall:fell feed:fed feel:felt fight:fought find:found
-  flee:fled fling:flung fly:flew forbid:forbade forget:forgot forgive:forgave forsake:forsook
-  freeze:froze get:got give:gave go:went grind:ground grow:grew hang:hung have:had hear:heard
-  hide:hid hit:hit hold:held hurt:hurt keep:kept kneel:knelt know:knew lay:laid lead:led leap:leapt
-  leave:left lend:lent let:let lie:lay light:lit lose:lost make:made mean:meant meet:met pay:paid
-  put:put quit:quit read:read relay:relayed rid:rid ride:rode ring:rang rise:rose run:ran say:said
-  see:saw seek:sought sell:sold send:sent set:set shake:shook shed:shed shine:shone shoot:shot
-  shrink:shrank shut:shut sing:sang sink:sank sit:sat slay:slew sleep:slept slide:slid sling:slung
-  slink:slunk slit:slit smite:smote speak:spoke speed:sped spend:spent spin:spun spit:spat
-  split:split spread:spread spring:sprang stand:stood steal:stole stick:stuck sting:stung
-  stink:stank stride:strode strike:struck string:strung strive:strove swear:swore sweep:swept
-  swim:swam swing:swung take:took teach:taught tear:tore tell:told think:thought throw:threw
-  thrust:thrust tread:trod upset:upset wake:woke wear:wore weave:wove weep:wept win:won wind:wound
-  wring:wrung write:wrote
+  arise:arose awake:awoke be:was bear:bore beat:beat become:became befall:befell begin:began
+  behold:beheld bend:bent bet:bet bid:bid bind:bound bite:bit bleed:bled blow:blew break:broke
+  breed:bred bring:brought broadcast:broadcast build:built burst:burst buy:bought cast:cast
+  catch:caught choose:chose cling:clung come:came cost:cost creep:crept cut:cut deal:dealt dig:dug
+  do:did draw:drew drink:drank drive:drove eat:ate fall:fell feed:fed feel:felt fight:fought
+  find:found flee:fled fling:flung fly:flew forbid:forbade forget:forgot forgive:forgave
+  forsake:forsook freeze:froze get:got give:gave go:went grind:ground grow:grew hang:hung have:had
+  hear:heard hide:hid hit:hit hold:held hurt:hurt keep:kept kneel:knelt know:knew lay:laid lead:led
+  leap:leapt leave:left lend:lent let:let lie:lay light:lit lose:lost make:made mean:meant meet:met
+  pay:paid partake:partook put:put quit:quit read:read relay:relayed rid:rid ride:rode ring:rang
+  rise:rose run:ran say:said see:saw seek:sought sell:sold send:sent set:set shake:shook shed:shed
+  shine:shone shoot:shot shrink:shrank shut:shut sing:sang sink:sank sit:sat slay:slew sleep:slept
+  slide:slid sling:slung slink:slunk slit:slit smite:smote speak:spoke speed:sped spend:spent
+  spin:spun spit:spat split:split spread:spread spring:sprang stand:stood steal:stole stick:stuck
+  sting:stung stink:stank stride:strode strike:struck string:strung strive:strove swear:swore
+  sweep:swept swim:swam swing:swung take:took teach:taught tear:tore tell:told think:thought
+  throw:threw thrust:thrust tread:trod upset:upset wake:woke wear:wore weave:wove weep:wept win:won
+  wind:wound wring:wrung write:wrote
   """

@@ -30,6 +30,14 @@ const conjugations = """
   forget,forgets,forgot,forgetting
   overeat,overeats,overate,overeating
   outrun,outruns,outran,outrunning
+  unpin,unpins,unpinned,unpinning
+  overlap,overlaps,overlapped,overlapping
+  outbid,outbids,outbid,outbidding
+  uncover,uncovers,uncovered,uncovering
+  debug,debugs,debugged,debugging
+  reckon,reckons,reckoned,reckoning
+  proofread,proofreads,proofread,proofreading
+  uphold,upholds,upheld,upholding
   relay,relays,relayed,relaying
   throw up,throws up,threw up,throwing up
   do a dance,does a dance,did a dance,doing a dance
