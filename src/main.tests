@@ -3,6 +3,7 @@ import server/scenarios {
   CommandResult, becomes_true, check_all_or_nothing, check_concurrent, read_file, run_command,
   start_command, write_file,
 }
+import ./word_forms { comparisons, conjugations }
 
 const usual_file = "home/.local/share/trombone/things.json"
 
@@ -45,6 +46,51 @@ test "familiar words need no questions, and all appear in the story" with scenar
 
     expect play_with("trombone,{other_words}") == result
   })
+}
+
+// Each word is a list of its forms, with the plain one first.
+fn story_with_words(verbs: [List<Text>], adjectives: [List<Text>], number: Int) -> Text {
+  replies = "trombone,{adjectives[0][0]},bucket,{verbs[0][0]},geese,{adjectives[1][0]},"
+    + "egg,{verbs[1][0]},sand,{adjectives[2][0]},Grandma,{verbs[2][0]}"
+  story_in(run_command("--story {number}", input: as_input(replies)))
+}
+
+fn verb_forms(line: Str) -> List<Text> { line.split(',').map(form => Text(form)) }
+
+fn adjective_forms(line: Str) -> List<Text> {
+  forms = verb_forms(line)
+  (_, some(plain)) = forms[0].cut(' ') else panic("the first form has an article")
+  [Text(plain), forms[0], forms[1], forms[2]]
+}
+
+// A real word such as "went" may be in the script already. So each story is compared with the same
+// story in nonsense words, which shows exactly where each form belongs.
+test "every listed verb and adjective is right in every place in a story" with scenarios {
+  stand_in_verbs =
+    ["blick", "florp", "grunk"].map(verb => verb_forms("{verb},{verb}s,{verb}ed,{verb}ing"))
+  stand_in_adjectives =
+    ["zant", "yolm", "thosk"].map(word => adjective_forms("a {word},{word}er,{word}est"))
+  verb_lines = conjugations.lines()
+  adjective_lines = comparisons.lines()
+  on_machine(
+    () => for turn in 0..max(verb_lines.size, adjective_lines.size) {
+      verbs = List.filled_by(3, place => verb_forms(verb_lines[(turn + place) % verb_lines.size]))
+      adjectives = List.filled_by(
+        3,
+        place => adjective_forms(adjective_lines[(turn + place) % adjective_lines.size]),
+      )
+      var expected = story_with_words(stand_in_verbs, stand_in_adjectives, turn)
+      for at, forms in verbs + adjectives {
+        stand_in = (stand_in_verbs + stand_in_adjectives)[at]
+        expect expected.contains(stand_in[0])
+
+        // The plain form goes last, since it's part of the others.
+        for form in reverse 0..4 { expected = expected.replace(stand_in[form], forms[form]) }
+      }
+
+      expect story_with_words(verbs, adjectives, turn) == expected
+    }
+  )
 }
 
 test "the answers about an unfamiliar thing decide what it can do" with scenarios {

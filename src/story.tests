@@ -2,6 +2,7 @@ import ./events { Cameo, Fate, Loss, Recovery, Scene, item_count }
 import ./facts { Facts }
 import ./packing { familiar_things, made_up_facts, words_with }
 import ./reader
+import ./replies
 import ./things { Thing }
 
 // Nonsense words can't turn up in the script by chance.
@@ -24,6 +25,51 @@ test "every word is in the story, with its article or ending" (
   expect text.contains("a zorp, an ibbet, a quangle, a flumph, an oggin and a snerd.")
   for form in ["swam", "yodelling", "biggest", "an honest", "cries", "smellier"] {
     expect text.contains(form)
+  }
+}
+
+// Every story has these cues, so no choice of passages can leave a word out.
+test "each word has a cue whose passages all use it" {
+  (cue, needed) = each(
+    ("packing", `{everything}`),
+    ("packing", `the {adj1-est} `),
+    ("journey", `{verb1-ed}`),
+    ("scene tide_comes_in", `{a-adj2} wave`),
+    ("scene on_the_rock", `{verb2-ing}`),
+    ("moral", `{adj3-er}`),
+    ("moral", `{verb3-s}`),
+  )
+
+  expect passages.get(cue) is some(group) and group.all(passage => passage.text.contains(needed))
+}
+
+// A fixed "a" would be wrong for half of the words that might follow it.
+test "no passage puts an article of its own before a word that brings one" {
+  for _, group in passages {
+    for passage in group {
+      text = " {passage.text.lower_ascii()}"
+      expect not [` a {`, ` an {`, ` the {the}`, ` the {a-`].any(slip => text.contains(slip))
+    }
+  }
+}
+
+const familiar_list: Str = embed "familiar.txt"
+
+test "every familiar noun is packed as the list words it" {
+  phrases = familiar_list.lines()
+    .filter(line => not line.is_blank() and not line.starts_with("#"))
+    .flat_map(
+      line => line.cut(':').0.split(',').map(phrase => phrase.trim().replace("several ", "some "))
+    )
+  expect phrases.size == things.familiar.size
+  for first in 0..phrases.size by item_count {
+    packed = one_per_item(item => phrases[(first + item) % phrases.size])
+    found = one_per_item(item => {
+      things.look_up(replies.noun(packed[item]).word, [])?.as_given else panic("it's on the list")
+    })
+
+    expect story_text(words_with(found), u32(first))
+      .contains(" {packed[..5].join(", ")} and {packed[5]}.")
   }
 }
 

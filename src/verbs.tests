@@ -1,49 +1,4 @@
-const conjugations = """
-  jump,jumps,jumped,jumping
-  dance,dances,danced,dancing
-  hop,hops,hopped,hopping
-  yap,yaps,yapped,yapping
-  squat,squats,squatted,squatting
-  gallop,gallops,galloped,galloping
-  vomit,vomits,vomited,vomiting
-  visit,visits,visited,visiting
-  admit,admits,admitted,admitting
-  zigzag,zigzags,zigzagged,zigzagging
-  yodel,yodels,yodelled,yodelling
-  squeal,squeals,squealed,squealing
-  panic,panics,panicked,panicking
-  cry,cries,cried,crying
-  play,plays,played,playing
-  fix,fixes,fixed,fixing
-  chew,chews,chewed,chewing
-  tie,ties,tied,tying
-  boogie,boogies,boogied,boogieing
-  tiptoe,tiptoes,tiptoed,tiptoeing
-  argue,argues,argued,arguing
-  ski,skis,skied,skiing
-  moo,moos,mooed,mooing
-  go,goes,went,going
-  be,is,was,being
-  swim,swims,swam,swimming
-  sing,sings,sang,singing
-  singe,singes,singed,singeing
-  forget,forgets,forgot,forgetting
-  overeat,overeats,overate,overeating
-  outrun,outruns,outran,outrunning
-  unpin,unpins,unpinned,unpinning
-  overlap,overlaps,overlapped,overlapping
-  outbid,outbids,outbid,outbidding
-  uncover,uncovers,uncovered,uncovering
-  debug,debugs,debugged,debugging
-  reckon,reckons,reckoned,reckoning
-  proofread,proofreads,proofread,proofreading
-  uphold,upholds,upheld,upholding
-  relay,relays,relayed,relaying
-  throw up,throws up,threw up,throwing up
-  do a dance,does a dance,did a dance,doing a dance
-  tap dance,tap dances,tap danced,tap dancing
-  belly-flop,belly-flops,belly-flopped,belly-flopping
-  """
+import ./word_forms { conjugations }
 
 test "verbs take the right endings" {
   for line in conjugations.lines() {

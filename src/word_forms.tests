@@ -1,0 +1,82 @@
+// Words with their articles and endings, written out by hand.
+
+pub const conjugations = """
+  jump,jumps,jumped,jumping
+  dance,dances,danced,dancing
+  hop,hops,hopped,hopping
+  yap,yaps,yapped,yapping
+  squat,squats,squatted,squatting
+  gallop,gallops,galloped,galloping
+  vomit,vomits,vomited,vomiting
+  visit,visits,visited,visiting
+  admit,admits,admitted,admitting
+  zigzag,zigzags,zigzagged,zigzagging
+  yodel,yodels,yodelled,yodelling
+  squeal,squeals,squealed,squealing
+  panic,panics,panicked,panicking
+  cry,cries,cried,crying
+  play,plays,played,playing
+  fix,fixes,fixed,fixing
+  chew,chews,chewed,chewing
+  tie,ties,tied,tying
+  boogie,boogies,boogied,boogieing
+  tiptoe,tiptoes,tiptoed,tiptoeing
+  argue,argues,argued,arguing
+  ski,skis,skied,skiing
+  moo,moos,mooed,mooing
+  go,goes,went,going
+  be,is,was,being
+  swim,swims,swam,swimming
+  sing,sings,sang,singing
+  singe,singes,singed,singeing
+  forget,forgets,forgot,forgetting
+  overeat,overeats,overate,overeating
+  outrun,outruns,outran,outrunning
+  unpin,unpins,unpinned,unpinning
+  overlap,overlaps,overlapped,overlapping
+  outbid,outbids,outbid,outbidding
+  uncover,uncovers,uncovered,uncovering
+  debug,debugs,debugged,debugging
+  reckon,reckons,reckoned,reckoning
+  proofread,proofreads,proofread,proofreading
+  uphold,upholds,upheld,upholding
+  relay,relays,relayed,relaying
+  throw up,throws up,threw up,throwing up
+  do a dance,does a dance,did a dance,doing a dance
+  tap dance,tap dances,tap danced,tap dancing
+  belly-flop,belly-flops,belly-flopped,belly-flopping
+  """
+
+pub const comparisons = """
+  a tall,taller,tallest
+  a big,bigger,biggest
+  a red,redder,reddest
+  a green,greener,greenest
+  a slow,slower,slowest
+  a blue,bluer,bluest
+  a huge,huger,hugest
+  a dry,drier,driest
+  a grey,greyer,greyest
+  a smelly,smellier,smelliest
+  a gooey,gooier,gooiest
+  an unhappy,unhappier,unhappiest
+  a gentle,gentler,gentlest
+  a quiet,quieter,quietest
+  a good,better,best
+  a bad,worse,worst
+  a well,better,best
+  a royal,more royal,most royal
+  a neon,more neon,most neon
+  a cyan,more cyan,most cyan
+  a fun,more fun,most fun
+  a fried,more fried,most fried
+  a bored,more bored,most bored
+  a flying,more flying,most flying
+  a giant,more giant,most giant
+  a purple,more purple,most purple
+  a bitter,more bitter,most bitter
+  an honest,more honest,most honest
+  an ordinary,more ordinary,most ordinary
+  a one-eyed,more one-eyed,most one-eyed
+  a French,more French,most French
+  """
