@@ -23,7 +23,8 @@
 - A thing is asked about once, as soon as it's given, and saved at once. "Not sure" is remembered too.
 - What a family has taught comes before the game's own list. Case doesn't matter, and a plural has
   the facts of its singular.
-- The same thing can't be packed twice, even as its plural.
+- The same thing can't be packed twice, even as its plural. A plural that's on the game's own list,
+  such as "glasses", is a thing in its own right.
 - An article, "my" or a count before a noun is dropped, since the story supplies its own.
 - A verb or adjective that seems to have an ending already is asked for again, and kept if it's
   typed a second time.

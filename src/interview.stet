@@ -73,30 +73,34 @@ fn ask_for_adjective(number: Int, idea: Str) -> Adjective {
   replies.adjective(word)
 }
 
-type Packing { known: List<Thing>, packed_keys: Set<Text> = Set() }
+type Packing { known: List<Thing>, packed: List<Noun> = [] }
 
 // Two of one thing would make it look as though a lost one had come back.
 fn Packing.ask_for_thing(edit self, number: Int, idea: Str, on_learned: fn(Thing)) -> Thing {
   prompt(number, "A noun", idea)
   loop {
-    guess = replies.noun(read_word())
-    found = things.look_up(guess.word, @known) else {
-      Console.print("That's a new one on me!")
-      thing = ask_about(guess)
-      on_learned(thing)
-      @known.push(thing)
-      @packed_keys.add(thing.key())
-      return thing
+    if @identify(replies.noun(read_word()), on_learned) is some(found)
+        and not @has(found.entry.noun) {
+      @packed.push(found.entry.noun)
+      return found.as_given
     }
 
-    if @packed_keys.has(found.entry.key()) {
-      Console.print("We've had that one. Give me a different noun:")
-      continue
-    }
-
-    @packed_keys.add(found.entry.key())
-    return found.as_given
+    Console.print("We've had that one. Give me a different noun:")
   }
+}
+
+fn Packing.has(self, noun: Noun) -> Bool { @packed.any(other => things.is_same_thing(noun, other)) }
+
+// Looks the thing up, or else asks about it. Returns none if it's plainly packed already, so that
+// no questions are wasted on it.
+fn Packing.identify(edit self, guess: Noun, on_learned: fn(Thing)) -> things.Found? {
+  if things.look_up(guess.word, @known) is some(found) { return found }
+  if @has(guess) { return none }
+  Console.print("That's a new one on me!")
+  thing = ask_about(guess)
+  on_learned(thing)
+  @known.push(thing)
+  things.Found { entry: thing, as_given: thing }
 }
 
 // Asks six questions, or five about a creature.

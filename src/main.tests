@@ -125,6 +125,39 @@ test "a slip is asked about again" with scenarios {
   })
 }
 
+const last_words = "swim,geese,honest,egg,yodel,sand,smelly,Grandma,cry"
+
+test "a new thing can't be packed twice, as its plural and then its singular" with scenarios {
+  on_machine(() => {
+    result = play_with("zorps,3,n,y,n,n,1,big,zorp,bucket,{last_words}")
+    expect question_count(result) == 6 and result.stdout.count("We've had that one") == 1
+    expect result.stdout.contains("Do the zorps float?")
+    expect story_in(result).contains("some zorps, a bucket, some geese")
+
+    // Both may have been taught, in different games.
+    expect run_command("--teach zorp", input: as_input(about_zorp)).exit_code == 0
+    for twice in ["zorp,big,zorps", "zorps,big,zorp"] {
+      expect story_in(play_with("{twice},bucket,{last_words}")).contains(", a bucket, some geese")
+    }
+  })
+}
+
+test "a thing is refused if its corrected plural was packed" with scenarios {
+  on_machine(() => {
+    input = as_input("zorpen,3,n,y,n,n,1,big,zorp")
+      + "a zorp, two zorpen\n"
+      + as_input("n,y,n,n,1,bucket,{last_words}")
+    expect story_in(run_command("--story 1", input)).contains("some zorpen, a bucket, some geese")
+  })
+}
+
+test "glasses aren't the same thing as a glass" with scenarios {
+  on_machine(() => {
+    text = story_in(play_with("glasses,big,glass,{about_zorp},{last_words}"))
+    expect text.contains("some glasses, a glass, some geese")
+  })
+}
+
 test "a word that only seems to have an ending can be insisted on" with scenarios {
   on_machine(() => {
     replies = "trombone,{other_words}".replace("swim", "kerching,kerching")

@@ -10,6 +10,17 @@ pub fn key_of(word: Str) -> Text { unicode.name_key(word) }
 
 pub fn Thing.key(self) -> Text { key_of(@noun.word) }
 
+// A family may teach "zorps" before "zorp", so one thing can have two entries.
+pub fn is_same_thing(one: Noun, other: Noun) -> Bool {
+  key_of(one.word) == key_of(other.word) or is_plural_of(one, other) or is_plural_of(other, one)
+}
+
+// A word on the game's own list, such as "glasses", is a thing in its own right.
+fn is_plural_of(several: Noun, one: Noun) -> Bool {
+  key = key_of(several.word)
+  one.form is :countable(_, plural) and key_of(plural) == key and find_word(key, familiar) is none
+}
+
 // `entry` is the thing as it's stored. `as_given` differs from it if the word was its plural.
 pub data Found { entry: Thing, as_given: Thing }
 
