@@ -3,6 +3,9 @@ import server/scenarios {
   CommandResult, becomes_true, check_all_or_nothing, check_concurrent, read_file, run_command,
   start_command, write_file,
 }
+import ./facts { Answer, Facts, Property }
+import ./nouns
+import ./packing
 import ./word_forms { comparisons, conjugations }
 
 const usual_file = "home/.local/share/trombone/things.json"
@@ -106,6 +109,65 @@ test "the answers about an unfamiliar thing decide what it can do" with scenario
   })
 }
 
+// The words by which a family knows what's being asked.
+table asked_as(property: Property) -> Str {
+  :creature  => "Is the zorp a person or an animal?"
+  :floats    => "Does the zorp float"
+  :bends     => "Does the zorp bend"
+  :edible    => "Can you eat the zorp?"
+  :long      => "as long as an umbrella"
+  :big       => "big enough to ride on"
+  :heavy     => "as heavy as a brick"
+  :loud      => "a loud noise"
+  :shiny     => "gives light"
+  :hollow    => "hold water"
+  :soft      => "cuddle"
+  :sticky    => "glue"
+  :breakable => "break if you sat"
+}
+
+// Answers the questions as they're worded and numbered on the screen.
+fn replies_to(screen: Str, zorp: Facts) -> Text {
+  var typed = "1", picked = ""
+  for line in screen.lines() {
+    property = Property.all.first_where(each => line.contains(asked_as(each))) else continue
+    answer = zorp.get(property)
+    if line.contains("(y, n") {
+      if property == :edible and zorp.creature == :yes { continue }
+      typed.add(match answer {
+        :yes => ",y"
+        :no => ",n"
+        :unsure => ",?"
+      })
+    } else if answer != :no {
+      picked.add(" {line.trim().cut(' ').0}{if answer == :unsure { "?" } else { "" }}")
+    }
+  }
+
+  "{typed},{picked}"
+}
+
+test "each answer is kept as the fact that was asked about, and decides every later story" (
+  zorp: Facts,
+) with scenarios {
+  facts = if zorp.creature == :yes { Facts { ..zorp, edible: :no } } else { zorp }
+  var packed = packing.familiar_things(["pen", "pen", "sock", "comb", "leaf", "book"])
+  packed[0] = Thing { noun: nouns.countable("zorp"), facts }
+  expected = story.tell(packing.words_with(packed), 1).lines().join("\n")
+  rest = "big,pen,swim,sock,honest,comb,yodel,leaf,smelly,book,cry"
+  on_machine(() => {
+    screen = run_command("--teach zorp --memory other.json", input: as_input(about_zorp)).stdout
+    expect play_with("zorp,{replies_to(screen, zorp)},{rest}").stdout.contains(expected)
+    saved = json.decode<SavedMemory>(read_file(usual_file) else "")
+    expect saved.things == [packed[0]]
+    expect play_with("zorp,{rest}").stdout.contains(expected)
+  })
+}
+
+data SavedMemory { things: List<Thing> }
+
+SavedMemory is json.Json
+
 test "nobody is asked whether a creature can be eaten" with scenarios {
   on_machine(() => {
     result = play_with("Elvis,,y,y,y,4,{other_words}")
@@ -203,6 +265,15 @@ test "answers are remembered for later games, even doubts and corrections" with 
     expect question_count(plural) == 0 and story_in(plural).contains("some zorpen")
 
     expect question_count(play_with("zorp,{about_zorp},{other_words}", "--memory other.json")) == 6
+  })
+}
+
+// Turkish has an ı as well as an i, and the capital of both is I in the game.
+test "a thing is remembered even if it was given a capital" with scenarios {
+  word = each("zorp", "élan", "ırmak")
+  on_machine(() => {
+    expect question_count(play_with("{word},4,n,y,n,n,1,{other_words}")) == 6
+    expect play_with("{word},{other_words}").exit_code == 0
   })
 }
 

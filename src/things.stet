@@ -5,8 +5,9 @@ import ./nouns { Noun }
 
 pub data Thing { noun: Noun, facts: Facts }
 
-// Two spellings are the same word if they have the same key.
-pub fn key_of(word: Str) -> Text { unicode.name_key(word) }
+// Two spellings are the same word if they have the same key. A name is saved with a capital, and
+// the capital of a Turkish ı is I, so that has to count as an i.
+pub fn key_of(word: Str) -> Text { unicode.name_key(word).replace("ı", "i") }
 
 pub fn Thing.key(self) -> Text { key_of(@noun.word) }
 
