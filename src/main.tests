@@ -6,6 +6,8 @@ import server/scenarios {
 import ./facts { Answer, Facts, Property }
 import ./nouns
 import ./packing
+import ./reader
+import ./spelling
 import ./word_forms { comparisons, conjugations }
 
 const usual_file = "home/.local/share/trombone/things.json"
@@ -238,6 +240,25 @@ test "each prompt comes before its reply, and the story only after the last" wit
     }
 
     expect game.wait_for_exit(1s) == 0 and game.terminal_output().contains("THE END")
+  })
+}
+
+test "a game that stops at any question has shown nothing of the story" with scenarios {
+  replies =
+    "?!,zorp,9,1,what,n,y,n,n,10,1 4,bigger,big,zorps,bucket,swam,{last_words}".split(',').list()
+  spoilers = "tent tide camp beach sea trip pack supper gull rock"
+  on_machine(() => {
+    expect play_with(replies.join(",")).stdout.contains("THE END")
+    for count in 1..replies.size {
+      input = as_input(replies[..count].join(","))
+      first = run_command("--story 1 --memory first{count}.json", input)
+      expect first.exit_code == 1
+      expect run_command("--story 2 --memory second{count}.json", input) == first
+      expect reader.read(first.stdout, []).is_empty()
+      expect not first.stdout.lower_ascii()
+        .words()
+        .any(word => spelling.starts_with_any(word, spoilers))
+    }
   })
 }
 
