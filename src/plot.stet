@@ -1,7 +1,9 @@
 // Plots a trip. This code only proposes events, and the Trip decides which of them can happen.
 import random
+import ./consequences { all_earned, gains_nothing, is_earned, is_pole, is_raft, nothing_would_do }
 import ./events { Event, Item, Loss, Scene, item_count }
 import ./facts { Facts }
+import ./fairness
 import ./jobs { Job }
 import ./trip { Trip }
 
@@ -11,6 +13,9 @@ part plot_camp, plot_tide
 pub fn plot(things: [Facts; item_count], seed: u32) -> Trip {
   // The plot is judged by the facts that it was given.
   claim result.things == things
+
+  // We give up on a job only if nothing at hand would do it.
+  claim all_earned(result)
 
   var plotter = Plotter { trip: Trip.new(things), rng: random.new(seed) }
   plotter.camp()
@@ -26,12 +31,37 @@ type Plotter {
   pole: Item? = none,  // What's holding up the tent, if it's up.
   raft: Item? = none,  // What we're sitting on, once we've put to sea.
 }
+  claim all_earned(@trip)
+  claim if @pole is some(item) { is_pole(@trip.events, item) }
+  claim if @raft is some(item) { is_raft(@trip.events, item) }
 
-fn Plotter.scene(edit self, scene: Scene) { _ = @trip.offer(:scene(scene)) }
+// Every event goes through here, so each caller has to show that its event is earned.
+fn Plotter.offer(edit self, event: Event) -> Bool {
+  proved require is_earned(@trip.things, @trip.events, event)
+  claim result == fairness.is_fair(old @trip.things, old @trip.events, event)
+  claim @trip.events == if result { old @trip.events + [event] } else { old @trip.events }
+  claim @trip.things == old @trip.things
+  claim event is :recovered(_, _) or gains_nothing(old @trip.events, @trip.events)
+
+  @trip.offer(event)
+}
+
+fn Plotter.scene(edit self, scene: Scene) {
+  proved require is_earned(@trip.things, @trip.events, :scene(scene))
+
+  _ = @offer(:scene(scene))
+}
 
 // Every thing but the raft, with those that have had the least to do first, and the tent's pole
 // last.
 fn Plotter.candidates(edit self) -> List<Item> {
+  claim every item in 0..item_count { item == @raft or result.has(item) }
+  claim every at in 0..result.size {
+    if result[at] == @pole {
+      every later in at..result.size { result[later] == @pole }
+    }
+  }
+
   var items = events.every_item().filter(item => item != @raft)
   @rng.shuffle(edit items)
   items.sorted_by(item => (item == @pole, @parts_played(item)))
@@ -44,6 +74,11 @@ fn Plotter.parts_played(self, item: Item) -> Int {
 // Faces a problem that any of the jobs would solve, often with a false start. Returns what solved
 // it, or none if nothing at hand can.
 fn Plotter.attempt(edit self, jobs: [Job]) -> (Job, Item)? {
+  claim if result is some((job, item)) { jobs.has(job) and @trip.events.has(:solved(job, item)) }
+  claim if result is none {
+    every job in jobs { nothing_would_do(@trip.things, @trip.events, job) }
+  }
+
   solution = @find_solution(jobs)
   if solution is none or @rng.chance(0.4) { @flop(jobs) }
   (job, item) = solution else {
@@ -56,7 +91,23 @@ fn Plotter.attempt(edit self, jobs: [Job]) -> (Job, Item)? {
 }
 
 fn Plotter.find_solution(edit self, jobs: [Job]) -> (Job, Item)? {
-  for item in @candidates() {
+  claim if result is some((job, _)) { jobs.has(job) }
+  claim if result is none {
+    every job in jobs { nothing_would_do(@trip.things, @trip.events, job) }
+  }
+
+  claim if jobs.has(:catch_drips) and result is some((_, item)) and item == @pole {
+    nothing_would_do(@trip.things, @trip.events, :catch_drips)
+  }
+
+  items = @candidates()
+  for at, item in items {
+    invariant every tried in items[..at] {
+      every job in jobs {
+        not fairness.is_fair(@trip.things, @trip.events, :solved(job, tried))
+      }
+    }
+
     suited = jobs.filter(job => @trip.allows(:solved(job, item)))
     if @rng.choice(suited) is some(job) { return (job, item) }
   }
@@ -67,21 +118,23 @@ fn Plotter.find_solution(edit self, jobs: [Job]) -> (Job, Item)? {
 // The pole can weigh the tent down from where it is, but any other job costs us the tent.
 fn Plotter.employ(edit self, job: Job, item: Item) {
   if job != :weigh_tent { @pull_from_tent(item) }
-  if not @trip.offer(:solved(job, item)) { panic("the thing was at hand and suited the job") }
+  if not @offer(:solved(job, item)) { panic("the thing was at hand and suited the job") }
 }
 
 fn Plotter.pull_from_tent(edit self, item: Item) {
-  if item == @pole and @trip.offer(:appeared(:pulled_from_tent, item)) { @pole = none }
+  if item == @pole and @offer(:appeared(:pulled_from_tent, item)) { @pole = none }
 }
 
 // Tries something that's no good for any of the jobs. No thing flops twice.
 fn Plotter.flop(edit self, jobs: [Job]) {
+  claim gains_nothing(old @trip.events, @trip.events)
+
   job = @rng.choice(jobs) else return
   for item in @candidates() {
     has_flopped = @trip.events.any(event => event is :flopped(_, _) and event.item() == item)
     is_useful = jobs.any(other => other.suits(@trip.things[item]))
     if item == @pole or has_flopped or is_useful { continue }
-    if not @trip.offer(:flopped(job, item)) { continue }
+    if not @offer(:flopped(job, item)) { continue }
 
     // A raft that doesn't float is a costly mistake.
     if job == :be_raft { _ = @lose(:launched, item) }
@@ -91,16 +144,21 @@ fn Plotter.flop(edit self, jobs: [Job]) {
 
 // Remembers a thing that would have done one of the jobs, if it weren't gone.
 fn Plotter.regret(edit self, jobs: [Job]) {
+  claim gains_nothing(old @trip.events, @trip.events)
+
   for item in @candidates() {
     for job in jobs {
-      if @trip.offer(:missed(job, item)) { return }
+      if @offer(:missed(job, item)) { return }
     }
   }
 }
 
 // Returns whether the loss could befall the thing. If that was the pole, the tent goes too.
 fn Plotter.lose(edit self, loss: Loss, item: Item) -> Bool {
-  if not @trip.offer(:lost(loss, item)) { return false }
+  proved require is_earned(@trip.things, @trip.events, :lost(loss, item))
+  claim gains_nothing(old @trip.events, @trip.events)
+
+  if not @offer(:lost(loss, item)) { return false }
   if item == @pole {
     @pole = none
     @scene(:tent_falls)

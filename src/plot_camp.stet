@@ -56,7 +56,7 @@ fn Plotter.darkness(edit self) {
 fn Plotter.mend(edit self, broken: Item) {
   (job, glue) = @find_solution([:glue]) else return @regret([:glue])
   @employ(job, glue)
-  _ = @trip.offer(:recovered(:glued, broken))
+  _ = @offer(:recovered(:glued, broken))
 }
 
 fn Plotter.rain(edit self) {

@@ -18,7 +18,7 @@ fn Plotter.tide(edit self) {
   carried = portable.first_items(min(armfuls, max(objects.size - 1, 0)))
   for item in carried {
     @pull_from_tent(item)
-    _ = @trip.offer(:appeared(:carried, item)) or @trip.offer(:pieces_saved(item))
+    _ = @offer(:appeared(:carried, item)) or @offer(:pieces_saved(item))
   }
 
   @scene(:tide_takes_camp)
@@ -27,7 +27,7 @@ fn Plotter.tide(edit self) {
     _ = @lose(:floated_off, item)
       or @lose(:sank, item)
       or @lose(:swept_off, item)
-      or @trip.offer(:pieces_lost(item))
+      or @offer(:pieces_lost(item))
   }
 }
 
@@ -38,7 +38,7 @@ fn is_portable(thing: Facts) -> Bool {
 
 fn Plotter.leave_on_foot(edit self, creature: Item) {
   @pull_from_tent(creature)
-  _ = @trip.offer(:appeared(:swam, creature)) or @trip.offer(:appeared(:climbed, creature))
+  _ = @offer(:appeared(:swam, creature)) or @offer(:appeared(:climbed, creature))
 }
 
 fn Plotter.wait_on_rock(edit self) {
@@ -53,7 +53,7 @@ fn Plotter.wait_on_rock(edit self) {
   // One thing that has had no part, and won't get us home, has a moment of its own.
   for item in @candidates() {
     is_idle = @parts_played(item) == 0 and not escapes.any(job => job.suits(@trip.things[item]))
-    if is_idle and @trip.offer(:appeared(:idled, item)) { break }
+    if is_idle and @offer(:appeared(:idled, item)) { break }
   }
 }
 
@@ -62,7 +62,7 @@ fn Plotter.fish_something_out(edit self) {
   wanted = @rng.choice(adrift) else return
   (job, hook) = @find_solution([:hook]) else return
   @employ(job, hook)
-  _ = @trip.offer(:recovered(:hooked, wanted))
+  _ = @offer(:recovered(:hooked, wanted))
 }
 
 fn Plotter.escape(edit self) {
@@ -81,6 +81,8 @@ fn Plotter.escape(edit self) {
 }
 
 fn Plotter.put_to_sea(edit self, raft: Item) {
+  proved require is_raft(@trip.events, raft)
+
   @raft = raft
   if @trip.things[raft].has(:creature) {
     @scene(:ridden_ashore)
@@ -97,6 +99,6 @@ fn Plotter.put_to_sea(edit self, raft: Item) {
 fn Plotter.recover_one(edit self, recovery: events.Recovery) {
   if @rng.chance(0.3) { return }
   for item in @candidates() {
-    if @trip.offer(:recovered(recovery, item)) { return }
+    if @offer(:recovered(recovery, item)) { return }
   }
 }
