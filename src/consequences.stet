@@ -1,6 +1,6 @@
-// What a plot owes the family, beyond being fair: a thing that could help isn't overlooked. The
-// plotter is proved to keep to this, and none of it runs.
-import ./events { Event, item_count }
+// What a plot owes the family, beyond being fair: a thing that could help isn't overlooked, and the
+// tide overlooks nothing either. The plotter is proved to keep to this, and none of it runs.
+import ./events { Event, Item, item_count }
 import ./facts { Facts }
 import ./fairness { fate_after }
 import ./jobs { Job, is_up_to }
@@ -45,9 +45,44 @@ pub spec fn gives_up(event: Event, job: Job) -> Bool {
   }
 }
 
+// Whether the event gets the thing, or its pieces, out of the tide's way.
+pub spec fn saves(event: Event, item: Int) -> Bool {
+  event is :appeared(:carried | :climbed | :swam, which) | :pieces_saved(which) and which == item
+}
+
+// Whether the thing is still ours, whole or in pieces.
+pub spec fn is_ours(events: [Event], item: Int) -> Bool {
+  fate_after(events, item) is :at_hand | :broken
+}
+
+pub spec fn is_left_in_camp(events: [Event], item: Int) -> Bool {
+  is_ours(events, item) and not any event in events { saves(event, item) }
+}
+
+pub spec fn is_carrying(event: Event) -> Bool { event is :appeared(:carried, _) | :pieces_saved(_) }
+
+// How many things we've carried since the tide came in.
+pub spec fn carried_count(events: [Event]) -> Int {
+  last = events.last() else return 0
+  if last == :scene(:tide_comes_in) { return 0 }
+  carried_count(events[..events.size - 1]) + if is_carrying(last) { 1 } else { 0 }
+}
+
+pub spec fn keeps_to_the_tide(things: [Facts; item_count], before: [Event], event: Event) -> Bool {
+  match event {
+    :appeared(:carried, item) | :pieces_saved(item) => {
+      thing = things[item]
+      carried_count(before) < 2
+        and (thing.floats == :yes or thing.big != :yes or thing.heavy != :yes)
+    }
+    :scene(:on_the_rock) => every item in 0..item_count { not is_left_in_camp(before, item) }
+    else => true
+  }
+}
+
 // Whether the event may come next.
 pub spec fn is_earned(things: [Facts; item_count], before: [Event], event: Event) -> Bool {
-  every job: Job {
+  keeps_to_the_tide(things, before, event) and every job: Job {
     if gives_up(event, job) { nothing_would_do(things, before, job) }
   }
 }
@@ -63,4 +98,24 @@ pub spec fn gains_nothing(earlier: [Event], later: [Event]) -> Bool {
       if is_free(later, item, job) { is_free(earlier, item, job) }
     }
   }
+}
+
+// Whether every thing that's left in the camp after the later events was there after the earlier.
+pub spec fn leaves_no_more(earlier: [Event], later: [Event]) -> Bool {
+  every item in 0..item_count {
+    if is_left_in_camp(later, item) { is_left_in_camp(earlier, item) }
+  }
+}
+
+// Once we're on the rock, a thing is ours, even in pieces, only if it was saved from the tide or
+// has been recovered since.
+pub proof fn nothing_escapes_the_tide(trip: Trip, item: Item, rock_at: Int, until: Int) {
+  require all_earned(trip)
+  require 0 <= rock_at <= until <= trip.events.size
+    and trip.events.get(rock_at) == :scene(:on_the_rock)
+  require every at in 0..rock_at { not saves(trip.events[at], item) }
+  require every at in rock_at..until { not fairness.brings_back(trip.events[at], item) }
+  claim not is_ours(trip.events[..until], item)
+
+  if until > rock_at { nothing_escapes_the_tide(trip, item, rock_at, until - 1) }
 }

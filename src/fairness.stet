@@ -63,7 +63,7 @@ spec fn takes_away(event: Event, item: Int) -> Bool {
   eats(event, item) or (event is :lost(_, which) and which == item)
 }
 
-spec fn brings_back(event: Event, item: Int) -> Bool {
+pub spec fn brings_back(event: Event, item: Int) -> Bool {
   event is :recovered(_, which) and which == item
 }
 
@@ -96,6 +96,14 @@ pub proof fn eaten_stays_eaten(trip: Trip, item: Item, eaten_at: Int, until: Int
   }
 
   if until > eaten_at + 1 { eaten_stays_eaten(trip, item, eaten_at, until - 1) }
+}
+
+// There's no recovery for pieces that the sea has taken.
+pub proof fn scattered_stays_scattered(trip: Trip, item: Item, lost_at: Int, until: Int) {
+  require 0 <= lost_at < until <= trip.events.size and trip.events[lost_at] == :pieces_lost(item)
+  claim fate_after(trip.events[..until], item) == :scattered
+
+  if until > lost_at + 1 { scattered_stays_scattered(trip, item, lost_at, until - 1) }
 }
 
 // A person or an animal is at hand from the start to the end.

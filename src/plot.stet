@@ -1,6 +1,9 @@
 // Plots a trip. This code only proposes events, and the Trip decides which of them can happen.
 import random
-import ./consequences { all_earned, gains_nothing, is_earned, is_pole, is_raft, nothing_would_do }
+import ./consequences {
+  all_earned, carried_count, gains_nothing, is_carrying, is_earned, is_left_in_camp, is_pole,
+  is_raft, leaves_no_more, nothing_would_do,
+}
 import ./events { Event, Item, Loss, Scene, item_count }
 import ./facts { Facts }
 import ./fairness
@@ -14,7 +17,7 @@ pub fn plot(things: [Facts; item_count], seed: u32) -> Trip {
   // The plot is judged by the facts that it was given.
   claim result.things == things
 
-  // We give up on a job only if nothing at hand would do it.
+  // We give up on a job only if nothing at hand would do it, and the tide keeps to its rules.
   claim all_earned(result)
 
   var plotter = Plotter { trip: Trip.new(things), rng: random.new(seed) }
@@ -42,6 +45,11 @@ fn Plotter.offer(edit self, event: Event) -> Bool {
   claim @trip.events == if result { old @trip.events + [event] } else { old @trip.events }
   claim @trip.things == old @trip.things
   claim event is :recovered(_, _) or gains_nothing(old @trip.events, @trip.events)
+  claim event is :recovered(_, _) or leaves_no_more(old @trip.events, @trip.events)
+  claim if event != :scene(:tide_comes_in) {
+    carried_count(@trip.events)
+      == carried_count(old @trip.events) + if result and is_carrying(event) { 1 } else { 0 }
+  }
 
   @trip.offer(event)
 }
@@ -157,6 +165,15 @@ fn Plotter.regret(edit self, jobs: [Job]) {
 fn Plotter.lose(edit self, loss: Loss, item: Item) -> Bool {
   proved require is_earned(@trip.things, @trip.events, :lost(loss, item))
   claim gains_nothing(old @trip.events, @trip.events)
+  claim leaves_no_more(old @trip.events, @trip.events)
+  claim result == fairness.is_fair(old @trip.things, old @trip.events, :lost(loss, item))
+  claim if result {
+    fairness.fate_after(@trip.events, item) == loss.fate
+  } else {
+    @trip.events == old @trip.events
+  }
+
+  claim @trip.things == old @trip.things
 
   if not @offer(:lost(loss, item)) { return false }
   if item == @pole {

@@ -5,30 +5,85 @@ const armfuls = 2
 const escapes = [Job.be_raft, :call_help, :signal_help]
 
 fn Plotter.tide(edit self) {
+  proved require @raft is none
+  claim every item in 0..item_count { not is_left_in_camp(@trip.events, item) }
+
   @scene(:tide_comes_in)
-  var objects = List<Item>()
-  for item in @candidates() {
-    if @trip.fate(item) is not :at_hand | :broken { continue }
-    if @trip.things[item].has(:creature) { @leave_on_foot(item) } else { objects.push(item) }
-  }
+  var objects = @see_creatures_off()
 
   // We grab things at random, and always leave the sea at least one.
   @rng.shuffle(edit objects)
   portable = objects.filter(item => is_portable(@trip.things[item]))
   carried = portable.first_items(min(armfuls, max(objects.size - 1, 0)))
-  for item in carried {
-    @pull_from_tent(item)
-    _ = @offer(:appeared(:carried, item)) or @offer(:pieces_saved(item))
+  for at, item in carried {
+    invariant carried_count(@trip.events) <= at
+    invariant @trip.things == old @trip.things
+    invariant every other in 0..item_count {
+      if is_left_in_camp(@trip.events, other) {
+        objects.has(other) and not carried[..at].has(other)
+      }
+    }
+
+    @carry(item)
   }
 
   @scene(:tide_takes_camp)
-  for item in objects {
-    if carried.has(item) { continue }
-    _ = @lose(:floated_off, item)
-      or @lose(:sank, item)
-      or @lose(:swept_off, item)
-      or @offer(:pieces_lost(item))
+  for at, item in objects {
+    invariant @trip.things == old @trip.things
+    invariant every other in 0..item_count {
+      if is_left_in_camp(@trip.events, other) {
+        objects[at..].has(other) and not carried.has(other)
+      }
+    }
+
+    if not carried.has(item) { @leave_to_sea(item) }
   }
+}
+
+// Returns the other things that are in the camp, whole or in pieces.
+fn Plotter.see_creatures_off(edit self) -> List<Item> {
+  proved require @raft is none
+  claim every item in 0..item_count {
+    if is_left_in_camp(@trip.events, item) { result.has(item) }
+  }
+
+  claim every item in result { @trip.things[item].creature != :yes }
+  claim carried_count(@trip.events) == carried_count(old @trip.events)
+  claim @trip.things == old @trip.things
+
+  var objects = List<Item>()
+  items = @candidates()
+  for at, item in items {
+    invariant every other in 0..item_count {
+      if is_left_in_camp(@trip.events, other) { objects.has(other) or items[at..].has(other) }
+    }
+
+    if @trip.fate(item) is not :at_hand | :broken { continue }
+    if @trip.things[item].has(:creature) { @leave_on_foot(item) } else { objects.push(item) }
+  }
+
+  objects
+}
+
+fn Plotter.carry(edit self, item: Item) {
+  proved require carried_count(@trip.events) < armfuls and is_portable(@trip.things[item])
+  claim not is_left_in_camp(@trip.events, item) and leaves_no_more(old @trip.events, @trip.events)
+  claim carried_count(@trip.events) <= carried_count(old @trip.events) + 1
+  claim @trip.things == old @trip.things
+
+  @pull_from_tent(item)
+  _ = @offer(:appeared(:carried, item)) or @offer(:pieces_saved(item))
+}
+
+fn Plotter.leave_to_sea(edit self, item: Item) {
+  proved require @trip.things[item].creature != :yes
+  claim not is_left_in_camp(@trip.events, item) and leaves_no_more(old @trip.events, @trip.events)
+  claim @trip.things == old @trip.things
+
+  _ = @lose(:floated_off, item)
+    or @lose(:sank, item)
+    or @lose(:swept_off, item)
+    or @offer(:pieces_lost(item))
 }
 
 // A boat can be towed, but a piano has to stay.
@@ -37,11 +92,20 @@ fn is_portable(thing: Facts) -> Bool {
 }
 
 fn Plotter.leave_on_foot(edit self, creature: Item) {
+  proved require @trip.things[creature].creature == :yes
+  claim not is_left_in_camp(@trip.events, creature)
+    and leaves_no_more(old @trip.events, @trip.events)
+  claim carried_count(@trip.events) == carried_count(old @trip.events)
+  claim @trip.things == old @trip.things
+
+  proof fairness.creatures_come_home(@trip, creature, @trip.events.size)
   @pull_from_tent(creature)
   _ = @offer(:appeared(:swam, creature)) or @offer(:appeared(:climbed, creature))
 }
 
 fn Plotter.wait_on_rock(edit self) {
+  proved require every item in 0..item_count { not is_left_in_camp(@trip.events, item) }
+
   @scene(:on_the_rock)
   @fish_something_out()
   is_wet = @trip.has_scene(:soaked_in_tent) or @trip.has_scene(:soaked_in_the_open)
