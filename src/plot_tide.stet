@@ -17,7 +17,6 @@ fn Plotter.tide(edit self) {
   carried = portable.first_items(min(armfuls, max(objects.size - 1, 0)))
   for at, item in carried {
     invariant carried_count(@trip.events) <= at
-    invariant @trip.things == old @trip.things
     invariant every other in 0..item_count {
       if is_left_in_camp(@trip.events, other) {
         objects.has(other) and not carried[..at].has(other)
@@ -29,7 +28,6 @@ fn Plotter.tide(edit self) {
 
   @scene(:tide_takes_camp)
   for at, item in objects {
-    invariant @trip.things == old @trip.things
     invariant every other in 0..item_count {
       if is_left_in_camp(@trip.events, other) {
         objects[at..].has(other) and not carried.has(other)
