@@ -85,9 +85,13 @@ test "every listed verb and adjective is right in every place in a story" with s
         place => adjective_forms(adjective_lines[(turn + place) % adjective_lines.size]),
       )
       var expected = story_with_words(stand_in_verbs, stand_in_adjectives, turn)
+      for form in ["blicked", "florping", "grunks", "the zantest", "a yolm wave", "thosker"] {
+        expect expected.contains(form)
+      }
+
+      expect expected.count("thosk gull") == expected.count("a thosk gull")
       for at, forms in verbs + adjectives {
         stand_in = (stand_in_verbs + stand_in_adjectives)[at]
-        expect expected.contains(stand_in[0])
 
         // The plain form goes last, since it's part of the others.
         for form in reverse 0..4 { expected = expected.replace(stand_in[form], forms[form]) }
