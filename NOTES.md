@@ -7,6 +7,8 @@
   describe the scenery and the family, so that "inflatable" can't contradict what's known of an anvil.
 - It says that the things are the only equipment, but also speaks of a tent. The family has a tent,
   with no poles or pegs.
+- It doesn't say what becomes of a thing if nobody is sure whether it's a person or an animal. It's
+  treated as an object, so it can be lost or broken, and eaten if the family said that it can be.
 - It doesn't say whose English is right. The story uses British spelling, as in "yodelled".
 
 ## Rules that must always hold
