@@ -293,6 +293,38 @@ test "answers are remembered for later games, even doubts and corrections" with 
   })
 }
 
+test "a thing that was taught as a plural isn't asked about again as a singular" with scenarios {
+  on_machine(() => {
+    expect play_with("zorps,3,n,y,n,n,1,{other_words}").exit_code == 0
+    singular = play_with("zorp,1,{other_words}")
+    expect not singular.stdout.contains("Does the zorp float?")
+    expect story_in(singular).contains("a zorp, a bucket")
+  })
+}
+
+// None of the other things can be eaten.
+const inedible_words = "big,pen,swim,sock,honest,comb,yodel,leaf,smelly,book,cry"
+
+fn has_meal(result: CommandResult) -> Bool {
+  reader.read(story_in(result), []).any(reading => reading.meaning == "ended eaten")
+}
+
+test "a correction reaches a plural that was taught first" with scenarios {
+  on_machine(() => {
+    expect has_meal(play_with("zorps,3,n,y,n,y,,{inedible_words}"))
+    expect run_command("--teach zorp", input: as_input(about_zorp)).exit_code == 0
+    expect not has_meal(play_with("zorps,{inedible_words}"))
+  })
+}
+
+test "a correction reaches the game's own plural" with scenarios {
+  on_machine(() => {
+    input = "a cactus, two cactuses\n" + as_input("n,y,n,y,")
+    expect run_command("--teach cactus", input).exit_code == 0
+    expect has_meal(play_with("cacti,{inedible_words}"))
+  })
+}
+
 // Turkish has an ı as well as an i, and the capital of both is I in the game.
 test "a thing is remembered even if it was given a capital" with scenarios {
   word = each("zorp", "élan", "ırmak")
