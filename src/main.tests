@@ -325,6 +325,54 @@ test "a correction reaches the game's own plural" with scenarios {
   })
 }
 
+// The game knows that a cactus can't be eaten, and has never heard of a zorp.
+table Subject | plural: Str | wording: Str {
+  zorp        | "zorps"     | ""
+  cactus      | "cacti"     | "a cactus, two cactuses"
+}
+
+// A game, or else a run with --teach. `is_edible` is what the family says if it's asked.
+data Visit { subject: Subject, is_plural: Bool, is_lesson: Bool, is_edible: Bool }
+
+type Visits = List<Visit> where it.size <= 5
+
+fn check_visits(visits: [Visit]) {
+  var edible = Map.of_pairs([(Subject.cactus, false)])
+  on_machine(
+    () => for visit in visits {
+      word = if visit.is_plural { visit.subject.plural } else { visit.subject.name }
+      is_asked = visit.is_lesson or not edible.has(visit.subject)
+      answers = if is_asked { "n,y,n,{if visit.is_edible { "y" } else { "n" }},," } else { "" }
+      if is_asked { edible[visit.subject] = visit.is_edible }
+      if visit.is_lesson {
+        input = "{visit.subject.wording}\n" + as_input(answers)
+        expect run_command("--teach {word}", input).exit_code == 0
+      } else {
+        // The empty line takes the usual wording, and does no harm if that isn't asked about.
+        result = play_with("{word},,{answers}{inedible_words}")
+        expect result.stdout.contains("Can you eat") == is_asked
+        expect edible.get(visit.subject) == has_meal(result)
+      }
+    }
+  )
+}
+
+test "a thing is asked about once, and the last answer holds for one of it or several" (
+  visits: Visits,
+) with scenarios {
+  check_visits(visits)
+}
+
+test "answers hold whether the singular or the plural is given first" with scenarios {
+  subject = each(Subject.all)
+  check_visits([
+    Visit { subject, is_plural: each(true, false), is_lesson: false, is_edible: false },
+    Visit { subject, is_plural: each(true, false), is_lesson: each(true, false), is_edible: true },
+    Visit { subject, is_plural: true, is_lesson: false, is_edible: false },
+    Visit { subject, is_plural: false, is_lesson: false, is_edible: false },
+  ])
+}
+
 // Turkish has an ı as well as an i, and the capital of both is I in the game.
 test "a thing is remembered even if it was given a capital" with scenarios {
   word = each("zorp", "élan", "ırmak")
