@@ -24,9 +24,10 @@
 ## Other rules that a user would notice
 - A thing is asked about once, as soon as it's given, and saved at once. "Not sure" is remembered too.
 - What a family has taught comes before the game's own list. Case doesn't matter, and a plural has
-  the facts of its singular.
+  the facts of its singular. If the plural was taught first, only the singular's wording is asked
+  about.
 - The same thing can't be packed twice, even as its plural. A plural that's on the game's own list,
-  such as "glasses", is a thing in its own right.
+  such as "glasses", is a thing in its own right, and so is a name such as "Jaws".
 - An article, "my" or a count before a noun is dropped, since the story supplies its own.
 - A verb or adjective that seems to have an ending already is asked for again, and kept if it's
   typed a second time.

@@ -97,7 +97,11 @@ fn Packing.identify(edit self, guess: Noun, on_learned: fn(Thing)) -> things.Fou
   if things.look_up(guess.word, @known) is some(found) { return found }
   if @has(guess) { return none }
   Console.print("That's a new one on me!")
-  thing = ask_about(guess)
+  noun = ask_for_wording(guess)
+
+  // Only the wording can show that the family has described this already, as its plural.
+  earlier = @known.first_where(other => things.is_same_thing(noun, other.noun))
+  thing = Thing { noun, facts: earlier?.facts else ask_for_facts(noun) }
   on_learned(thing)
   @known.push(thing)
   things.Found { entry: thing, as_given: thing }
@@ -106,6 +110,10 @@ fn Packing.identify(edit self, guess: Noun, on_learned: fn(Thing)) -> things.Fou
 // Asks six questions, or five about a creature.
 pub fn ask_about(guess: Noun) -> Thing {
   noun = ask_for_wording(guess)
+  Thing { noun, facts: ask_for_facts(noun) }
+}
+
+fn ask_for_facts(noun: Noun) -> Facts {
   the = noun.definite()
   is_plural = noun.form is :several
   does = if is_plural { "Do" } else { "Does" }
@@ -119,7 +127,7 @@ pub fn ask_about(guess: Noun) -> Thing {
   known.bends = ask_whether("{does} {the} bend easily")
   known.edible = if known.has(:creature) { :no } else { ask_whether("Can you eat {the}") }
   for at, answer in ask_for_extras(the) { known.set(replies.extras[at], answer) }
-  Thing { noun, facts: known }
+  known
 }
 
 fn ask_for_wording(guess: Noun) -> Noun {

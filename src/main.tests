@@ -202,7 +202,7 @@ test "a new thing can't be packed twice, as its plural and then its singular" wi
     expect result.stdout.contains("Do the zorps float?")
     expect story_in(result).contains("some zorps, a bucket, some geese")
 
-    // Both may have been taught, in different games.
+    // The singular may have been taught since.
     expect run_command("--teach zorp", input: as_input(about_zorp)).exit_code == 0
     for twice in ["zorp,big,zorps", "zorps,big,zorp"] {
       expect story_in(play_with("{twice},bucket,{last_words}")).contains(", a bucket, some geese")
@@ -214,7 +214,7 @@ test "a thing is refused if its corrected plural was packed" with scenarios {
   on_machine(() => {
     input = as_input("zorpen,3,n,y,n,n,1,big,zorp")
       + "a zorp, two zorpen\n"
-      + as_input("n,y,n,n,1,bucket,{last_words}")
+      + as_input("bucket,{last_words}")
     expect story_in(run_command("--story 1", input)).contains("some zorpen, a bucket, some geese")
   })
 }
@@ -223,6 +223,14 @@ test "glasses aren't the same thing as a glass" with scenarios {
   on_machine(() => {
     text = story_in(play_with("glasses,big,glass,{about_zorp},{last_words}"))
     expect text.contains("some glasses, a glass, some geese")
+  })
+}
+
+test "a name isn't the plural of anything" with scenarios {
+  on_machine(() => {
+    result = play_with("Jaws,,y,y,n,1,big,jaw,{about_zorp},{last_words}")
+    expect question_count(result) == 11 and story_in(result).contains("Jaws, a jaw, some geese")
+    expect question_count(play_with("Jaws,big,jaw,{last_words}")) == 0
   })
 }
 

@@ -22,7 +22,7 @@ pub fn remember(file: Path, thing: Thing) {
   })
 }
 
-// A new description of a thing replaces the old one.
+// A new description of a thing replaces the old one, even if that was of its plural.
 fn with_thing(known: [Thing], thing: Thing) -> List<Thing> {
-  known.filter(other => other.key() != thing.key()) + [thing]
+  known.filter(other => not things.is_same_thing(other.noun, thing.noun)) + [thing]
 }

@@ -11,13 +11,15 @@ pub fn key_of(word: Str) -> Text { unicode.name_key(word).replace("ı", "i") }
 
 pub fn Thing.key(self) -> Text { key_of(@noun.word) }
 
-// A family may teach "zorps" before "zorp", so one thing can have two entries.
+// A family may teach "zorps" before "zorp", so a thing's entry can be either.
 pub fn is_same_thing(one: Noun, other: Noun) -> Bool {
   key_of(one.word) == key_of(other.word) or is_plural_of(one, other) or is_plural_of(other, one)
 }
 
-// A word on the game's own list, such as "glasses", is a thing in its own right.
+// A name such as "Jaws", or a word on the game's own list such as "glasses", is a thing in its own
+// right.
 fn is_plural_of(several: Noun, one: Noun) -> Bool {
+  if several.form is not :several { return false }
   key = key_of(several.word)
   one.form is :countable(_, plural) and key_of(plural) == key and find_word(key, familiar) is none
 }
@@ -32,7 +34,13 @@ pub fn look_up(word: Str, taught: [Thing]) -> Found? {
   find_word(key, taught)
     else find_word(key, familiar)
     else find_plural(key, taught)
-    else find_plural(key, familiar)
+    else find_plural(key, familiar).map(found => as_taught(found, taught))
+}
+
+// The family may have described a familiar thing afresh, and given it another plural or none.
+fn as_taught(plural: Found, taught: [Thing]) -> Found {
+  entry = find_word(plural.entry.key(), taught)?.entry else return plural
+  Found { entry, as_given: Thing { noun: plural.as_given.noun, facts: entry.facts } }
 }
 
 fn find_word(key: Str, things: [Thing]) -> Found? {
