@@ -439,6 +439,15 @@ test "a thing can be taught afresh, even a familiar one" with scenarios {
   })
 }
 
+test "a thing that was taken for a name can be put right" with scenarios {
+  on_machine(() => {
+    expect story_in(play_with("Zorp,,n,y,n,n,1,{other_words}")).contains(" Zorp, a bucket")
+    input = "a zorp, two zorps\n" + as_input("n,y,n,n,1")
+    expect run_command("--teach zorp", input).exit_code == 0
+    expect story_in(play_with("zorp,{other_words}")).contains(" a zorp, a bucket")
+  })
+}
+
 test "a crash or a failing disk loses no earlier answer" with scenarios {
   on_machine(() => {
     expect run_command("--teach ibbet", input: as_input(about_zorp)).exit_code == 0
