@@ -25,6 +25,16 @@ test "the family can take the guess, choose another or correct it" {
   expect wording(each("0", "6", "no", "a cat, two cats", "the herb, two herbs"), guess) is none
 }
 
+test "a correction is what the story says, to the letter, whatever was guessed" {
+  spellings = each(["zorp", "Zorp", "ZORP"], ["ipod", "iPod", "Ipod"], ["ırmak", "Irmak", "IRMAK"])
+  guess = wordings(nouns.countable(spellings[each(0..3)]))[each(0..5)]
+  one = "{each("a", "an")} {spellings[each(0..3)]}"
+  two = "two {spellings[each(0..3)]}en"
+  expect wording("{one}, {two}", guess) is some(corrected)
+    and corrected.indefinite() == one
+    and corrected.doubled() == two
+}
+
 test "verbs and adjectives lose their stray capitals" {
   expect verb("To Jump").plain == "jump"
   expect adjective("Smelly").plain == "smelly" and adjective("French").plain == "French"
