@@ -29,6 +29,7 @@
 - The same thing can't be packed twice, even as its plural. A plural that's on the game's own list,
   such as "glasses", is a thing in its own right, and so is a name such as "Jaws".
 - An article, "my" or a count before a noun is dropped, since the story supplies its own.
+- A correction such as "an iPod, two iPods" is kept to the letter, capitals and all.
 - A verb or adjective that seems to have an ending already is asked for again, and kept if it's
   typed a second time.
 - In the last question about a thing, a property that isn't picked is false, and "4?" means not sure.

@@ -5,6 +5,7 @@ import ./articles
 import ./facts { Answer, Property }
 import ./nouns { Noun }
 import ./spelling { capitalize, ends_with_any, is_among }
+import ./things { key_of }
 import ./verbs { Verb }
 
 // Tidies the spaces and the punctuation around a word. Returns none if there's no word there.
@@ -79,14 +80,11 @@ pub fn wording(line: Str, guess: Noun) -> Noun? {
   (one, some(two)) = line.cut_last(',') else return none
   (article, some(word)) = (try tidy(one)).cut(' ') else return none
   (count, some(plural)) = (try tidy(two)).cut(' ') else return none
-  if not is_among(count.lower_ascii(), "two 2") or not unicode.equals_no_case(word, guess.word) {
+  if not is_among(count.lower_ascii(), "two 2") or key_of(word) != key_of(guess.word) {
     return none
   }
 
-  Noun {
-    word: guess.word,
-    form: :countable(try articles.Article.from_name(article.lower_ascii()), plural),
-  }
+  Noun { word, form: :countable(try articles.Article.from_name(article.lower_ascii()), plural) }
 }
 
 pub fn verb(tidied: Str) -> Verb { Verb { plain: unicode.lower(tidied).trim_prefix("to ") } }
