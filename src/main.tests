@@ -1,7 +1,7 @@
 // These tests run the real main on a simulated machine.
 import server/scenarios {
-  CommandResult, becomes_true, check_all_or_nothing, check_concurrent, read_file, run_command,
-  start_command, write_file,
+  CommandResult, becomes_true, check_all_or_nothing, check_concurrent, main_host, read_file,
+  run_command, start_command, write_file,
 }
 import ./facts { Answer, Facts, Property }
 import ./nouns
@@ -410,6 +410,16 @@ test "a damaged memory is reported before any word is asked for, and left alone"
 test "the story is still told if the answers can't be saved" with scenarios {
   on_machine(() => {
     result = play_with("zorp,{about_zorp},{other_words}", "--memory nowhere/things.json")
+    expect result.exit_code == 3 and result.stdout.contains("THE END")
+    expect result.stderr.contains("I can't save that for next time")
+  })
+}
+
+test "a game can be played in a home folder that can't be changed" with scenarios {
+  on_machine(() => {
+    main_host().edit_disk(disk => { disk.failing_changes = List.filled_by(100, change => change) })
+    expect story_in(play_with("trombone,{other_words}")).contains("a trombone, a bucket")
+    result = play_with("zorp,{about_zorp},{other_words}")
     expect result.exit_code == 3 and result.stdout.contains("THE END")
     expect result.stderr.contains("I can't save that for next time")
   })
