@@ -35,6 +35,8 @@ const not_saved: u8 = 3
 
 // Reports a failure, and returns whether the thing was saved.
 fn save(file: Path, thing: Thing) -> Bool {
+  claim succeeds
+
   memory.remember(file, thing) catch e {
     Log.line("trombone: I can't save that for next time: {e}")
     return false
@@ -72,6 +74,9 @@ fn run(options: Options, file: Path) -> u8 {
 }
 
 fn main() -> u8 {
+  // A disk that can't be written doesn't stop a game, since only `save` writes and it never fails.
+  claim never uses files except [memory.load, save]
+
   options = cli.read<Options>("trombone") catch e { return cli.report(e) }
   file = memory_file(options) catch e { return io.report(2, "trombone: {e}") }
   run(options, file) catch e {

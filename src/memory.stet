@@ -8,6 +8,8 @@ data Memory { things: List<Thing> = [] }
 Memory is Json { is_saved = true }
 
 pub fn load(file: Path) -> List<Thing> {
+  claim never uses files except [io.read]
+
   saved = io.read(file) catch io.Error { reason: :missing, .. } { return [] }
   json.decode_saved<Memory>(saved).things
 }
