@@ -20,24 +20,29 @@ Options is cli.Cli {
   story as "--story N", teach as "--teach NOUN", memory as "--memory FILE"
 }
 
-fn memory_file(options: Options) -> Path {
-  if options.memory is some(named) { return named.path() }
+// The usual file's folder is made when there's something to save.
+data MemoryFile { path: Path, folder: Path? = none }
+
+fn memory_file(options: Options) -> MemoryFile {
+  if options.memory is some(named) { return MemoryFile { path: named.path() } }
   folder = settings.path("XDG_DATA_HOME/trombone")
     else settings.path("LOCALAPPDATA/trombone")
     else settings.path("HOME/.local/share/trombone")
     else fail settings.invalid("HOME", "it isn't set, so name a file with --memory")
 
-  io.make_folders(folder)
-  "{folder}/things.json"
+  MemoryFile { path: "{folder}/things.json", folder }
 }
 
 const not_saved: u8 = 3
 
 // Reports a failure, and returns whether the thing was saved.
-fn save(file: Path, thing: Thing) -> Bool {
+fn save(file: MemoryFile, thing: Thing) -> Bool {
   claim succeeds
 
-  memory.remember(file, thing) catch e {
+  {
+    if file.folder is some(folder) { io.make_folders(folder) }
+    memory.remember(file.path, thing)
+  } catch e {
     Log.line("trombone: I can't save that for next time: {e}")
     return false
   }
@@ -46,9 +51,9 @@ fn save(file: Path, thing: Thing) -> Bool {
 }
 
 // Returns the exit code. A failure to save doesn't spoil the game.
-fn play(file: Path, seed: u32) -> u8 {
+fn play(file: MemoryFile, seed: u32) -> u8 {
   var exit_code: u8 = 0
-  words = interview.ask_for_words(memory.load(file), thing => {
+  words = interview.ask_for_words(memory.load(file.path), thing => {
     if not save(file, thing) { exit_code = not_saved }
   })
 
@@ -58,17 +63,17 @@ fn play(file: Path, seed: u32) -> u8 {
   exit_code
 }
 
-fn teach(file: Path, word: Str) -> u8 {
+fn teach(file: MemoryFile, word: Str) -> u8 {
   tidied = replies.tidy(word) else return io.report(2, "trombone: --teach needs a noun")
   guess = replies.noun(tidied)
-  noun = things.look_up(guess.word, memory.load(file))?.entry.noun else guess
+  noun = things.look_up(guess.word, memory.load(file.path))?.entry.noun else guess
   thing = interview.ask_about(noun)
   if not save(file, thing) { return not_saved }
   Console.print("Thank you. I'll remember that.")
   0
 }
 
-fn run(options: Options, file: Path) -> u8 {
+fn run(options: Options, file: MemoryFile) -> u8 {
   if options.teach is some(word) { return teach(file, word) }
   play(file, options.story else u32(Random.below(100_000)))
 }
@@ -84,7 +89,7 @@ fn main() -> u8 {
       interview.InputEnded(_) => io.report(1, "trombone: the input ended before the questions did")
       io.Error(reason) => io.report(2, "trombone: {reason}")
       json.Error(reason) =>
-        io.report(2, "trombone: {file} is damaged, so mend or remove it: {reason}")
+        io.report(2, "trombone: {file.path} is damaged, so mend or remove it: {reason}")
     }
   }
 }
