@@ -53,6 +53,21 @@ test "familiar words need no questions, and all appear in the story" with scenar
   })
 }
 
+test "the story's article takes the place of a count or an owner" with scenarios {
+  (typed, told) = each(
+    ("three mice", "some mice"),
+    ("Two dogs", "some dogs"),
+    ("twelve socks", "some socks"),
+    ("my two cats", "some cats"),
+    ("one banana", "a banana"),
+    ("his hat", "a hat"),
+  )
+
+  on_machine(() => {
+    expect story_in(play_with("{typed},{other_words}")).contains(" {told}, a bucket")
+  })
+}
+
 // Each word is a list of its forms, with the plain one first.
 fn story_with_words(verbs: [List<Text>], adjectives: [List<Text>], number: Int) -> Text {
   replies = "trombone,{adjectives[0][0]},bucket,{verbs[0][0]},geese,{adjectives[1][0]},"

@@ -17,6 +17,11 @@ test "a noun's kind is guessed from how it was typed" {
   expect noun("The Eiffel Tower") == Noun { word: "Eiffel Tower", form: :only_one }
 }
 
+test "a number that's part of a noun is kept" {
+  word = each("two piece dress", "one man band", "7 up", "One Direction", "Her Majesty", "ten")
+  expect noun(word).word == word
+}
+
 test "the family can take the guess, choose another or correct it" {
   guess = nouns.countable("herb")
   expect wording(each("", "y", "1"), guess) == guess
