@@ -17,6 +17,24 @@ test "a noun's kind is guessed from how it was typed" {
   expect noun("The Eiffel Tower") == Noun { word: "Eiffel Tower", form: :only_one }
 }
 
+const before_one = "a,an,the,my,our,your,his,her,their,this,that,one,1"
+
+const before_several = "some,the,my,her,these,those,two,three,ten,eleven,twelve,twenty,forty-two,"
+  + "2,365,a dozen,a few,several,many,a hundred and one,two million,my two,the six"
+
+test "every familiar thing is recognised, whatever is said before it and however it's typed" {
+  is_several = each(false, true)
+  before = each((if is_several { before_several } else { before_one }).split(',').list())
+  for thing in things.familiar {
+    :countable(_, plural) = thing.noun.form else continue
+    word = if is_several { plural } else { thing.noun.word }
+    typed = "{before} {word}"
+    for line in [typed, capitalize(typed), typed.upper_ascii()] {
+      expect things.key_of(noun(line).word) == things.key_of(word)
+    }
+  }
+}
+
 test "a number that's part of a noun is kept" {
   word = each("two piece dress", "one man band", "7 up", "One Direction", "Her Majesty", "ten")
   expect noun(word).word == word
