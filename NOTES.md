@@ -28,7 +28,8 @@
   about.
 - The same thing can't be packed twice, even as its plural. A plural that's on the game's own list,
   such as "glasses", is a thing in its own right, and so is a name such as "Jaws".
-- An article, "my" or a count before a noun is dropped, since the story supplies its own.
+- An article, an owner such as "my" or "his", or a count before a noun is dropped, since the story
+  supplies its own. A number before a singular, as in "two piece dress", is kept.
 - A correction such as "an iPod, two iPods" is kept to the letter, capitals and all.
 - A verb or adjective that seems to have an ending already is asked for again, and kept if it's
   typed a second time.

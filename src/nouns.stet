@@ -98,3 +98,12 @@ fn plural_of_word(word: Str) -> Text {
 
   add_s(word)
 }
+
+// Whether the phrase can follow "two", as "bags of crisps", "blind mice" and "sheep" can.
+pub fn may_be_plural(phrase: Str) -> Bool {
+  word = split_last_word(phrase.lower_ascii().cut_text(" of ").0).1
+  (word.ends_with("s") and not word.ends_with("ss"))
+    or plural_of_word(word) == word
+    or irregular_words.words().any(pair => pair.ends_with(":{word}"))
+    or irregular_endings.words().any(pair => pair.cut(':').1 is some(end) and word.ends_with(end))
+}

@@ -17,15 +17,11 @@ pub fn tidy(line: Str) -> Text? {
 
 fn is_wrapping(c: Char) -> Bool { c.is_space() or c is '.' | ',' | '!' | '?' | '"' | '“' | '”' }
 
-// Takes off any article, and guesses what kind of noun is left.
+// Takes off any article, owner or count, since the story can't say "some two dogs", and guesses
+// what kind of noun is left.
 pub fn noun(tidied: Str) -> Noun {
-  (determiner, as_typed) = match tidied.cut(' ') {
-    (first, some(rest)) if is_among(first.lower_ascii(), "a an the some my our your") => {
-      (first.lower_ascii(), rest)
-    }
-    (first, some(rest)) if is_count(first) and rest.ends_with("s") => ("some", rest)
-    else => ("", tidied)
-  }
+  (determiner, with_count) = cut_determiner(tidied)
+  as_typed = without_count(with_count)
 
   // A short word in capitals may be initials, but a long one is only shouting.
   word = if as_typed.size > 4 and as_typed == unicode.upper(as_typed) {
@@ -35,10 +31,10 @@ pub fn noun(tidied: Str) -> Noun {
   }
 
   (head, _) = word.cut_text(" of ")
-  is_capitalized = word != unicode.upper(word) and word[0] is 'A'..='Z'
-  if determiner is "a" | "an" { return nouns.countable(word) }
-  if is_capitalized and determiner == "the" { return Noun { word, form: :only_one } }
-  if is_capitalized and determiner == "" { return Noun { word, form: :name } }
+  if as_typed != with_count { return Noun { word, form: :several } }
+  if determiner is "a" | "an" | "one" | "1" { return nouns.countable(word) }
+  if is_capitalized(word) and determiner == "the" { return Noun { word, form: :only_one } }
+  if is_capitalized(word) and determiner == "" { return Noun { word, form: :name } }
   if head.ends_with("s") and not ends_with_any(head, "ss us is") {
     return Noun { word, form: :several }
   }
@@ -47,10 +43,59 @@ pub fn noun(tidied: Str) -> Noun {
   if is_stuff { Noun { word, form: :stuff } } else { nouns.countable(word) }
 }
 
-// The story can't say "some two dogs".
-fn is_count(word: Str) -> Bool {
-  word.to_u64() is not none or is_among(word, "two three four five six seven eight nine ten")
+// Returns the word that stands in an article's place, in lower case, and what follows it.
+fn cut_determiner(phrase: Str) -> (Text, Str) {
+  (as_typed, some(rest)) = phrase.cut(' ') else return ("", phrase)
+  first = as_typed.lower_ascii()
+  is_determiner = match first {
+    "a" | "an" | "the" | "some" | "my" | "our" | "your" => true
+    "his" | "her" | "their" | "this" | "that" | "these" | "those" => not seems_a_name(phrase)
+
+    // It's part of the noun in "one man band".
+    "one" | "1" => is_familiar(rest) or not (rest.has(' ') or seems_a_name(phrase))
+    else => false
+  }
+
+  if is_determiner { (first, rest) } else { ("", phrase) }
 }
+
+// A number before a singular, as in "two piece dress", is part of the noun.
+fn without_count(phrase: Str) -> Str {
+  if not nouns.may_be_plural(phrase) or seems_a_name(phrase) { return phrase }
+  var rest = phrase
+  while rest.cut(' ') is (first, some(after)) {
+    word = first.lower_ascii()
+    goes_on = rest.size < phrase.size and word is "and" | "one"
+    if not is_count(word) and not goes_on { break }
+    rest = after
+  }
+
+  rest
+}
+
+fn is_count(word: Str) -> Bool {
+  word.to_u64() is not none
+    or is_among(word, counts)
+    or (word.cut('-') is (tens, some(units))
+      and is_among(tens, counts)
+      and (units == "one" or is_among(units, counts)))
+}
+
+const counts = """
+  two three four five six seven eight nine ten eleven twelve thirteen fourteen fifteen sixteen
+  seventeen eighteen nineteen twenty thirty forty fifty sixty seventy eighty ninety hundred
+  thousand million billion dozen few several many
+  """
+
+// As "Her Majesty" and "Three Musketeers" do.
+fn seems_a_name(phrase: Str) -> Bool {
+  (first, some(rest)) = phrase.cut(' ') else return false
+  is_capitalized(first) and is_capitalized(rest) and not is_familiar(rest)
+}
+
+fn is_capitalized(word: Str) -> Bool { word != unicode.upper(word) and word[0] is 'A'..='Z' }
+
+fn is_familiar(word: Str) -> Bool { things.look_up(word, []) is not none }
 
 const usually_stuff = """
   water milk juice tea coffee lemonade sauce cream gravy mustard sugar salt flour oil soap shampoo
