@@ -45,6 +45,16 @@ pub const conjugations = """
   do a dance,does a dance,did a dance,doing a dance
   tap dance,tap dances,tap danced,tap dancing
   belly-flop,belly-flops,belly-flopped,belly-flopping
+  backstab,backstabs,backstabbed,backstabbing
+  joyride,joyrides,joyrode,joyriding
+  housesit,housesits,housesat,housesitting
+  mishit,mishits,mishit,mishitting
+  forgo,forgoes,forwent,forgoing
+  behave,behaves,behaved,behaving
+  belie,belies,belied,belying
+  allot,allots,allotted,allotting
+  suntan,suntans,suntanned,suntanning
+  trial,trials,trialled,trialling
   """
 
 pub const comparisons = """
