@@ -8,6 +8,21 @@ test "verbs take the right endings" {
   }
 }
 
+fn forms_of(plain: Str) -> List<Text> {
+  verb = Verb { plain }
+  [verb.present(), verb.past(), verb.participle()]
+}
+
+test "a verb keeps its endings when something is put in front of it" {
+  front =
+    each("un re over out under mis for fore in off back house joy spoon hand type".words().list())
+  irregular = irregular_pasts.words().map(pair => pair.cut(':').0)
+  for root in irregular + "stab rob bag jig log plug dip map grip ship".words().list() {
+    if front == "re" and root == "lay" { continue }  // We relayed a message.
+    expect forms_of("{front}{root}") == forms_of(root).map(form => "{front}{form}")
+  }
+}
+
 test "an ending that's already there is noticed" {
   expect Verb { plain: each("running", "ran", "runs", "jumped", "threw up") }.seems_inflected()
   expect not Verb {
