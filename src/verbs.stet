@@ -16,7 +16,7 @@ pub fn Verb.participle(self) -> Text { @inflect(participle_of) }
 // Whether it seems to have an ending already, as "running", "ran" and "runs" do.
 pub fn Verb.seems_inflected(self) -> Bool {
   (_, word, _) = @split_at_head()
-  if irregular_past(word) is not none or is_among(word, only_look_inflected) { return false }
+  if is_irregular(split_prefix(word).1) or is_among(word, only_look_inflected) { return false }
   if irregular_pasts.words().any(pair => pair.ends_with(":{word}")) { return true }
   if word.strip_suffix("ing") is some(stem) { return has_vowel(stem) }
   if word.strip_suffix("ed") is some(stem) { return has_vowel(stem) and not stem.ends_with("e") }
@@ -43,17 +43,37 @@ fn Verb.split_at_head(self) -> (Str, Str, Str) {
 
 fn Verb.inflect(self, form_of: fn(Str) -> Text) -> Text {
   (front, head, rest) = @split_at_head()
-  "{front}{form_of(head)}{rest}"
+  (prefix, root) = split_prefix(head)
+  "{front}{prefix}{form_of(root)}{rest}"
 }
+
+const prefixes = """
+  un re over out under mis with for fore be in off up back baby house sight sun proof way joy hand
+  type spoon breast trouble deep
+  """
+
+// Splits "joyride" into "joy" and "ride". Only an irregular verb is split off.
+fn split_prefix(word: Str) -> (Str, Str) {
+  if is_irregular(word) { return ("", word) }
+  for prefix in prefixes.words() {
+    if word.strip_prefix(prefix) is some(root) and is_irregular(root) {
+      return (word[..prefix.size], root)
+    }
+  }
+
+  ("", word)
+}
+
+fn is_irregular(word: Str) -> Bool { paired_with(word, irregular_pasts) is not none }
 
 fn present_of(word: Str) -> Text {
   if paired_with(word, "be:is have:has") is some(form) { return form }
-  takes_es = is_among(word, "go do undo redo outdo overdo undergo echo veto torpedo")
+  takes_es = is_among(word, "go do echo veto torpedo")
   if takes_es { "{word}es" } else { add_s(word) }
 }
 
 fn past_of(word: Str) -> Text {
-  if irregular_past(word) is some(past) { return past }
+  if paired_with(word, irregular_pasts) is some(past) { return past }
   if word.ends_with("e") { return "{word}d" }
   if before_changing_y(word) is some(stem) { return "{stem}ied" }
   "{stem_before_vowel(word)}ed"
@@ -64,48 +84,38 @@ fn participle_of(word: Str) -> Text {
     return "{word}ing"
   }
 
-  if is_among(word, "die lie tie vie untie retie") { return "{word.trim_suffix("ie")}ying" }
+  if is_among(word, "die lie tie vie untie retie belie") { return "{word.trim_suffix("ie")}ying" }
   if word.strip_suffix("e") is some(stem) and not stem.ends_with("i") { return "{stem}ing" }
   "{stem_before_vowel(word)}ing"
 }
 
 // The spelling doesn't show which longer verbs stress their last syllable, and so double its end.
+// Nearly all do that end in b, g or p.
 const doubling_endings = """
-  admit commit omit permit submit transmit emit outwit acquit prefer refer defer confer infer
-  transfer deter occur recur concur regret forget begin forbid upset reset offset equip embed
-  kidnap catnap zigzag program format worship hiccup leapfrog flop hop drop step flip skip slap
-  chat sit run swim spin stop plug wrap zip strap trot sled pop knit cut dig plan spit refit debug defrag
-  abhor demur handicap
+  b g p admit commit omit permit submit transmit emit outwit acquit prefer refer defer confer infer
+  transfer deter occur recur incur concur regret forget begin forbid upset embed program format chat
+  sit run swim spin trot sled knit cut plan spit refit abhor demur allot abet rebut repot suntan
+  deadpan
   """
 
 // These end as one of those does, but don't double.
-const not_doubling = "vomit visit revisit deposit transit"
+const not_doubling_endings = """
+  vomit visit deposit transit llop velop gossip bishop fillip chirrup syrup
+  """
 
 fn stem_before_vowel(word: Str) -> Text {
   if word.ends_with("ic") or word == "bivouac" { return "{word}k" }
   root = word.strip_prefix("un") else word.strip_prefix("out") else word.trim_prefix("over")
   is_stressed = syllable_count(root) == 1
-    or (ends_with_any(word, doubling_endings) and not is_among(word, not_doubling))
+    or (ends_with_any(word, doubling_endings) and not ends_with_any(word, not_doubling_endings))
 
   doubles = (ends_in_short_syllable(word) and (is_stressed or word.ends_with("l")))
-    or is_among(word, "dial duel fuel refuel up")
+    or is_among(word, "dial trial duel fuel refuel up")
 
   if doubles { double_last_letter(word) } else { word }
 }
 
-fn irregular_past(word: Str) -> Text? {
-  if paired_with(word, irregular_pasts) is some(past) { return past }
-  for prefix in "un re over out under mis with fore baby sight sun up proof way".words() {
-    if word.strip_prefix(prefix) is some(root)
-        and paired_with(root, irregular_pasts) is some(past) {
-      return "{prefix}{past}"
-    }
-  }
-
-  none
-}
-
-// "relay" is here only so that it isn't taken for re- and "lay".
+// "behave", "belay", "belie" and "relay" are here only so that they aren't split after a prefix.
 const irregular_pasts = """
   arise:arose awake:awoke be:was bear:bore beat:beat become:became befall:befell begin:began
   behold:beheld bend:bent bet:bet bid:bid bind:bound bite:bit bleed:bled blow:blew break:broke
@@ -124,5 +134,6 @@ const irregular_pasts = """
   sting:stung stink:stank stride:strode strike:struck string:strung strive:strove swear:swore
   sweep:swept swim:swam swing:swung take:took teach:taught tear:tore tell:told think:thought
   throw:threw thrust:thrust tread:trod upset:upset wake:woke wear:wore weave:wove weep:wept win:won
-  wind:wound wring:wrung write:wrote
+  wind:wound wring:wrung write:wrote browbeat:browbeat hamstring:hamstrung
+  behave:behaved belay:belayed belie:belied
   """

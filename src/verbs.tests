@@ -18,7 +18,7 @@ test "a verb keeps its endings when something is put in front of it" {
     each("un re over out under mis for fore in off back house joy spoon hand type".words().list())
   irregular = irregular_pasts.words().map(pair => pair.cut(':').0)
   for root in irregular + "stab rob bag jig log plug dip map grip ship".words().list() {
-    if front == "re" and root == "lay" { continue }  // We relayed a message.
+    if "{front}{root}" is "relay" | "forbid" { continue }  // These give "relayed" and "forbade".
     expect forms_of("{front}{root}") == forms_of(root).map(form => "{front}{form}")
   }
 }
