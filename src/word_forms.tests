@@ -44,6 +44,12 @@ pub const conjugations = """
   throw up,throws up,threw up,throwing up
   do a dance,does a dance,did a dance,doing a dance
   tap dance,tap dances,tap danced,tap dancing
+  karate chop,karate chops,karate chopped,karate chopping
+  tip toe,tip toes,tip toed,tip toeing
+  baby sit,baby sits,baby sat,baby sitting
+  throw paint,throws paint,threw paint,throwing paint
+  huff and puff,huffs and puffs,huffed and puffed,huffing and puffing
+  jump up and down,jumps up and down,jumped up and down,jumping up and down
   belly-flop,belly-flops,belly-flopped,belly-flopping
   backstab,backstabs,backstabbed,backstabbing
   joyride,joyrides,joyrode,joyriding
