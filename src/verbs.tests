@@ -23,6 +23,40 @@ test "a verb keeps its endings when something is put in front of it" {
   }
 }
 
+const single_verbs: List<Text> =
+  conjugations.lines().map(line => Text(line.cut(',').0)).filter(verb => not verb.has(' '))
+
+test "every verb of a list takes the ending" {
+  for at, first in single_verbs {
+    second = single_verbs[(at + 1) % single_verbs.size]
+    for form in 0..3 {
+      (one, other) = (forms_of(first)[form], forms_of(second)[form])
+      expect forms_of("{first} and {second}")[form] == "{one} and {other}"
+      expect forms_of("{first}, {second} or {first}")[form] == "{one}, {other} or {one}"
+    }
+  }
+}
+
+test "a verb takes the ending, and what it's done to doesn't" {
+  verb = each("do make take throw spill eat play drink break catch go".words().list())
+  for object in "paint dance jump roll toe chop stick cake".words() {
+    if verb == "break" and object == "dance" { continue }  // We break danced.
+    expect forms_of("{verb} {object}") == forms_of(verb).map(form => "{form} {object}")
+  }
+}
+
+test "a verb has the same endings with a space in it as with a hyphen" {
+  compounds = """
+    karate-chop,sword-fight,back-flip,rugby-tackle,tip-toe,day-dream,sun-bathe,head-butt,fist-bump
+    belly-laugh,pole-vault,cart-wheel,lip-sync,baby-sit,zig-zag,drop-kick,wolf-whistle,spoon-feed
+    blow-dry,window-shop,bird-watch,tap-dance,hula-hoop,sky-dive,finger-paint,arm-wrestle
+    """
+
+  for verb in compounds.split_in(ascii_set(",\n")) {
+    expect forms_of(verb.replace("-", " ")) == forms_of(verb).map(form => form.replace("-", " "))
+  }
+}
+
 test "an ending that's already there is noticed" {
   expect Verb { plain: each("running", "ran", "runs", "jumped", "threw up") }.seems_inflected()
   expect not Verb {
