@@ -31,17 +31,50 @@ const last_word_verbs = """
   race bomb slide fry
   """
 
+// That isn't so after one of these, as in "threw paint".
+const verbs_with_objects = "go do make take have throw spill eat drink play catch break"
+
+// These take their ending on the last word too, though "fetch stick" and "stub toe" don't.
+const two_word_verbs = """
+  karate:chop sword:fight pillow:fight play:fight back:flip front:flip rugby:tackle tip:toe
+  day:dream sun:bathe head:butt head:bang fist:bump belly:laugh pole:vault pogo:stick cart:wheel
+  lip:sync beat:box baby:sit house:sit zig:zag drop:kick wolf:whistle spoon:feed blow:dry
+  window:shop bird:watch people:watch break:dance
+  """
+
+fn is_two_word_verb(first: Str, last: Str) -> Bool {
+  is_among("{first}:{last}", two_word_verbs)
+    or (is_among(last, last_word_verbs) and not is_among(first, verbs_with_objects))
+}
+
 // Returns the word that takes the ending, between the text before it and the text after it.
 fn Verb.split_at_head(self) -> (Str, Str, Str) {
   (first, _) = @plain.cut(' ')
   (_, last) = split_last_word(@plain)
-  is_compound = @plain.count(" ") == 1 and is_among(last, last_word_verbs) and first != "go"
+  is_compound = @plain.count(" ") == 1 and is_two_word_verb(first, last)
   through_head = if is_compound { @plain[..] } else { first }
   (front, head) = split_last_word(through_head)
   (front, head, @plain[through_head.size..])
 }
 
+// Whether it's like "hop, skip and jump", and not like "jump up and down".
+fn Verb.is_list(self) -> Bool {
+  words = @plain.words().list()
+  words is [.., _, "and" | "or", _] and words[..words.size - 3].all(word => word.ends_with(","))
+}
+
 fn Verb.inflect(self, form_of: fn(Str) -> Text) -> Text {
+  if not @is_list() { return @inflect_head(form_of) }
+  words = @plain.words().map(word => {
+    if word is "and" | "or" { return Text(word) }
+    plain = word.trim_suffix(",")
+    Verb { plain }.inflect_head(form_of) + word[plain.size..]
+  })
+
+  words.join(" ")
+}
+
+fn Verb.inflect_head(self, form_of: fn(Str) -> Text) -> Text {
   (front, head, rest) = @split_at_head()
   (prefix, root) = split_prefix(head)
   "{front}{prefix}{form_of(root)}{rest}"
