@@ -208,6 +208,22 @@ test "a slip is asked about again" with scenarios {
   })
 }
 
+test "a word with an ending of its own is asked for again" with scenarios {
+  (plain, slip) = each(
+    ("big", "greener"),
+    ("big", "worse"),
+    ("big", "very big"),
+    ("swim", "missing"),
+    ("swim", "overslept"),
+  )
+
+  on_machine(() => {
+    replies = "trombone,{other_words}"
+    expect story_in(play_with(replies.replace(plain, "{slip},{plain}")))
+      == story_in(play_with(replies))
+  })
+}
+
 const last_words = "swim,geese,honest,egg,yodel,sand,smelly,Grandma,cry"
 
 test "a new thing can't be packed twice, as its plural and then its singular" with scenarios {
