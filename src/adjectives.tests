@@ -1,4 +1,5 @@
 import ./articles { with_article }
+import ./things
 import ./word_forms { comparisons }
 
 test "adjectives take the right endings" {
@@ -14,6 +15,16 @@ test "an ending that's already there is noticed" {
   expect Adjective {
     plain: each("bigger", "best", "smellier", "oddest", "more fun"),
   }.seems_inflected()
+}
+
+test "every ending that the game can add, it can notice" {
+  listed = comparisons.lines().map(line => line.cut(',').0.trim_prefix("a ").trim_prefix("an "))
+  for plain in listed + things.familiar.map(thing => thing.noun.word[..]) {
+    adjective = Adjective { plain }
+    for form in [adjective.comparative(), adjective.superlative(), "very {plain}", "a {plain}"] {
+      expect Adjective { plain: form }.seems_inflected()
+    }
+  }
 }
 
 test "any text can be compared" (adjective: Adjective) {

@@ -64,6 +64,20 @@ test "an ending that's already there is noticed" {
   }.seems_inflected()
 }
 
+test "every ending that the game can add, it can notice" {
+  irregular = irregular_pasts.words().map(pair => Text(pair.cut(':').0))
+  for root in single_verbs + irregular + ["miss", "rest", "browse", "pee", "agree"] {
+    for front in ["", "over", "re"] {
+      for form in forms_of("{front}{root}") {
+        // "Put" and "saw" are plain verbs as well.
+        bare = form.trim_prefix(front)
+        if irregular.has(bare) or is_among(bare, "saw found ground wound bore bound") { continue }
+        expect (form, Verb { plain: form }.seems_inflected()) == (form, true)
+      }
+    }
+  }
+}
+
 test "any text can be conjugated" (verb: Verb) {
   expect [verb.present(), verb.past(), verb.participle()].all(form => not form.is_empty())
   _ = verb.seems_inflected()
