@@ -31,8 +31,8 @@
 - An article, an owner such as "my" or "his", or a count before a noun is dropped, since the story
   supplies its own. A number before a singular, as in "two piece dress", is kept.
 - A correction such as "an iPod, two iPods" is kept to the letter, capitals and all.
-- A verb or adjective that seems to have an ending already is asked for again, and kept if it's
-  typed a second time.
+- A verb or adjective that seems to have an ending already, or is like "very big", is asked for
+  again, and kept if it's typed a second time.
 - In the last question about a thing, a property that isn't picked is false, and "4?" means not sure.
 - A thing that may or may not float is swept away unseen, and never comes back.
 - A broken thing can be mended only with something sticky.

@@ -1,7 +1,7 @@
 // The endings of adjectives.
 import ./spelling {
   before_changing_y, double_last_letter, ends_in_short_syllable, ends_with_any, is_among,
-  paired_with, syllable_count,
+  paired_with, split_last_word, syllable_count,
 }
 
 pub data Adjective { plain: Text }
@@ -16,23 +16,21 @@ pub fn Adjective.superlative(self) -> Text {
   if stem_before_ending(@plain) is some(stem) { "{stem}est" } else { "most {@plain}" }
 }
 
-// Whether it seems to have an ending already, as "bigger" and "smelliest" do. Spelling alone can't
-// tell "bigger" from "bitter", so this knows the commonest short adjectives.
+// Whether it can't take an ending, because it has one or is like "very big". Spelling can't tell
+// "bigger" from "bitter", so a word is doubted unless it's listed. That only costs a second try.
 pub fn Adjective.seems_inflected(self) -> Bool {
-  if ends_with_any(@plain, "ier iest") or is_among(@plain.cut(' ').0, "more most") { return true }
-  if @plain.ends_with("est") and not ends_with_any(@plain, "honest modest earnest west") {
-    return true
-  }
-
-  common_adjectives.words().any(plain => {
-    adjective = Adjective { plain }
-    @plain == adjective.comparative() or @plain == adjective.superlative()
-  })
+  if @plain.cut(' ') is (first, some(_)) and is_among(first, leading_words) { return true }
+  (_, last) = split_last_word(@plain)
+  is_among(last, "worse worst less least")
+    or (ends_with_any(last, "er est") and not is_among(last, only_look_inflected))
 }
 
-const common_adjectives = """
-  good bad big small tall short long fast slow hot cold wet old young loud quiet soft hard fat thin
-  large huge nice sad mad strong weak bright dark sweet rude brave high low wide deep cute weird red
+const leading_words = "more most less least very really so too quite rather a an the"
+
+const only_look_inflected = """
+  bitter clever tender proper improper super duper slender eager sinister sober dapper chipper sheer
+  queer inner outer upper former other silver ginger amber copper lavender rubber leather paper
+  summer winter hyper uber utter honest dishonest modest earnest west
   """
 
 const irregular_comparatives = "good:better bad:worse well:better far:further shy:shyer sly:slyer"

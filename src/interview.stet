@@ -68,8 +68,10 @@ fn ask_for_verb(number: Int, idea: Str) -> Verb {
 
 fn ask_for_adjective(number: Int, idea: Str) -> Adjective {
   prompt(number, "An adjective", idea)
-  word =
-    read_plain_word("\"big\", not \"bigger\"", word => replies.adjective(word).seems_inflected())
+  word = read_plain_word(
+    "\"big\", not \"bigger\" or \"very big\"",
+    word => replies.adjective(word).seems_inflected(),
+  )
   replies.adjective(word)
 }
 

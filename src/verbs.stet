@@ -16,14 +16,29 @@ pub fn Verb.participle(self) -> Text { @inflect(participle_of) }
 // Whether it seems to have an ending already, as "running", "ran" and "runs" do.
 pub fn Verb.seems_inflected(self) -> Bool {
   (_, word, _) = @split_at_head()
-  if is_irregular(split_prefix(word).1) or is_among(word, only_look_inflected) { return false }
-  if irregular_pasts.words().any(pair => pair.ends_with(":{word}")) { return true }
+  if is_irregular(word) or is_among(word, only_look_inflected) { return false }
+  if is_irregular_past(word) { return true }
+  if prefixes.words()
+      .any(prefix => word.strip_prefix(prefix) is some(root) and is_irregular_past(root)) {
+    return true
+  }
+
   if word.strip_suffix("ing") is some(stem) { return has_vowel(stem) }
-  if word.strip_suffix("ed") is some(stem) { return has_vowel(stem) and not stem.ends_with("e") }
+  if word.strip_suffix("ed") is some(stem) {
+    return has_vowel(stem) and not ends_with_any(word, "feed ceed")
+  }
+
   word.ends_with("s") and not ends_with_any(word, "ss us")
 }
 
-const only_look_inflected = "saw found ground wound bore bound embed bobsled boing gas"
+const only_look_inflected = """
+  saw found ground wound bore bound embed bobsled boing gas need seed weed heed resent relent rebound
+  """
+
+// "Put" isn't counted, since it's the plain form too.
+fn is_irregular_past(word: Str) -> Bool {
+  not is_irregular(word) and irregular_pasts.words().any(pair => pair.ends_with(":{word}"))
+}
 
 // A phrase that ends in one of these takes its ending there, as in "tap danced".
 const last_word_verbs = """

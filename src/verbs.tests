@@ -69,8 +69,9 @@ test "every ending that the game can add, it can notice" {
   for root in single_verbs + irregular + ["miss", "rest", "browse", "pee", "agree"] {
     for front in ["", "over", "re"] {
       for form in forms_of("{front}{root}") {
-        // "Put" and "saw" are plain verbs as well.
+        // "Outbid", "lay" and "saw" are plain verbs as well.
         bare = form.trim_prefix(front)
+        if bare == root or form is "relent" | "resent" { continue }
         if irregular.has(bare) or is_among(bare, "saw found ground wound bore bound") { continue }
         expect (form, Verb { plain: form }.seems_inflected()) == (form, true)
       }
