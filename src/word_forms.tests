@@ -94,5 +94,11 @@ pub const comparisons = """
   an honest,more honest,most honest
   an ordinary,more ordinary,most ordinary
   a one-eyed,more one-eyed,most one-eyed
+  a left,more left,most left
+  a buoyant,more buoyant,most buoyant
+  a lit,more lit,most lit
+  a stone,more stone,most stone
+  a navy,more navy,most navy
+  a daily,more daily,most daily
   a French,more French,most French
   """
