@@ -1,6 +1,6 @@
 import ./articles { with_article }
 import ./things
-import ./word_forms { comparisons }
+import ./word_forms { comparisons, conjugations }
 
 test "adjectives take the right endings" {
   for line in comparisons.lines() {
@@ -8,6 +8,18 @@ test "adjectives take the right endings" {
     expect "{with_article(adjective.plain)},{adjective.comparative()},{adjective.superlative()}"
       == line
     expect not adjective.seems_inflected()
+  }
+}
+
+// A family may describe things as "stone" or "burnt". No rule of spelling says that those take
+// "more", but it's never wrong for a word that the game doesn't know.
+test "a noun or a verb that's used as an adjective gets no made-up ending" {
+  nouns = things.familiar.map(thing => thing.noun.word[..])
+  verbs = conjugations.split_in(ascii_set(",\n")).list()
+  for plain in nouns + verbs {
+    if plain.ends_with("y") { continue }  // An unknown word in -y is taken to be like "smelly".
+    adjective = Adjective { plain }
+    expect adjective.comparative() == "more {plain}" and adjective.superlative() == "most {plain}"
   }
 }
 
