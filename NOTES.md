@@ -30,6 +30,8 @@
   such as "glasses", is a thing in its own right, and so is a name such as "Jaws".
 - An article, an owner such as "my" or "his", or a count before a noun is dropped, since the story
   supplies its own. A number before a singular, as in "two piece dress", is kept.
+- An adjective takes -er and -est only if it's on the game's list, or is like "smelly". Any other
+  takes "more" and "most".
 - A correction such as "an iPod, two iPods" is kept to the letter, capitals and all.
 - A verb or adjective that seems to have an ending already, or is like "very big", is asked for
   again, and kept if it's typed a second time.

@@ -36,17 +36,34 @@ const only_look_inflected = """
 const irregular_comparatives = "good:better bad:worse well:better far:further shy:shyer sly:slyer"
 const irregular_superlatives = "good:best bad:worst well:best far:furthest shy:shyest sly:slyest"
 
-// These are short, but take "more" and "most".
-const never_take_endings = """
-  fun real right wrong ill dead lost torn worn burnt bent stuck drunk broke chic beige prone main
-  royal loyal cruel neon cyan fluid dual stoic prior key male
+// Spelling doesn't show that "deft" takes an ending and "left" doesn't.
+const take_endings = """
+  apt bald bare big black bland blank bleak blind blond blonde blue blunt bold brash brave brief
+  bright brisk broad brown calm cheap clean clear close coarse cold cool coy crisp cross crude cute
+  daft damp dank dark deaf dear deep deft dense dim dire drab dull dumb faint fair fast fat few
+  fierce fine firm fit flat fond foul frail frank free fresh full gaunt gay glad glum grand grave
+  gray great green grey grim gross gruff hard harsh high hip hoarse hot huge keen kind lame large
+  late lean light limp long loose loud low lush mad mean meek mild moist near neat new nice numb odd
+  old pale pink plain plump poor posh prim proud pure quaint quick rare raw red rich ripe rough round
+  rude sad safe sane sharp short shrewd shrill sick slack sleek slick slight slim slow small smart
+  smooth smug snug soft sore sour sparse square stale stark steep stern stiff still stout straight
+  strange strict strong sure sweet swift tall tame tan tart tense thick thin tight tough trim true
+  vague vain vast vile warm weak wee weird wet white wide wild wise young little simple gentle noble
+  humble feeble quiet narrow shallow clever
   """
 
-// These are longer, but take an ending.
-const also_take_endings = "little simple gentle noble humble feeble quiet narrow shallow clever"
+// These end in y, but take "more" and "most".
+const never_take_endings = """
+  navy ruby baby army party cherry candy daily weekly monthly yearly hourly only many any every key
+  """
 
 // Returns none if the adjective takes "more" and "most", which are never wrong with a rare word.
 fn stem_before_ending(word: Str) -> Text? {
+  if is_among(word, take_endings) {
+    is_short = syllable_count(word) == 1 and ends_in_short_syllable(word)
+    return if is_short { double_last_letter(word) } else { word.trim_suffix("e") }
+  }
+
   if not word.bytes.all(letter => letter is 'a'..='z') or is_among(word, never_take_endings) {
     return none
   }
@@ -56,17 +73,5 @@ fn stem_before_ending(word: Str) -> Text? {
     if before_changing_y(word) is some(stem) { return "{stem}i" }
   }
 
-  if syllables <= 2 and word != "grey" and word.strip_suffix("ey") is some(stem) {
-    return "{stem}i"
-  }
-
-  if is_among(word, also_take_endings) { return word.trim_suffix("e") }
-  if syllables != 1 or is_participle(word) or ends_with_any(word, "ous ian ien iant ient") {
-    return none
-  }
-
-  if ends_in_short_syllable(word) { double_last_letter(word) } else { word.trim_suffix("e") }
+  if syllables <= 2 and word.strip_suffix("ey") is some(stem) { "{stem}i" } else { none }
 }
-
-// "Fried" and "flying" have only one run of vowels.
-fn is_participle(word: Str) -> Bool { word != "red" and ends_with_any(word, "ed ing") }

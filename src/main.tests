@@ -89,7 +89,7 @@ test "every listed verb and adjective is right in every place in a story" with s
   stand_in_verbs =
     ["blick", "florp", "grunk"].map(verb => verb_forms("{verb},{verb}s,{verb}ed,{verb}ing"))
   stand_in_adjectives =
-    ["zant", "yolm", "thosk"].map(word => adjective_forms("a {word},{word}er,{word}est"))
+    ["zant", "yolm", "thosk"].map(word => adjective_forms("a {word},more {word},most {word}"))
   verb_lines = conjugations.lines()
   adjective_lines = comparisons.lines()
   on_machine(
@@ -100,7 +100,7 @@ test "every listed verb and adjective is right in every place in a story" with s
         place => adjective_forms(adjective_lines[(turn + place) % adjective_lines.size]),
       )
       var expected = story_with_words(stand_in_verbs, stand_in_adjectives, turn)
-      for form in ["blicked", "florping", "grunks", "the zantest", "a yolm wave", "thosker"] {
+      for form in ["blicked", "florping", "grunks", "the most zant", "a yolm wave", "more thosk"] {
         expect expected.contains(form)
       }
 
