@@ -224,6 +224,13 @@ test "a word with an ending of its own is asked for again" with scenarios {
   })
 }
 
+test "quotation marks around a word don't get between it and its ending" with scenarios {
+  on_machine(() => {
+    replies = "trombone,{other_words}"
+    expect story_in(play_with(replies.replace("swim", "'swim'"))) == story_in(play_with(replies))
+  })
+}
+
 const last_words = "swim,geese,honest,egg,yodel,sand,smelly,Grandma,cry"
 
 test "a new thing can't be packed twice, as its plural and then its singular" with scenarios {
