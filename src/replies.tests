@@ -3,6 +3,14 @@ test "a word is tidied, and a line with no word is refused" {
   expect tidy(each("", "  ", "?!", "--", "a\u{1b}[2J")) is none
 }
 
+test "no mark that ends a sentence or a quotation stays on a word" {
+  word = each("hop", "rock 'n' roll", "Dad's hat", "C++", "£5 note", "sock (left)")
+  mark = each(`.,;:!?…"'“”‘’«»`.char_list())
+  for line in ["{word}{mark}", "{mark}{word}{mark}", "{mark} {word} {mark}!"] {
+    expect tidy(line) == word
+  }
+}
+
 test "a noun's kind is guessed from how it was typed" {
   expect noun("a urinal") == nouns.countable("urinal")
   expect noun("an lens") == nouns.countable("lens")
