@@ -15,7 +15,7 @@ pub fn tidy(line: Str) -> Text? {
   if word.char_list().any(c => unicode.is_letter(c) or c.is_digit()) { word } else { none }
 }
 
-fn is_wrapping(c: Char) -> Bool { c.is_space() or c is '.' | ',' | '!' | '?' | '"' | '“' | '”' }
+fn is_wrapping(c: Char) -> Bool { c.is_space() or `.,;:!?…"'“”‘’«»`.contains("{c}") }
 
 // Takes off any article, owner or count, since the story can't say "some two dogs", and guesses
 // what kind of noun is left.
