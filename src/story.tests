@@ -300,3 +300,22 @@ test "a family that saved only pieces doesn't go home with nothing at all" {
   expect texts.any(text => text.contains("nothing that was in one piece."))
   expect not texts.any(text => text.contains("nothing at all") and text.contains("still in pieces"))
 }
+
+// The first forty stories, with a new thing in place of the first.
+fn stories_about(word: Str, properties: Str) -> List<Text> {
+  var packed = familiar_things(["pen", "pen", "sock", "comb", "leaf", "surfboard"])
+  known = facts.parse(properties) else panic("the list names only properties")
+  packed[0] = Thing { noun: nouns.countable(word), facts: known }
+  List.filled_by(40, seed => story_text(words_with(packed), u32(seed)))
+}
+
+test "the lighthouse keeper who came with us isn't the one in the lighthouse" {
+  texts = stories_about("lighthouse keeper", "creature loud")
+  expect texts.any(text => text.contains("knocked the lighthouse keeper out of bed"))
+  expect not texts.any(text => text.contains("Then the lighthouse keeper let out a noise"))
+}
+
+test "the story doesn't say that we lack a thing that we packed" {
+  word = each("picnic", "peg", "tent pole", "paddle")
+  expect not stories_about(word, "floats").any(text => text.contains("no {word}"))
+}
