@@ -319,3 +319,36 @@ test "the story doesn't say that we lack a thing that we packed" {
   word = each("picnic", "peg", "tent pole", "paddle")
   expect not stories_about(word, "floats").any(text => text.contains("no {word}"))
 }
+
+// Each run of one or two words that comes straight after `first`, anywhere in the script.
+fn words_after(first: Str) -> List<Text> {
+  var found = List<Text>()
+  for _, group in passages {
+    for passage in group {
+      for clause in passage.text.lower_ascii().split_in(ascii_set(`.,!?"{}`)) {
+        words = clause.words().list()
+        for at, word in words {
+          if word != first { continue }
+          for end in at + 2..=min(at + 3, words.size) {
+            found.push_unique(words[at + 1..end].join(" "))
+          }
+        }
+      }
+    }
+  }
+
+  found
+}
+
+test "nothing that's packed is called what the script calls something else" {
+  for word in words_after("the") {
+    thing = Thing { noun: nouns.countable(word), facts: Facts {} }
+    expect blanks.definite(thing) != "the {word}"
+  }
+}
+
+// Anything may have been packed, so a new "no" in the script needs a second look.
+test "the script denies only what's so whatever was packed" {
+  denied = words_after("no").filter(phrase => not phrase.has(' '))
+  expect denied.sorted() == ["getting", "help", "light", "louder", "supper", "tune", "water"]
+}
