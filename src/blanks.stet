@@ -4,7 +4,6 @@ import ./adjectives { Adjective }
 import ./articles { with_article }
 import ./events { item_count }
 import ./script { Blanks }
-import ./spelling { is_among }
 import ./things { Thing, key_of }
 import ./verbs { Verb }
 
@@ -60,13 +59,11 @@ pub fn add_thing(edit blanks: Blanks, thing: Thing) {
 }
 
 // The script has its own tent, rock and so on, which mustn't be mistaken for one that was packed.
-const scenery = """
-  tent canvas roof floor car brochure luggage menu beach cliff seaweed sea tide wave water sun wind
-  rain gull crabs rock lighthouse lifeboat captain
-  """
-
+// It has a wave too, though it never says "the wave".
 pub fn definite(thing: Thing) -> Text {
-  is_scenery = thing.noun.form is not :name and is_among(thing.key(), scenery)
+  is_scenery = thing.noun.form is not :name
+    and (script.has_phrase("the {thing.key()}") or thing.key() == "wave")
+
   if is_scenery { "the spare {thing.noun.word}" } else { thing.noun.definite() }
 }
 

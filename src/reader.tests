@@ -31,7 +31,7 @@ const phrase_table = """
   scene lifeboat: lifeboat arrived|came the lifeboat
   scene paddled_ashore: landed at dawn, right beside|hardly going round in circles
   scene ridden_ashore: thank you for the ride|asking for another go
-  scene drifted_ashore: where the sea was going|With no paddle
+  scene drifted_ashore: where the sea was going|nothing to row with
   scene long_night: Nobody came|stayed where we were
   solved prop_tent: up went the tent|The tent stood up
   solved prop_tent creature: asked to be the pole

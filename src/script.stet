@@ -7,8 +7,21 @@ import ./spelling { capitalize }
 
 pub data Passage { text: Text, opens_paragraph: Bool }
 
+const script_text: Str = embed "script.txt"
+
 // A mistake in the script stops the build.
-pub fn parse(script: Str) -> Map<Text, List<Passage>> {
+pub const passages: Map<Text, List<Passage>> = parse(script_text)
+
+// All the passages in lower case, with a space on each side of every word.
+const prose: Text = passages.values()
+  .flat_map(group => group.map(passage => passage.text.lower_ascii()))
+  .flat_map(text => text.split_in(ascii_set(`.,!?"`)).map(clause => " {clause} "))
+  .join(".")
+
+// Whether any passage has these words, which are in lower case.
+pub fn has_phrase(phrase: Str) -> Bool { prose.contains(" {phrase} ") }
+
+fn parse(script: Str) -> Map<Text, List<Passage>> {
   var groups = Map<Text, List<Passage>>(), cue = ""
   for line in script.lines() {
     if line.is_blank() or line.starts_with("#") { continue }

@@ -10,9 +10,10 @@
 # Has {everything} and {adj1-est}.
 = packing
 > It was {leader} who found the {adj1-est} beach in the country, and it was {leader} who packed the
-  car. We had a tent. We had no poles, no pegs and no picnic. What we had instead was {everything}.
+  car. We had a tent. Its poles and pegs were still at home. What we had
+  instead was {everything}.
 > "Leave the packing to me," said {leader}, so we did. That is how we came to camp on the {adj1-est}
-  beach for miles with a tent, no tent poles, and {everything}.
+  beach for miles with a tent, none of its poles, and {everything}.
 > The brochure promised the {adj1-est} beach on the coast, and told us to bring only essentials.
   {leader} thought hard, took the poles out of the tent bag to make room, and packed {everything}.
 
@@ -135,7 +136,7 @@
 
 = scene drifted_ashore
 - So we went where the sea was going, and ran aground at breakfast time, eleven miles from the car.
-- With no paddle, we revolved slowly down the coast until we bumped into a golf course.
+- With nothing to row with, we revolved slowly down the coast until we bumped into a golf course.
 
 = scene long_night
 - Nobody came. We stood on that rock until morning, when the tide got bored and went out.

@@ -7,12 +7,9 @@ import ./events { Event, Item, every_item, one_per_item }
 import ./jobs { Job }
 import ./nouns { Noun }
 import ./plot
-import ./script { Blanks, Passage }
+import ./script { Blanks, Passage, passages }
 import ./spelling { capitalize, is_among }
 import ./trip { Trip }
-
-const script_text: Str = embed "script.txt"
-const passages: Map<Text, List<Passage>> = script.parse(script_text)
 
 pub data Story { title: Text, paragraphs: List<Text> }
 
