@@ -31,3 +31,9 @@ test "the list's articles, which were written by hand, agree with the rules" {
     if thing.noun.form is :countable(_, _) { expect thing.noun == nouns.countable(thing.noun.word) }
   }
 }
+
+test "a dog isn't too light to hold down a tent, and a spoon isn't known to hold no water" {
+  expect look_up("dog", [])?.entry.facts.heavy == :yes
+  expect look_up(each("cat", "goose", "surfboard"), [])?.entry.facts.heavy != :no
+  expect look_up("spoon", [])?.entry.facts.hollow != :no
+}
