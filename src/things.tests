@@ -37,3 +37,13 @@ test "a dog isn't too light to hold down a tent, and a spoon isn't known to hold
   expect look_up(each("cat", "goose", "surfboard"), [])?.entry.facts.heavy != :no
   expect look_up("spoon", [])?.entry.facts.hollow != :no
 }
+
+// No test can know the real world, but this finds a weight that was left off a line.
+test "nothing that may be ridden on, and no long animal, is said to be lighter than a brick" {
+  light = familiar.filter(thing => {
+    is_large = thing.facts.big != :no or (thing.facts.creature == :yes and thing.facts.long != :no)
+    is_large and thing.facts.heavy == :no
+  })
+
+  expect light.map(thing => thing.noun.word) == []
+}
