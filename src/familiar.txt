@@ -7,19 +7,20 @@
 
 # Music
 a trombone: long loud shiny hollow? breakable
-a trumpet, a bugle, a saxophone, a horn: loud shiny hollow? breakable
+a trumpet, a bugle: loud shiny hollow? breakable
+a saxophone, a horn: loud shiny hollow? breakable heavy?
 a tuba: heavy loud shiny hollow long? breakable?
-a guitar: floats long loud breakable
-a banjo: long loud breakable floats?
+a guitar: floats long loud breakable heavy?
+a banjo: long loud breakable floats? heavy?
 a violin, a ukulele: floats loud breakable
 a cello: floats long loud breakable heavy? big?
 a flute, a harmonica: loud shiny breakable?
 an oboe, a clarinet: loud breakable
 a recorder: loud breakable floats?
-a drum: floats loud breakable hollow?
+a drum: floats loud breakable hollow? heavy?
 a piano: big heavy loud long?
 an accordion: bends heavy loud breakable floats?
-several bagpipes: bends loud floats? breakable?
+several bagpipes: bends loud floats? breakable? heavy?
 a whistle, a kazoo: loud floats? shiny?
 a bell, a cymbal, a gong: loud shiny hollow? heavy?
 
@@ -50,7 +51,8 @@ some jelly: bends edible sticky
 some ice cream: floats edible sticky bends?
 
 # Around the house
-a spoon, a fork, a knife, a key, a coin: shiny
+a spoon: shiny hollow?
+a fork, a knife, a key, a coin: shiny
 several scissors: shiny
 a saucepan, a frying pan, a kettle: loud shiny hollow heavy?
 a teapot, a cup, a mug, a bowl, a vase: hollow breakable
@@ -68,10 +70,10 @@ a chair: heavy floats? big?
 a pillow, a cushion, a teddy, a teddy bear: floats bends soft
 a blanket, a towel, a scarf: bends long soft
 a sleeping bag: bends long soft floats?
-a lamp, a lantern: shiny breakable
+a lamp, a lantern: shiny breakable heavy?
 a torch, a flashlight: shiny floats?
 a candle: floats shiny breakable
-a mirror: shiny breakable
+a mirror: shiny breakable heavy?
 a television, a TV, a computer, a laptop: loud shiny breakable heavy?
 a phone, a telephone, an iPad: loud shiny breakable
 a radio, an alarm clock: loud breakable floats?
@@ -82,13 +84,15 @@ a pen, a toothbrush, a hairbrush, a comb: floats? bends?
 some toothpaste, some glue, some slime, some mud: sticky bends? floats?
 some toilet paper: bends soft floats? long?
 a sponge: floats bends soft hollow?
-a broom, a mop, a stick, an oar, a plank: floats long breakable?
+a broom, a mop, a stick: floats long breakable?
+an oar, a plank: floats long breakable? heavy?
 a ladder, a spade, a shovel, a rake: long floats? heavy?
 an umbrella: long hollow breakable
-a rope, a hose, some string: bends long floats?
+a rope, a hose: bends long floats? heavy?
+some string: bends long floats?
 a hammer: heavy loud?
 a brick, a rock, a stone, an anvil, an anchor: heavy
-a box: floats breakable bends? big?
+a box: floats breakable bends? big? heavy?
 a suitcase: heavy floats? hollow?
 
 # Clothes
@@ -114,25 +118,31 @@ a leaf, a flower: floats bends
 a tree, a log: floats big heavy long
 a cactus: floats? long? heavy?
 some sand: heavy bends?
-a tent: bends floats? long? big? hollow?
-a surfboard: floats long big
+a tent: bends floats? long? big? hollow? heavy?
+a surfboard: floats long big heavy?
 a boat, a canoe, a kayak: floats long big heavy hollow
-a skateboard: floats? big? long?
+a skateboard: floats? big? long? heavy?
 a bicycle, a bike, a scooter, a unicycle: big heavy long? shiny? loud?
 a car, a bus, a truck, a tractor, a train, a rocket: long big heavy loud shiny
 the moon: big heavy shiny long?
 
 # People and animals
-a dog, a puppy, a cat, a kitten: creature floats loud soft bends?
-a rabbit, a bunny, a hamster, a mouse, a squirrel: creature soft floats? bends?
-a duck, a goose, a seagull, a gull, a penguin: creature floats loud soft? bends?
-a chicken, a parrot, an owl, a monkey: creature loud soft floats? bends?
+a dog: creature floats loud soft heavy bends?
+a puppy, a cat: creature floats loud soft bends? heavy?
+a kitten: creature floats loud soft bends?
+a rabbit, a bunny: creature soft floats? bends? heavy?
+a hamster, a mouse, a squirrel: creature soft floats? bends?
+a duck, a goose, a penguin: creature floats loud soft? bends? heavy?
+a seagull, a gull: creature floats loud soft? bends?
+a chicken, a monkey: creature loud soft floats? bends? heavy?
+a parrot, an owl: creature loud soft floats? bends?
 a frog: creature floats loud bends?
-a fish, a goldfish: creature floats bends shiny
-an octopus, a squid, an eel: creature floats bends long
-a snake: creature floats bends long
+a fish: creature floats bends shiny heavy?
+a goldfish: creature floats bends shiny
+an octopus, a squid, an eel, a snake: creature floats bends long heavy?
 a worm, a slug, a snail: creature bends sticky floats?
-a spider, an ant, a crab, a hedgehog, a tortoise: creature floats?
+a spider, an ant, a crab, a hedgehog: creature floats?
+a tortoise: creature floats? heavy?
 a sheep, a llama, a lion, a tiger, a bear: creature heavy loud soft big floats? long?
 a pig, a goat: creature heavy loud floats? big?
 a horse, a cow, an elephant, a unicorn: creature floats long big heavy loud
