@@ -61,10 +61,9 @@ pub spec fn is_left_in_camp(events: [Event], item: Int) -> Bool {
 
 pub spec fn is_carrying(event: Event) -> Bool { event is :appeared(:carried, _) | :pieces_saved(_) }
 
-// How many things we've carried since the tide came in.
+// How many things we've carried to the rock.
 pub spec fn carried_count(events: [Event]) -> Int {
   last = events.last() else return 0
-  if last == :scene(:tide_comes_in) { return 0 }
   carried_count(events[..events.size - 1]) + if is_carrying(last) { 1 } else { 0 }
 }
 

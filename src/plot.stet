@@ -31,25 +31,26 @@ pub fn plot(things: [Facts; item_count], seed: u32) -> Trip {
 type Plotter {
   trip: Trip,
   rng: random.Rng,
-  pole: Item? = none,  // What's holding up the tent, if it's up.
-  raft: Item? = none,  // What we're sitting on, once we've put to sea.
+  pole: Item? = none,      // What's holding up the tent, if it's up.
+  raft: Item? = none,      // What we're sitting on, once we've put to sea.
+  has_fled: Bool = false,  // Whether we've run from the tide, which we do only once.
 }
   claim all_earned(@trip)
   claim if @pole is some(item) { is_pole(@trip.events, item) }
   claim if @raft is some(item) { is_raft(@trip.events, item) }
+  claim @has_fled or carried_count(@trip.events) == 0
 
 // Every event goes through here, so each caller has to show that its event is earned.
 fn Plotter.offer(edit self, event: Event) -> Bool {
   proved require is_earned(@trip.things, @trip.events, event)
+  proved require @has_fled or not is_carrying(event)
   claim result == fairness.is_fair(old @trip.things, old @trip.events, event)
   claim @trip.events == if result { old @trip.events + [event] } else { old @trip.events }
   claim @trip.things == old @trip.things
   claim event is :recovered(_, _) or gains_nothing(old @trip.events, @trip.events)
   claim event is :recovered(_, _) or leaves_no_more(old @trip.events, @trip.events)
-  claim if event != :scene(:tide_comes_in) {
-    carried_count(@trip.events)
-      == carried_count(old @trip.events) + if result and is_carrying(event) { 1 } else { 0 }
-  }
+  claim carried_count(@trip.events)
+    == carried_count(old @trip.events) + if result and is_carrying(event) { 1 } else { 0 }
 
   @trip.offer(event)
 }

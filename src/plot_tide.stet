@@ -5,10 +5,11 @@ const armfuls = 2
 const escapes = [Job.be_raft, :call_help, :signal_help]
 
 fn Plotter.tide(edit self) {
-  proved require @raft is none
+  proved require @raft is none and not @has_fled
   claim every item in 0..item_count { not is_left_in_camp(@trip.events, item) }
 
   @scene(:tide_comes_in)
+  @has_fled = true
   var objects = @see_creatures_off()
 
   // We grab things at random, and always leave the sea at least one.
@@ -64,7 +65,8 @@ fn Plotter.see_creatures_off(edit self) -> List<Item> {
 }
 
 fn Plotter.carry(edit self, item: Item) {
-  proved require carried_count(@trip.events) < armfuls and is_portable(@trip.things[item])
+  proved require @has_fled and carried_count(@trip.events) < armfuls
+  proved require is_portable(@trip.things[item])
   claim not is_left_in_camp(@trip.events, item) and leaves_no_more(old @trip.events, @trip.events)
   claim carried_count(@trip.events) <= carried_count(old @trip.events) + 1
   claim @trip.things == old @trip.things
