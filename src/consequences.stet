@@ -79,9 +79,23 @@ pub spec fn keeps_to_the_tide(things: [Facts; item_count], before: [Event], even
   }
 }
 
+pub spec fn is_done(events: [Event], job: Job) -> Bool {
+  any event in events { event is :solved(done, _) and done == job }
+}
+
+// Unless we wait for the tide to go out, it takes one of our things to get us off the rock.
+pub spec fn is_no_free_rescue(before: [Event], event: Event) -> Bool {
+  match event {
+    :scene(:lifeboat) => is_done(before, :call_help) or is_done(before, :signal_help)
+    :scene(:paddled_ashore) => is_done(before, :be_raft) and is_done(before, :paddle)
+    :scene(:ridden_ashore | :drifted_ashore) => is_done(before, :be_raft)
+    else => true
+  }
+}
+
 // Whether the event may come next.
 pub spec fn is_earned(things: [Facts; item_count], before: [Event], event: Event) -> Bool {
-  keeps_to_the_tide(things, before, event) and every job: Job {
+  keeps_to_the_tide(things, before, event) and is_no_free_rescue(before, event) and every job: Job {
     if gives_up(event, job) { nothing_would_do(things, before, job) }
   }
 }

@@ -17,7 +17,8 @@ pub fn plot(things: [Facts; item_count], seed: u32) -> Trip {
   // The plot is judged by the facts that it was given.
   claim result.things == things
 
-  // We give up on a job only if nothing at hand would do it, and the tide keeps to its rules.
+  // We give up on a job only if nothing at hand would do it, the tide keeps to its rules, and
+  // no rescue comes for free.
   claim all_earned(result)
 
   var plotter = Plotter { trip: Trip.new(things), rng: random.new(seed) }
