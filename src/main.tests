@@ -435,6 +435,26 @@ test "answers are remembered even if the game is abandoned" with scenarios {
   })
 }
 
+// This has every form of noun, and both entries that an earlier version kept for one thing.
+const saved_sample = """
+  \{"things": [
+    \{"noun": \{"word": "zorps", "form": "several"}, "facts": \{"creature": "no", "edible": "no"}},
+    \{"noun": \{"word": "zorp", "form": \{"countable": ["a", "zorps"]}}, "facts": \{"floats": "yes"}},
+    \{"noun": \{"word": "gunk", "form": "stuff"}, "facts": \{"sticky": "yes", "bends": "unsure"}},
+    \{"noun": \{"word": "Elvis", "form": "name"}, "facts": \{"creature": "yes", "loud": "yes"}},
+    \{"noun": \{"word": "sun", "form": "only_one"}, "facts": \{"shiny": "yes", "floats": "no"}}
+  ]}
+  """
+
+test "a memory file from an earlier game is read, and can be added to" with scenarios {
+  on_machine(() => {
+    write_file(usual_file, saved_sample)
+    replies = "zorps,big,gunk,swim,elvis,honest,sun,yodel,ibbet,{about_zorp},smelly,pen,cry"
+    expect story_in(play_with(replies)).contains("some zorps, some gunk, Elvis, the sun, an ibbet")
+    expect question_count(play_with("zorp,big,ibbet,{last_words}")) == 0
+  })
+}
+
 test "a damaged memory is reported before any word is asked for, and left alone" with scenarios {
   damaged = each("", `{"things": [`, `{"things": [], "from_the_future": 1}`)
   on_machine(() => {
