@@ -48,6 +48,11 @@ test "a number that's part of a noun is kept" {
   expect noun(word).word == word
 }
 
+test "what's left after an article is a word too" {
+  expect tidy("her\u{2028}\u{feff}") is some(word) and not noun(word).word.is_blank()
+  expect tidy(`a "banana"`) is some(quoted) and noun(quoted).word == "banana"
+}
+
 test "the family can take the guess, choose another or correct it" {
   guess = nouns.countable("herb")
   expect wording(each("", "y", "1"), guess) == guess
