@@ -95,3 +95,9 @@ test "any line can be read" (line: Text) {
   _ = wording(line, guess)
   expect [guess.word, verb(word).plain, adjective(word).plain].all(text => not text.is_blank())
 }
+
+test "whatever is dropped from the front of a line, what's left is a tidy word" (rest: Text) {
+  front = each("a", "my", "her", "one", "two", "to")
+  word = tidy("{front} {each(rest, "--", "'{rest}s'")}") else return
+  for left in [noun(word).word, verb(word).plain] { expect tidy(left) == left }
+}
