@@ -21,17 +21,18 @@ fn is_wrapping(c: Char) -> Bool { c.is_space() or `.,;:!?…"'“”‘’«»`.
 // what kind of noun is left.
 pub fn noun(tidied: Str) -> Noun {
   (determiner, with_count) = cut_determiner(tidied)
-  as_typed = without_count(with_count)
+  uncounted = without_count(with_count)
+  as_typed = tidy(uncounted) else Text(tidied)
 
   // A short word in capitals may be initials, but a long one is only shouting.
   word = if as_typed.size > 4 and as_typed == unicode.upper(as_typed) {
     unicode.lower(as_typed)
   } else {
-    Text(as_typed)
+    as_typed
   }
 
   (head, _) = word.cut_text(" of ")
-  if as_typed != with_count { return Noun { word, form: :several } }
+  if uncounted != with_count { return Noun { word, form: :several } }
   if determiner is "a" | "an" | "one" | "1" { return nouns.countable(word) }
   if is_capitalized(word) and determiner == "the" { return Noun { word, form: :only_one } }
   if is_capitalized(word) and determiner == "" { return Noun { word, form: :name } }
@@ -132,7 +133,10 @@ pub fn wording(line: Str, guess: Noun) -> Noun? {
   Noun { word, form: :countable(try articles.Article.from_name(article.lower_ascii()), plural) }
 }
 
-pub fn verb(tidied: Str) -> Verb { Verb { plain: unicode.lower(tidied).trim_prefix("to ") } }
+pub fn verb(tidied: Str) -> Verb {
+  lower = unicode.lower(tidied)
+  Verb { plain: tidy(lower.trim_prefix("to ")) else lower }
+}
 
 // A capital is kept only on a word such as "French" or "Victorian".
 pub fn adjective(tidied: Str) -> Adjective {
