@@ -96,8 +96,8 @@ fn Verb.inflect_head(self, form_of: fn(Str) -> Text) -> Text {
 }
 
 const prefixes = """
-  un re over out under mis with for fore be in off up back baby house sight sun proof way joy hand
-  type spoon breast trouble deep
+  un re pre over out under mis with for fore be in off up back baby house sight sun proof way joy
+  hand type spoon breast trouble deep
   """
 
 // Splits "joyride" into "joy" and "ride". Only an irregular verb is split off.

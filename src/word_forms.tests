@@ -55,6 +55,7 @@ pub const conjugations = """
   joyride,joyrides,joyrode,joyriding
   housesit,housesits,housesat,housesitting
   mishit,mishits,mishit,mishitting
+  preset,presets,preset,presetting
   forgo,forgoes,forwent,forgoing
   behave,behaves,behaved,behaving
   belie,belies,belied,belying
