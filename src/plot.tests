@@ -149,6 +149,7 @@ test "how we get ashore, and what the sea gives back, follow from what we did" {
     expect trip.has_scene(:drifted_ashore) == (has_sailed and not has_paddled and not has_ridden)
     for event in trip.events {
       match event {
+        :solved(:paddle, item) => expect not trip.events.has(:solved(:be_raft, item))
         :recovered(:picked_up, _) => expect has_summoned
         :recovered(:washed_ashore, _) => expect has_sailed
         :recovered(:low_tide, _) => expect trip.has_scene(:long_night)
