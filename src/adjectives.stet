@@ -44,12 +44,12 @@ const take_endings = """
   fierce fine firm fit flat fond foul frail frank free fresh full gaunt gay glad glum grand grave
   gray great green grey grim gross gruff hard harsh high hip hoarse hot huge keen kind lame large
   late lean light limp long loose loud low lush mad mean meek mild moist near neat new nice numb odd
-  old pale pink plain plump poor posh prim proud pure quaint quick rare raw red rich ripe rough round
-  rude sad safe sane sharp short shrewd shrill sick slack sleek slick slight slim slow small smart
-  smooth smug snug soft sore sour sparse square stale stark steep stern stiff still stout straight
-  strange strict strong sure sweet swift tall tame tan tart tense thick thin tight tough trim true
-  vague vain vast vile warm weak wee weird wet white wide wild wise young little simple gentle noble
-  humble feeble quiet narrow shallow clever
+  old pale pink plain plump poor posh prim proud pure quaint quick rare raw red rich ripe rough
+  round rude sad safe sane sharp short shrewd shrill sick slack sleek slick slight slim slow small
+  smart smooth smug snug soft sore sour sparse square stale stark steep stern stiff still stout
+  straight strange strict strong sure sweet swift tall tame tan tart tense thick thin tight tough
+  trim true vague vain vast vile warm weak wee weird wet white wide wild wise young little simple
+  gentle noble humble feeble quiet narrow shallow clever
   """
 
 // These end in y, but take "more" and "most".

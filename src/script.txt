@@ -3,6 +3,7 @@
 # A passage may say only what its cue makes certain, since the thing in it could be anything.
 # A cue that ends in "creature" is used in place of the plain one for a person or an animal.
 # Every passage of a cue marked "Has" must keep those blanks, so that every word gets in the story.
+# A packed thing is called "the spare" one if any passage has "the" before the same words.
 # Every passage needs a phrase in src/reader.tests, by which the tests tell what it says.
 
 # ---- Setting off
@@ -10,8 +11,7 @@
 # Has {everything} and {adj1-est}.
 = packing
 > It was {leader} who found the {adj1-est} beach in the country, and it was {leader} who packed the
-  car. We had a tent. Its poles and pegs were still at home. What we had
-  instead was {everything}.
+  car. We had a tent. Its poles and pegs were still at home. What we had instead was {everything}.
 > "Leave the packing to me," said {leader}, so we did. That is how we came to camp on the {adj1-est}
   beach for miles with a tent, none of its poles, and {everything}.
 > The brochure promised the {adj1-est} beach on the coast, and told us to bring only essentials.

@@ -32,7 +32,8 @@ pub fn Verb.seems_inflected(self) -> Bool {
 }
 
 const only_look_inflected = """
-  saw found ground wound bore bound embed bobsled boing gas need seed weed heed resent relent rebound
+  saw found ground wound bore bound embed bobsled boing gas need seed weed heed resent relent
+  rebound
   """
 
 // "Put" isn't counted, since it's the plain form too.
