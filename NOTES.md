@@ -1,6 +1,12 @@
 # Notes
 
 ## Open questions about the spec
+- It wants every ending right, which spelling alone can't promise. The game guesses for verbs and
+  adjectives, and gets some wrong: "kicked box", "sat down and cry", "an unidirectional". It could
+  show its guess for the family to confirm, as it does for a new noun, at the cost of up to six more
+  questions in a game.
+- It doesn't say whether a fallen tent goes up again. Here it never does, so the family can be rained
+  on with a mended pole, or a second one, at hand. They could try to pitch it again.
 - It doesn't say how many words a game takes. A game takes six nouns, three verbs and three
   adjectives.
 - It doesn't say whether adjectives and verbs have properties. Here they don't, and adjectives
@@ -9,6 +15,7 @@
   with no poles or pegs.
 - It doesn't say what becomes of a thing if nobody is sure whether it's a person or an animal. It's
   treated as an object, so it can be lost or broken, and eaten if the family said that it can be.
+  It could be kept safe instead, but then it could never be supper or a tool.
 - It doesn't say whose English is right. The story uses British spelling, as in "yodelled".
 
 ## Rules that must always hold
@@ -17,7 +24,7 @@
 3. Anything eaten, broken or washed away stays that way, unless the story shows how we got it back.
    What's eaten never comes back.
 4. The sea is fair: only what floats drifts off, and only what doesn't float sinks.
-5. No person or animal that we packed is eaten, broken or lost.
+5. Nothing that's known to be a person or an animal is eaten, broken or lost.
 6. What we taught the game is remembered, so we aren't asked twice.
 7. We see nothing of the story until we've given every word.
 
