@@ -1,22 +1,7 @@
 # Notes
 
 ## Open questions about the spec
-- It wants every ending right, which spelling alone can't promise. The game guesses for verbs and
-  adjectives, and gets some wrong: "kicked box", "sat down and cry", "an unidirectional". It could
-  show its guess for the family to confirm, as it does for a new noun, at the cost of up to six more
-  questions in a game.
-- It doesn't say whether a fallen tent goes up again. Here it never does, so the family can be rained
-  on with a mended pole, or a second one, at hand. They could try to pitch it again.
-- It doesn't say how many words a game takes. A game takes six nouns, three verbs and three
-  adjectives.
-- It doesn't say whether adjectives and verbs have properties. Here they don't, and adjectives
-  describe the scenery and the family, so that "inflatable" can't contradict what's known of an anvil.
-- It says that the things are the only equipment, but also speaks of a tent. The family has a tent,
-  with no poles or pegs.
-- It doesn't say what becomes of a thing if nobody is sure whether it's a person or an animal. It's
-  treated as an object, so it can be lost or broken, and eaten if the family said that it can be.
-  It could be kept safe instead, but then it could never be supper or a tool.
-- It doesn't say whose English is right. The story uses British spelling, as in "yodelled".
+None.
 
 ## Rules that must always hold
 1. Every word we gave is in the story, with the right article and ending.
@@ -27,8 +12,16 @@
 5. Nothing that's known to be a person or an animal is eaten, broken or lost.
 6. What we taught the game is remembered, so we aren't asked twice.
 7. We see nothing of the story until we've given every word.
+8. A form of a verb or an adjective that we accepted or typed is the one in every later story.
+9. We never go on with a fallen tent, before the tide, while something at hand would hold it up.
+10. A tent that the wind or the sea has taken stays gone.
 
 ## Other rules that a user would notice
+- Only nouns have properties. Adjectives describe the scenery and the family.
+- The family has a tent, with no poles or pegs.
+- The story uses British spelling, as in "yodelled".
+- A thing that may or may not be a creature is an object. It can be lost or broken, and it's eaten
+  only if the family said that it can be.
 - A thing is asked about once, as soon as it's given, and saved at once. "Not sure" is remembered too.
 - What a family has taught comes before the game's own list. Case doesn't matter, and a plural has
   the facts of its singular. If the plural was taught first, only the singular's wording is asked
@@ -41,11 +34,23 @@
   takes "more" and "most".
 - A correction such as "an iPod, two iPods" is kept to the letter, capitals and all.
 - A verb or adjective that seems to have an ending already, or is like "very big", is asked for
-  again, and kept if it's typed a second time.
+  again, and kept if it's typed a second time. One whose forms were taught is taken at once.
+- A verb with a space in it, not counting a "to" before it, is asked about when it's first given.
+  Enter accepts the guess, or else all three forms are typed with slashes between. Any other line is
+  asked for again. A one-word verb or an adjective is asked about only by its teaching option.
+- An answer about forms, even Enter, is saved at once and comes before the guess. The word is found
+  in any case, and its forms are kept as spelled. Nouns, verbs and adjectives are remembered
+  separately.
+- An adjective's first form has to be "a" or "an" and then that adjective.
 - In the last question about a thing, a property that isn't picked is false, and "4?" means not sure.
 - A thing that may or may not float is swept away unseen, and never comes back.
 - A broken thing can be mended only with something sticky.
 - Using the tent's pole for another job brings the tent down, unless the job is to weigh it down.
+  The pole is never taken out to catch the drip.
+- If the tent falls before the tide, the family finishes with that trouble and any mending. Then they
+  put it up again, by the same rule as at first, and the story says on what. If nothing would do, it
+  stays down. None goes up once the tide has come.
+- The pole is whatever holds the tent up now. A thing that held it up earlier is free for any job.
 - When the tide comes, the family saves every creature and up to two other things, at random, and
   leaves at least one. A big, heavy thing can be saved only if it floats.
 - The pieces of a broken thing count as one thing at the tide. If they're saved, they go home still
