@@ -352,3 +352,31 @@ test "the script denies only what's so whatever was packed" {
   denied = words_after("no").filter(phrase => not phrase.has(' '))
   expect denied.sorted() == ["getting", "help", "light", "louder", "supper", "tune", "water"]
 }
+
+// Stories 0 to 199, with these things.
+fn numbered_stories(packed: [Str; item_count]) -> List<Text> {
+  words = words_with(familiar_things(packed))
+  List.filled_by(200, seed => story_text(words, u32(seed)))
+}
+
+fn speaks_of_tent(text: Str) -> Bool {
+  text.lower_ascii()
+    .split_in(ascii_set(` .,!?"'`))
+    .any(word => word is "tent" | "tents" | "canvas" | "pole" | "roof")
+}
+
+// The rest of the story, from the sentence in which the sea takes the camp.
+fn after_the_camp(text: Str) -> Str {
+  text.cut_text("sea closed over the camp").1
+    else text.cut_text("sea helped itself to the campsite").1
+    else panic("the sea takes the camp in every story")
+}
+
+test "the piano that held up the tent sinks, and the tent isn't heard of again" {
+  for text in numbered_stories(["piano", "sausage", "bucket", "scissors", "pillow", "jam"]) {
+    rest = after_the_camp(text)
+    expect not speaks_of_tent(rest)
+    expect reader.read(rest, ["piano", "sausage", "bucket", "scissors", "pillow", "jam"])
+      .has(reader.Reading { meaning: "lost sank", subject: 0 })
+  }
+}
