@@ -380,3 +380,32 @@ test "the piano that held up the tent sinks, and the tent isn't heard of again" 
       .has(reader.Reading { meaning: "lost sank", subject: 0 })
   }
 }
+
+// This goes by the words alone, so it covers any event or passage that might bring the tent back.
+fn check_tent_stays_gone(known: [Facts; item_count], seed: u32) {
+  var is_gone = false
+  for sentence in story_text(nonsense_words(known), seed).split_text(". ") {
+    meanings = reader.read(sentence, []).map(reading => reading.meaning)
+
+    // Once the wind has it, we may still wish for a tent when it rains.
+    if is_gone and meanings != ["scene soaked_in_the_open"] {
+      expect (sentence, speaks_of_tent(sentence)) == (sentence, false)
+    }
+
+    is_gone =
+      is_gone or meanings.has("scene tent_blows_away") or meanings.has("scene tide_takes_camp")
+  }
+
+  expect is_gone
+}
+
+test "no story speaks of a tent that the wind or the sea has taken" (
+  known: [Facts; item_count],
+  seed: u32,
+) {
+  check_tent_stays_gone(known, seed)
+}
+
+test "no story speaks of a tent that the wind or the sea has taken, on the made-up trips too" {
+  for seed in 0..600 { check_tent_stays_gone(made_up_facts(seed), u32(seed)) }
+}
