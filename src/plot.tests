@@ -164,7 +164,8 @@ fn check_tent(trip: Trip) {
   for at, event in trip.events {
     match event {
       :solved(:prop_tent | :drape_tent, item) => pole = item
-      :scene(:tent_falls | :tent_blows_away) | :appeared(:pulled_from_tent, _) => pole = none
+      :scene(:tent_falls | :tent_blows_away | :tide_takes_camp) => pole = none
+      :appeared(:pulled_from_tent, _) => pole = none
       :scene(:rain_on_tent | :soaked_in_tent) => expect pole is not none
       :scene(:soaked_in_the_open) => expect pole is none
       :lost(_, item) if item == pole => expect trip.events.get(at + 1) == :scene(:tent_falls)
