@@ -1,4 +1,5 @@
 // The endings of adjectives.
+import ./articles { Article, article_for }
 import ./spelling {
   before_changing_y, double_last_letter, ends_in_short_syllable, ends_with_any, is_among,
   paired_with, split_last_word, syllable_count,
@@ -6,12 +7,26 @@ import ./spelling {
 
 pub data Adjective { plain: Text }
 
-pub fn Adjective.comparative(self) -> Text {
+// An adjective as the story uses it, whether its forms were guessed or the family gave them.
+pub data AdjectiveForms { article: Article, plain: Text, comparative: Text, superlative: Text }
+
+pub fn AdjectiveForms.with_article(self) -> Text { "{@article.name} {@plain}" }
+
+pub fn Adjective.guess_forms(self) -> AdjectiveForms {
+  AdjectiveForms {
+    article: article_for(@plain),
+    plain: @plain,
+    comparative: @comparative(),
+    superlative: @superlative(),
+  }
+}
+
+fn Adjective.comparative(self) -> Text {
   if paired_with(@plain, irregular_comparatives) is some(form) { return form }
   if stem_before_ending(@plain) is some(stem) { "{stem}er" } else { "more {@plain}" }
 }
 
-pub fn Adjective.superlative(self) -> Text {
+fn Adjective.superlative(self) -> Text {
   if paired_with(@plain, irregular_superlatives) is some(form) { return form }
   if stem_before_ending(@plain) is some(stem) { "{stem}est" } else { "most {@plain}" }
 }

@@ -1,12 +1,11 @@
-import ./articles { with_article }
 import ./things
 import ./word_forms { comparisons, conjugations }
 
 test "adjectives take the right endings" {
   for line in comparisons.lines() {
     adjective = Adjective { plain: line.cut(',').0.trim_prefix("a ").trim_prefix("an ") }
-    expect "{with_article(adjective.plain)},{adjective.comparative()},{adjective.superlative()}"
-      == line
+    forms = adjective.guess_forms()
+    expect "{forms.with_article()},{forms.comparative},{forms.superlative}" == line
     expect not adjective.seems_inflected()
   }
 }

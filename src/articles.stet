@@ -17,9 +17,6 @@ pub fn article_for(phrase: Str) -> Article {
   if starts_with_vowel_sound(word) { :an } else { :a }
 }
 
-// Puts "a" or "an" before the phrase.
-pub fn with_article(phrase: Str) -> Text { "{article_for(phrase).name} {phrase}" }
-
 fn is_in_word(c: Char) -> Bool {
   unicode.is_letter(c) or c.is_digit() or c is '\u{300}'..='\u{36f}'
 }

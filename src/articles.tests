@@ -11,11 +11,13 @@ const take_a = """
 const separators = ascii_set(",\n")
 
 test "a vowel sound takes an" {
-  for phrase in take_an.split_in(separators) { expect with_article(phrase) == "an {phrase}" }
+  for phrase in take_an.split_in(separators) {
+    expect (article_for(phrase), phrase) == (:an, phrase)
+  }
 }
 
 test "a consonant sound takes a" {
-  for phrase in take_a.split_in(separators) { expect with_article(phrase) == "a {phrase}" }
+  for phrase in take_a.split_in(separators) { expect (article_for(phrase), phrase) == (:a, phrase) }
 }
 
-test "any text gets an article" (phrase: Text) { expect with_article(phrase).ends_with(phrase) }
+test "any text gets an article" (phrase: Text) { _ = article_for(phrase) }

@@ -1,13 +1,16 @@
 // Works out what goes in the script's blanks, from the words that the family gave.
 import random
-import ./adjectives { Adjective }
-import ./articles { with_article }
+import ./adjectives { AdjectiveForms }
 import ./events { item_count }
 import ./script { Blanks }
 import ./things { Thing, key_of }
-import ./verbs { Verb }
+import ./verbs { VerbForms }
 
-pub data Words { things: [Thing; item_count], verbs: [Verb; 3], adjectives: [Adjective; 3] }
+pub data Words {
+  things: [Thing; item_count],
+  verbs: [VerbForms; 3],
+  adjectives: [AdjectiveForms; 3],
+}
 
 // There are enough of these to be left with a family, whichever of them were packed.
 const adults = ["Dad", "Mum", "Grandpa", "Gran", "Uncle Ron", "Aunt Viv", "Uncle Otto", "Aunt Bea"]
@@ -22,16 +25,16 @@ pub fn for_story(words: Words, edit rng: random.Rng) -> Blanks {
     Map.of_pairs([("leader", couple[0]), ("partner", couple[1]), ("child", child)])
   for at, verb in words.verbs {
     blanks["verb{at + 1}"] = verb.plain
-    blanks["verb{at + 1}-s"] = verb.present()
-    blanks["verb{at + 1}-ed"] = verb.past()
-    blanks["verb{at + 1}-ing"] = verb.participle()
+    blanks["verb{at + 1}-s"] = verb.present
+    blanks["verb{at + 1}-ed"] = verb.past
+    blanks["verb{at + 1}-ing"] = verb.participle
   }
 
   for at, adjective in words.adjectives {
     blanks["adj{at + 1}"] = adjective.plain
-    blanks["a-adj{at + 1}"] = with_article(adjective.plain)
-    blanks["adj{at + 1}-er"] = adjective.comparative()
-    blanks["adj{at + 1}-est"] = adjective.superlative()
+    blanks["a-adj{at + 1}"] = adjective.with_article()
+    blanks["adj{at + 1}-er"] = adjective.comparative
+    blanks["adj{at + 1}-est"] = adjective.superlative
   }
 
   blanks["everything"] = in_a_list(words.things.map(thing => thing.noun.indefinite()))

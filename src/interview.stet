@@ -1,13 +1,13 @@
 // Asks the family for their words, and about the things that the game doesn't know.
 import io
 import system
-import ./adjectives { Adjective }
+import ./adjectives { AdjectiveForms }
 import ./blanks { Words }
 import ./facts { Answer, Facts }
 import ./nouns { Noun }
 import ./replies
 import ./things { Thing }
-import ./verbs { Verb }
+import ./verbs { VerbForms }
 
 pub data InputEnded {}
 
@@ -59,20 +59,19 @@ fn read_plain_word(example: Str, seems_inflected: fn(Str) -> Bool) -> Text {
   word
 }
 
-fn ask_for_verb(number: Int, idea: Str) -> Verb {
+fn ask_for_verb(number: Int, idea: Str) -> VerbForms {
   prompt(number, "A verb", idea)
-  replies.verb(
-    read_plain_word("\"hop\", not \"hopping\"", word => replies.verb(word).seems_inflected())
-  )
+  word = read_plain_word("\"hop\", not \"hopping\"", word => replies.verb(word).seems_inflected())
+  replies.verb(word).guess_forms()
 }
 
-fn ask_for_adjective(number: Int, idea: Str) -> Adjective {
+fn ask_for_adjective(number: Int, idea: Str) -> AdjectiveForms {
   prompt(number, "An adjective", idea)
   word = read_plain_word(
     "\"big\", not \"bigger\" or \"very big\"",
     word => replies.adjective(word).seems_inflected(),
   )
-  replies.adjective(word)
+  replies.adjective(word).guess_forms()
 }
 
 type Packing { known: List<Thing>, packed: List<Noun> = [] }

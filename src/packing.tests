@@ -35,11 +35,15 @@ pub fn made_up_facts(seed: Int) -> [Facts; item_count] {
 pub fn words_with(things: [Thing; item_count]) -> Words {
   Words {
     things,
-    verbs: [Verb { plain: "swim" }, Verb { plain: "yodel" }, Verb { plain: "cry" }],
+    verbs: [
+      Verb { plain: "swim" }.guess_forms(),
+      Verb { plain: "yodel" }.guess_forms(),
+      Verb { plain: "cry" }.guess_forms(),
+    ],
     adjectives: [
-      Adjective { plain: "big" },
-      Adjective { plain: "honest" },
-      Adjective { plain: "smelly" },
+      Adjective { plain: "big" }.guess_forms(),
+      Adjective { plain: "honest" }.guess_forms(),
+      Adjective { plain: "smelly" }.guess_forms(),
     ],
   }
 }

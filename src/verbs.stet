@@ -7,11 +7,18 @@ import ./spelling {
 // The plain form, in lower case. It may be a phrase, such as "throw up" or "tap dance".
 pub data Verb { plain: Text }
 
-// These two are for a singular subject, as in "Dad jumps" and "Dad jumped".
-pub fn Verb.present(self) -> Text { @inflect(present_of) }
-pub fn Verb.past(self) -> Text { @inflect(past_of) }
+// A verb as the story uses it, whether its forms were guessed or the family gave them.
+pub data VerbForms { plain: Text, past: Text, participle: Text, present: Text }
 
-pub fn Verb.participle(self) -> Text { @inflect(participle_of) }
+pub fn Verb.guess_forms(self) -> VerbForms {
+  VerbForms { plain: @plain, past: @past(), participle: @participle(), present: @present() }
+}
+
+// These two are for a singular subject, as in "Dad jumps" and "Dad jumped".
+fn Verb.present(self) -> Text { @inflect(present_of) }
+fn Verb.past(self) -> Text { @inflect(past_of) }
+
+fn Verb.participle(self) -> Text { @inflect(participle_of) }
 
 // Whether it seems to have an ending already, as "running", "ran" and "runs" do.
 pub fn Verb.seems_inflected(self) -> Bool {

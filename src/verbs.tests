@@ -3,7 +3,8 @@ import ./word_forms { conjugations }
 test "verbs take the right endings" {
   for line in conjugations.lines() {
     verb = Verb { plain: line.cut(',').0 }
-    expect "{verb.plain},{verb.present()},{verb.past()},{verb.participle()}" == line
+    forms = verb.guess_forms()
+    expect "{forms.plain},{forms.present},{forms.past},{forms.participle}" == line
     expect not verb.seems_inflected()
   }
 }
