@@ -4,6 +4,7 @@ import system
 import ./adjectives { AdjectiveForms }
 import ./blanks { Words }
 import ./facts { Answer, Facts }
+import ./memory { Lesson, Memory }
 import ./nouns { Noun }
 import ./replies
 import ./things { Thing }
@@ -12,22 +13,22 @@ import ./verbs { VerbForms }
 pub data InputEnded {}
 
 // Asks for the words in a mixed order, as the party game does. It calls `on_learned` as soon as the
-// family has described a new thing.
-pub fn ask_for_words(taught: [Thing], on_learned: fn(Thing)) -> Words {
+// family has described a new thing, or given a verb's forms.
+pub fn ask_for_words(take taught: Memory, on_learned: fn(Lesson)) -> Words {
   Console.print("Give me twelve words. You'll see the story when I have them all.")
-  var packing = Packing { known: copy taught }
+  var packing = Packing { known: copy taught.things }
   thing1 = packing.ask_for_thing(1, "any thing at all", on_learned)
   adjective1 = ask_for_adjective(2, "like \"wobbly\"")
   thing2 = packing.ask_for_thing(3, "something in your house", on_learned)
-  verb1 = ask_for_verb(4, "like \"sneeze\"")
+  verb1 = ask_for_verb(4, "like \"sneeze\"", edit taught, on_learned)
   thing3 = packing.ask_for_thing(5, "something that you're fond of", on_learned)
   adjective2 = ask_for_adjective(6, "to describe your left foot")
   thing4 = packing.ask_for_thing(7, "something from a shop", on_learned)
-  verb2 = ask_for_verb(8, "for something not to do in a library")
+  verb2 = ask_for_verb(8, "for something not to do in a library", edit taught, on_learned)
   thing5 = packing.ask_for_thing(9, "something that won't fit in a pocket", on_learned)
   adjective3 = ask_for_adjective(10, "to describe a neighbour")
   thing6 = packing.ask_for_thing(11, "the silliest that you can think of", on_learned)
-  verb3 = ask_for_verb(12, "any that you like")
+  verb3 = ask_for_verb(12, "any that you like", edit taught, on_learned)
   Words {
     things: [thing1, thing2, thing3, thing4, thing5, thing6],
     verbs: [verb1, verb2, verb3],
@@ -59,10 +60,31 @@ fn read_plain_word(example: Str, seems_inflected: fn(Str) -> Bool) -> Text {
   word
 }
 
-fn ask_for_verb(number: Int, idea: Str) -> VerbForms {
+fn ask_for_verb(number: Int, idea: Str, edit taught: Memory, on_learned: fn(Lesson)) -> VerbForms {
   prompt(number, "A verb", idea)
-  word = read_plain_word("\"hop\", not \"hopping\"", word => replies.verb(word).seems_inflected())
-  replies.verb(word).guess_forms()
+  verb = replies.verb(read_plain_word("\"hop\", not \"hopping\"", word => {
+    given = replies.verb(word)
+    taught.find_verb(given) is none and given.seems_inflected()
+  }))
+
+  if taught.find_verb(verb) is some(forms) { return forms }
+  if not verb.plain.has(' ') { return verb.guess_forms() }
+
+  // Spelling doesn't show which word of a phrase takes the ending.
+  forms = ask_about_verb(verb.guess_forms())
+  on_learned(:verb(forms))
+  taught.learn(:verb(forms))
+  forms
+}
+
+fn ask_about_verb(shown: VerbForms) -> VerbForms {
+  Console.print("Do these sound right?")
+  Console.print("{shown.past} / {shown.participle} / {shown.present}")
+  Console.print("Press Enter if so. Or type all three in that order, with slashes between.")
+  read_reply(
+    "Type all three forms with slashes between, or just press Enter:",
+    line => replies.verb_forms(line, shown),
+  )
 }
 
 fn ask_for_adjective(number: Int, idea: Str) -> AdjectiveForms {
@@ -77,7 +99,7 @@ fn ask_for_adjective(number: Int, idea: Str) -> AdjectiveForms {
 type Packing { known: List<Thing>, packed: List<Noun> = [] }
 
 // Two of one thing would make it look as though a lost one had come back.
-fn Packing.ask_for_thing(edit self, number: Int, idea: Str, on_learned: fn(Thing)) -> Thing {
+fn Packing.ask_for_thing(edit self, number: Int, idea: Str, on_learned: fn(Lesson)) -> Thing {
   prompt(number, "A noun", idea)
   loop {
     if @identify(replies.noun(read_word()), on_learned) is some(found)
@@ -94,7 +116,7 @@ fn Packing.has(self, noun: Noun) -> Bool { @packed.any(other => things.is_same_t
 
 // Looks the thing up, or else asks about it. Returns none if it's plainly packed already, so that
 // no questions are wasted on it.
-fn Packing.identify(edit self, guess: Noun, on_learned: fn(Thing)) -> things.Found? {
+fn Packing.identify(edit self, guess: Noun, on_learned: fn(Lesson)) -> things.Found? {
   if things.look_up(guess.word, @known) is some(found) { return found }
   if @has(guess) { return none }
   Console.print("That's a new one on me!")
@@ -103,7 +125,7 @@ fn Packing.identify(edit self, guess: Noun, on_learned: fn(Thing)) -> things.Fou
   // Only the wording can show that the family has described this already, as its plural.
   earlier = @known.first_where(other => things.is_same_thing(noun, other.noun))
   thing = Thing { noun, facts: earlier?.facts else ask_for_facts(noun) }
-  on_learned(thing)
+  on_learned(:thing(thing))
   @known.push(thing)
   things.Found { entry: thing, as_given: thing }
 }

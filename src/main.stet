@@ -4,10 +4,10 @@ import io
 import json
 import settings
 import ./interview
-import ./memory
+import ./memory { Lesson }
 import ./replies
 import ./story
-import ./things { Thing }
+import ./things
 
 // Asks for twelve words, and tells a story with them.
 data Options {
@@ -35,13 +35,13 @@ fn memory_file(options: Options) -> MemoryFile {
 
 const not_saved: u8 = 3
 
-// Reports a failure, and returns whether the thing was saved.
-fn save(file: MemoryFile, thing: Thing) -> Bool {
+// Reports a failure, and returns whether the lesson was saved.
+fn save(file: MemoryFile, lesson: Lesson) -> Bool {
   claim succeeds
 
   {
     if file.folder is some(folder) { io.make_folders(folder) }
-    memory.remember(file.path, thing)
+    memory.remember(file.path, lesson)
   } catch e {
     Log.line("trombone: I can't save that for next time: {e}")
     return false
@@ -53,8 +53,8 @@ fn save(file: MemoryFile, thing: Thing) -> Bool {
 // Returns the exit code. A failure to save doesn't spoil the game.
 fn play(file: MemoryFile, seed: u32) -> u8 {
   var exit_code: u8 = 0
-  words = interview.ask_for_words(memory.load(file.path), thing => {
-    if not save(file, thing) { exit_code = not_saved }
+  words = interview.ask_for_words(memory.load(file.path), lesson => {
+    if not save(file, lesson) { exit_code = not_saved }
   })
 
   Console.print("\n")
@@ -66,9 +66,9 @@ fn play(file: MemoryFile, seed: u32) -> u8 {
 fn teach(file: MemoryFile, word: Str) -> u8 {
   tidied = replies.tidy(word) else return io.report(2, "trombone: --teach needs a noun")
   guess = replies.noun(tidied)
-  noun = things.look_up(guess.word, memory.load(file.path))?.entry.noun else guess
+  noun = things.look_up(guess.word, memory.load(file.path).things)?.entry.noun else guess
   thing = interview.ask_about(noun)
-  if not save(file, thing) { return not_saved }
+  if not save(file, :thing(thing)) { return not_saved }
   Console.print("Thank you. I'll remember that.")
   0
 }

@@ -70,9 +70,11 @@ test "the story's article takes the place of a count or an owner" with scenarios
 
 // Each word is a list of its forms, with the plain one first.
 fn story_with_words(verbs: [List<Text>], adjectives: [List<Text>], number: Int) -> Text {
-  replies = "trombone,{adjectives[0][0]},bucket,{verbs[0][0]},geese,{adjectives[1][0]},"
-    + "egg,{verbs[1][0]},sand,{adjectives[2][0]},Grandma,{verbs[2][0]}"
-  story_in(run_command("--story {number}", input: as_input(replies)))
+  // Enter accepts the guess for a verb with a space in it, which a new memory file has yet to hear.
+  typed = verbs.map(forms => if forms[0].has(' ') { "{forms[0]}," } else { forms[0] })
+  replies = "trombone,{adjectives[0][0]},bucket,{typed[0]},geese,{adjectives[1][0]},"
+    + "egg,{typed[1]},sand,{adjectives[2][0]},Grandma,{typed[2]}"
+  story_in(run_command("--story {number} --memory {number}.json", input: as_input(replies)))
 }
 
 fn verb_forms(line: Str) -> List<Text> { line.split(',').map(form => Text(form)) }
@@ -173,7 +175,7 @@ test "each answer is kept as the fact that was asked about, and decides every la
 ) with scenarios {
   facts = if zorp.creature == :yes { Facts { ..zorp, edible: :no } } else { zorp }
   var packed = packing.familiar_things(["pen", "pen", "sock", "comb", "leaf", "book"])
-  packed[0] = Thing { noun: nouns.countable("zorp"), facts }
+  packed[0] = things.Thing { noun: nouns.countable("zorp"), facts }
   expected = story.tell(packing.words_with(packed), 1).lines().join("\n")
   rest = "big,pen,swim,sock,honest,comb,yodel,leaf,smelly,book,cry"
   on_machine(() => {
@@ -185,7 +187,7 @@ test "each answer is kept as the fact that was asked about, and decides every la
   })
 }
 
-data SavedMemory { things: List<Thing> }
+data SavedMemory { things: List<things.Thing> }
 
 SavedMemory is json.Json
 
@@ -294,8 +296,8 @@ test "each prompt comes before its reply, and the story only after the last" wit
 }
 
 test "a game that stops at any question has shown nothing of the story" with scenarios {
-  replies =
-    "?!,zorp,9,1,what,n,y,n,n,10,1 4,bigger,big,zorps,bucket,swam,{last_words}".split(',').list()
+  start = "?!,zorp,9,1,what,n,y,n,n,10,1 4,bigger,big,zorps,bucket,swam"
+  replies = "{start},{last_words.replace("yodel", "throw up,no,")}".split(',').list()
   spoilers = "tent tide camp beach sea trip pack supper gull rock"
   on_machine(() => {
     expect play_with(replies.join(",")).stdout.contains("THE END")
@@ -521,4 +523,96 @@ test "a crash or a failing disk loses no earlier answer" with scenarios {
     expect run_command("--teach ibbet", input: as_input(about_zorp)).exit_code == 0
     check_all_or_nothing("--teach zorp", input: as_input(about_zorp))
   })
+}
+
+const usual_words =
+  "trombone,wobbly,sausage,sneeze,bucket,orange,scissors,yodel,pillow,grumpy,jam,hop"
+
+// The usual words, with these replies in place of the three verbs.
+fn with_verbs(first: Str, second: Str = "yodel", third: Str = "hop") -> Text {
+  "trombone,wobbly,sausage,{first},bucket,orange,scissors,{second},pillow,grumpy,jam,{third}"
+}
+
+fn shows_line(result: CommandResult, line: Str) -> Bool { result.stdout.lines().has(line) }
+
+fn forms_question_count(result: CommandResult) -> Int {
+  result.stdout.count("Do these sound right?")
+}
+
+const kick_box_forms = "kick boxed / kick boxing / kick boxes"
+
+test "a verb with a space in it is asked about once, and can be put right" with scenarios {
+  on_machine(() => {
+    first = play_with(with_verbs("kick box,kick boxed,{kick_box_forms}", "kick box", "kick box"))
+    expect shows_line(first, "kicked box / kicking box / kicks box")
+    expect forms_question_count(first) == 1 and first.stdout.count("Type all three forms") == 1
+    text = story_in(first)
+    expect kick_box_forms.split_text(" / ").all(form => text.contains(form))
+    expect not text.contains("kicked box")
+
+    second = play_with(with_verbs("Kick Box", "KICK BOX", "to kick box"))
+    expect forms_question_count(second) == 0 and story_in(second) == text
+  })
+}
+
+test "a guess that's accepted is remembered, even if the game is abandoned" with scenarios {
+  on_machine(() => {
+    first = play_with("trombone,wobbly,sausage,throw up,")
+    expect first.exit_code == 1 and shows_line(first, "threw up / throwing up / throws up")
+    second = play_with(with_verbs("throw up"))
+    expect forms_question_count(second) == 0 and story_in(second).contains("threw up")
+  })
+}
+
+test "a question about forms that isn't answered saves nothing" with scenarios {
+  on_machine(() => {
+    expect play_with("trombone,wobbly,sausage,throw up,threw up").exit_code == 1
+    expect read_file(usual_file) is none
+  })
+}
+
+test "a one-word verb and any adjective are guessed with no question" with scenarios {
+  on_machine(() => {
+    result = play_with(with_verbs("to sneeze", "belly-flop").replace("orange", "bright orange"))
+    expect story_in(result).contains("belly-flopping") and forms_question_count(result) == 0
+    expect read_file(usual_file) is none
+  })
+}
+
+test "a verb that only seems to have an ending is insisted on just once" with scenarios {
+  on_machine(() => {
+    first = play_with(with_verbs("boxing match,boxing match,a / b / c", "boxing match"))
+    expect first.exit_code == 0 and first.stdout.count("I add the endings") == 1
+    second = play_with(with_verbs("boxing match", "swam,boxing match"))
+    expect story_in(second) == story_in(first) and second.stdout.count("I add the endings") == 1
+  })
+}
+
+test "a verb's forms hold for the whole game even if they can't be saved" with scenarios {
+  on_machine(() => {
+    replies = with_verbs("kick box,{kick_box_forms}", "kick box")
+    result = play_with(replies, "--memory nowhere/things.json")
+    expect result.exit_code == 3 and result.stderr.count("I can't save that for next time") == 1
+    expect result.stdout.words().list().join(" ").contains("kick boxing")
+  })
+}
+
+test "a verb can be added to a memory file that has only things" with scenarios {
+  on_machine(() => {
+    write_file(usual_file, saved_sample)
+    expect play_with(with_verbs("throw up,")).exit_code == 0
+    result = play_with(with_verbs("throw up").replace("jam", "gunk"))
+    expect story_in(result).contains("some gunk") and question_count(result) == 0
+  })
+}
+
+test "two games at once keep each other's verbs and things" with scenarios {
+  on_machine(
+    () => check_concurrent(
+      "--story 1",
+      "--story 2",
+      first_input: as_input(with_verbs("kick box,{kick_box_forms}")),
+      second_input: as_input(each(with_verbs("throw up,"), "zorp,{about_zorp},{other_words}")),
+    )
+  )
 }

@@ -1,30 +1,48 @@
 // Keeps what the family has taught the game, in a JSON file.
 import io
 import json { Json }
-import ./things { Thing }
+import ./things { Thing, key_of }
+import ./verbs { Verb, VerbForms }
 
-data Memory { things: List<Thing> = [] }
+pub data Memory { things: List<Thing> = [], verbs: List<VerbForms> = [] }
 
 Memory is Json { is_saved = true }
 
-pub fn load(file: Path) -> List<Thing> {
+// What the family has said about one word.
+pub type Lesson = thing(Thing) | verb(VerbForms)
+
+// A lesson replaces any earlier one about the same word, or about a thing's plural.
+pub fn Memory.learn(edit self, lesson: Lesson) {
+  match lesson {
+    :thing(thing) => {
+      @things.retain(other => not things.is_same_thing(other.noun, thing.noun))
+      @things.push(thing)
+    }
+    :verb(forms) => {
+      @verbs.retain(other => key_of(other.plain) != key_of(forms.plain))
+      @verbs.push(forms)
+    }
+  }
+}
+
+pub fn Memory.find_verb(self, verb: Verb) -> VerbForms? {
+  key = key_of(verb.plain)
+  @verbs.first_where(forms => key_of(forms.plain) == key)
+}
+
+pub fn load(file: Path) -> Memory {
   claim never uses files except [io.read]
 
-  saved = io.read(file) catch io.Error { reason: :missing, .. } { return [] }
-  json.decode_saved<Memory>(saved).things
+  saved = io.read(file) catch io.Error { reason: :missing, .. } { return Memory {} }
+  json.decode_saved<Memory>(saved)
 }
 
 // Reads the file again, so that it keeps what another game has saved meanwhile. A file that can't
 // be read is left as it is.
-pub fn remember(file: Path, thing: Thing) {
+pub fn remember(file: Path, lesson: Lesson) {
   io.update(file, contents => {
-    before = if contents is some(saved) { json.decode_saved<Memory>(saved) } else { Memory {} }
-    after = Memory { things: with_thing(before.things, thing) }
-    "{json.pretty(json.encode(after))}\n".into_bytes()
+    var memory = if contents is some(saved) { json.decode_saved<Memory>(saved) } else { Memory {} }
+    memory.learn(lesson)
+    "{json.pretty(json.encode(memory))}\n".into_bytes()
   })
-}
-
-// A new description of a thing replaces the old one, even if that was of its plural.
-fn with_thing(known: [Thing], thing: Thing) -> List<Thing> {
-  known.filter(other => not things.is_same_thing(other.noun, thing.noun)) + [thing]
 }

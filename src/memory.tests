@@ -7,20 +7,20 @@ with Fs, Disk, FileInfo, FileControl = FakeDisk.new()
 // There are few of these, so that lessons often replace each other. The game knows a trombone.
 type Word = zorp | ibbet | trombone
 
-data Lesson { word: Word, is_shouted: Bool, facts: Facts }
+data Description { word: Word, is_shouted: Bool, facts: Facts }
 
-type Lessons = List<Lesson> where it.size <= 8
+type Descriptions = List<Description> where it.size <= 8
 
 test "the latest lesson about each thing is what's known of it, and of its plural" (
-  lessons: Lessons,
+  lessons: Descriptions,
 ) {
   var latest = Map<Text, Facts>()
   for lesson in lessons {
     word = if lesson.is_shouted { lesson.word.name.upper_ascii() } else { Text(lesson.word.name) }
-    remember("things.json", Thing { noun: nouns.countable(word), facts: lesson.facts })
+    remember("things.json", :thing(Thing { noun: nouns.countable(word), facts: lesson.facts }))
     latest[lesson.word.name] = lesson.facts
 
-    taught = load("things.json")
+    taught = load("things.json").things
     expect taught.size == latest.size
     for name, facts in latest {
       expect things.look_up(name, taught)?.as_given.facts == facts
@@ -30,6 +30,11 @@ test "the latest lesson about each thing is what's known of it, and of its plura
 }
 
 test "any thing comes back from the file as it went in" (thing: Thing) {
-  remember("things.json", thing)
-  expect load("things.json") == [thing]
+  remember("things.json", :thing(thing))
+  expect load("things.json") == Memory { things: [thing] }
+}
+
+test "any verb comes back from the file as it went in" (forms: VerbForms) {
+  remember("things.json", :verb(forms))
+  expect load("things.json") == Memory { verbs: [forms] }
 }

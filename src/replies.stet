@@ -6,7 +6,7 @@ import ./facts { Answer, Property }
 import ./nouns { Noun }
 import ./spelling { capitalize, ends_with_any, is_among }
 import ./things { key_of }
-import ./verbs { Verb }
+import ./verbs { Verb, VerbForms }
 
 // Tidies the spaces and the punctuation around a word. Returns none if there's no word there.
 pub fn tidy(line: Str) -> Text? {
@@ -136,6 +136,22 @@ pub fn wording(line: Str, guess: Noun) -> Noun? {
 pub fn verb(tidied: Str) -> Verb {
   lower = unicode.lower(tidied)
   Verb { plain: tidy(lower.trim_prefix("to ")) else lower }
+}
+
+// Reads a correction such as "swam / swimming / swims". An empty line accepts what was shown.
+pub fn verb_forms(line: Str, shown: VerbForms) -> VerbForms? {
+  if unicode.trim(line).is_empty() { return shown }
+  (past, participle, present) = try three_forms(line, shown.plain)
+  VerbForms { plain: shown.plain, past, participle, present }
+}
+
+// Only their spaces are tidied, since a form such as "boxin'" has to stay as it's spelled.
+fn three_forms(line: Str, plain: Str) -> (Text, Text, Text)? {
+  // A word that has a slash of its own needs spaces around those that part its forms.
+  separator = if plain.has('/') { " / " } else { "/" }
+  forms = line.split_text(separator).map(form => unicode.words(form).join(" "))
+  [first, second, third] = forms else return none
+  if forms.all(form => tidy(form) is not none) { (first, second, third) } else { none }
 }
 
 // A capital is kept only on a word such as "French" or "Victorian".

@@ -76,6 +76,44 @@ test "verbs and adjectives lose their stray capitals" {
   expect adjective("Smelly").plain == "smelly" and adjective("French").plain == "French"
 }
 
+test "a verb's forms are accepted with Enter, or are all typed and kept as spelled" {
+  shown = verb("kick box").guess_forms()
+  expect verb_forms(each("", " \t", "\u{a0}"), shown) == shown
+  expect verb_forms(
+    each("KO'd / kick boxin' / Kick Boxes", " KO'd/kick \t boxin'/  Kick Boxes "),
+    shown,
+  )
+    == VerbForms {
+      plain: "kick box",
+      past: "KO'd",
+      participle: "kick boxin'",
+      present: "Kick Boxes",
+    }
+}
+
+test "no other line is an answer about a verb's forms" {
+  line = each(
+    "y",
+    "boxed",
+    "boxed / boxing",
+    "boxed, boxing, boxes",
+    "boxed / boxing / boxes / box",
+    "boxed / boxing / boxes /",
+    "boxed /  / boxes",
+    "/ /",
+    "? / ? / ?",
+    "boxed / boxing / box\u{1b}[2Jes",
+  )
+
+  expect verb_forms(line, verb("kick box").guess_forms()) is none
+}
+
+test "a verb with a slash in it can be put right" {
+  shown = verb("hop/skip about").guess_forms()
+  expect verb_forms("hopped/skipped about / hopping/skipping about / hops/skips about", shown)
+    is some(VerbForms { past: "hopped/skipped about", present: "hops/skips about", .. })
+}
+
 test "an answer is yes, no or not sure, and nothing else counts as one" {
   expect [answer("Yes!"), answer(" n"), answer("?")] == [some(Answer.yes), some(:no), some(:unsure)]
   expect answer(each("", "banana", "yes no")) is none
@@ -93,6 +131,7 @@ test "any line can be read" (line: Text) {
   word = tidy(line) else return
   guess = noun(word)
   _ = wording(line, guess)
+  _ = verb_forms(line, verb(word).guess_forms())
   expect [guess.word, verb(word).plain, adjective(word).plain].all(text => not text.is_blank())
 }
 
