@@ -77,7 +77,7 @@ fn ask_for_verb(number: Int, idea: Str, edit taught: Memory, on_learned: fn(Less
   forms
 }
 
-fn ask_about_verb(shown: VerbForms) -> VerbForms {
+pub fn ask_about_verb(shown: VerbForms) -> VerbForms {
   Console.print("Do these sound right?")
   Console.print("{shown.past} / {shown.participle} / {shown.present}")
   Console.print("Press Enter if so. Or type all three in that order, with slashes between.")

@@ -13,11 +13,15 @@ import ./things
 data Options {
   story: u32?,        // tell story number N, to hear it again with the same words
   teach: Text?,       // answer the questions about NOUN afresh, in place of playing
+  teach_verb: Text?,  // put the endings of VERB right, in place of playing
   memory: cli.File?,  // keep your answers in this file, in place of the usual one
-}
+} where teach is none or teach_verb is none, "give only one teaching option"
 
 Options is cli.Cli {
-  story as "--story N", teach as "--teach NOUN", memory as "--memory FILE"
+  story as "--story N",
+  teach as "--teach NOUN",
+  teach_verb as "--teach-verb VERB",
+  memory as "--memory FILE"
 }
 
 // The usual file's folder is made when there's something to save.
@@ -63,18 +67,29 @@ fn play(file: MemoryFile, seed: u32) -> u8 {
   exit_code
 }
 
-fn teach(file: MemoryFile, word: Str) -> u8 {
+fn teach_thing(file: MemoryFile, word: Str) -> u8 {
   tidied = replies.tidy(word) else return io.report(2, "trombone: --teach needs a noun")
   guess = replies.noun(tidied)
   noun = things.look_up(guess.word, memory.load(file.path).things)?.entry.noun else guess
-  thing = interview.ask_about(noun)
-  if not save(file, :thing(thing)) { return not_saved }
+  finish_lesson(file, :thing(interview.ask_about(noun)))
+}
+
+fn teach_verb(file: MemoryFile, word: Str) -> u8 {
+  tidied = replies.tidy(word) else return io.report(2, "trombone: --teach-verb needs a verb")
+  verb = replies.verb(tidied)
+  forms = memory.load(file.path).find_verb(verb) else verb.guess_forms()
+  finish_lesson(file, :verb(interview.ask_about_verb(forms)))
+}
+
+fn finish_lesson(file: MemoryFile, lesson: Lesson) -> u8 {
+  if not save(file, lesson) { return not_saved }
   Console.print("Thank you. I'll remember that.")
   0
 }
 
 fn run(options: Options, file: MemoryFile) -> u8 {
-  if options.teach is some(word) { return teach(file, word) }
+  if options.teach is some(word) { return teach_thing(file, word) }
+  if options.teach_verb is some(word) { return teach_verb(file, word) }
   play(file, options.story else u32(Random.below(100_000)))
 }
 

@@ -616,3 +616,71 @@ test "two games at once keep each other's verbs and things" with scenarios {
     )
   )
 }
+
+const kayak_forms = "kayaked / kayaking / kayaks"
+
+test "any verb can be taught, and is remembered apart from the noun" with scenarios {
+  on_machine(() => {
+    lesson = run_command("--teach-verb kayak", input: as_input(kayak_forms))
+    expect lesson.exit_code == 0 and shows_line(lesson, "kayakked / kayakking / kayaks")
+    again = run_command("--teach-verb KAYAK", input: "\n")
+    expect again.exit_code == 0 and shows_line(again, kayak_forms)
+
+    replies = with_verbs("kayak").replace("trombone", "kayak")
+    text = story_in(play_with(replies))
+    expect text.contains("a kayak, a sausage") and text.contains("kayaked")
+
+    expect run_command("--teach kayak", input: as_input(about_zorp)).exit_code == 0
+    expect story_in(play_with(replies)).contains("kayaked")
+  })
+}
+
+test "a verb that was taught isn't doubted for seeming to have an ending" with scenarios {
+  on_machine(() => {
+    expect run_command("--teach-verb kerching", input: "\n").exit_code == 0
+    expect story_in(play_with(with_verbs("kerching"))).contains("kerchinged")
+  })
+}
+
+test "a guess that was accepted by mistake can be put right" with scenarios {
+  on_machine(() => {
+    expect story_in(play_with(with_verbs("sit down and cry,"))).contains("sat down and cry")
+    forms = "sat down and cried / sitting down and crying / sits down and cries"
+    expect run_command(`--teach-verb "sit down and cry"`, input: as_input(forms)).exit_code == 0
+    expect story_in(play_with(with_verbs("sneeze", "yodel", "sit down and cry")))
+      .contains("sits down and cries")
+  })
+}
+
+test "every teaching option exits in the same way" with scenarios {
+  (option, replies) = each(("--teach", about_zorp), ("--teach-verb", ""))
+  input = as_input(replies)
+  on_machine(() => {
+    expect run_command("{option} zorp").exit_code == 1
+    expect run_command("{option} ?", input).exit_code == 2
+    expect run_command("{option} zorp --memory nowhere/things.json", input).exit_code == 3
+    expect read_file(usual_file) is none
+
+    write_file("damaged.json", "[")
+    refused = run_command("{option} zorp --memory damaged.json", input)
+    expect refused.exit_code == 2 and refused.stdout == "" and read_file("damaged.json") == "["
+
+    lesson = run_command("{option} zorp", input)
+    expect lesson.exit_code == 0 and lesson.stdout.ends_with("I'll remember that.\n")
+  })
+}
+
+test "two teaching options together are refused" with scenarios {
+  options = "--teach kayak --teach-verb kayak"
+  on_machine(() => {
+    result = run_command(options, input: as_input(",{about_zorp}"))
+    expect result.exit_code == 2 and result.stdout == "" and read_file(usual_file) is none
+  })
+}
+
+test "a crash or a failing disk loses no earlier verb" with scenarios {
+  on_machine(() => {
+    expect run_command("--teach-verb kayak", input: as_input(kayak_forms)).exit_code == 0
+    check_all_or_nothing("--teach-verb zorp", input: "\n")
+  })
+}
