@@ -18,15 +18,15 @@ pub fn ask_for_words(take taught: Memory, on_learned: fn(Lesson)) -> Words {
   Console.print("Give me twelve words. You'll see the story when I have them all.")
   var packing = Packing { known: copy taught.things }
   thing1 = packing.ask_for_thing(1, "any thing at all", on_learned)
-  adjective1 = ask_for_adjective(2, "like \"wobbly\"")
+  adjective1 = ask_for_adjective(2, "like \"wobbly\"", taught)
   thing2 = packing.ask_for_thing(3, "something in your house", on_learned)
   verb1 = ask_for_verb(4, "like \"sneeze\"", edit taught, on_learned)
   thing3 = packing.ask_for_thing(5, "something that you're fond of", on_learned)
-  adjective2 = ask_for_adjective(6, "to describe your left foot")
+  adjective2 = ask_for_adjective(6, "to describe your left foot", taught)
   thing4 = packing.ask_for_thing(7, "something from a shop", on_learned)
   verb2 = ask_for_verb(8, "for something not to do in a library", edit taught, on_learned)
   thing5 = packing.ask_for_thing(9, "something that won't fit in a pocket", on_learned)
-  adjective3 = ask_for_adjective(10, "to describe a neighbour")
+  adjective3 = ask_for_adjective(10, "to describe a neighbour", taught)
   thing6 = packing.ask_for_thing(11, "the silliest that you can think of", on_learned)
   verb3 = ask_for_verb(12, "any that you like", edit taught, on_learned)
   Words {
@@ -77,23 +77,37 @@ fn ask_for_verb(number: Int, idea: Str, edit taught: Memory, on_learned: fn(Less
   forms
 }
 
+fn ask_for_adjective(number: Int, idea: Str, taught: Memory) -> AdjectiveForms {
+  prompt(number, "An adjective", idea)
+  adjective = replies.adjective(read_plain_word("\"big\", not \"bigger\" or \"very big\"", word => {
+    given = replies.adjective(word)
+    taught.find_adjective(given) is none and given.seems_inflected()
+  }))
+
+  taught.find_adjective(adjective) else adjective.guess_forms()
+}
+
 pub fn ask_about_verb(shown: VerbForms) -> VerbForms {
-  Console.print("Do these sound right?")
-  Console.print("{shown.past} / {shown.participle} / {shown.present}")
-  Console.print("Press Enter if so. Or type all three in that order, with slashes between.")
+  show_forms(shown.past, shown.participle, shown.present)
   read_reply(
     "Type all three forms with slashes between, or just press Enter:",
     line => replies.verb_forms(line, shown),
   )
 }
 
-fn ask_for_adjective(number: Int, idea: Str) -> AdjectiveForms {
-  prompt(number, "An adjective", idea)
-  word = read_plain_word(
-    "\"big\", not \"bigger\" or \"very big\"",
-    word => replies.adjective(word).seems_inflected(),
+pub fn ask_about_adjective(shown: AdjectiveForms) -> AdjectiveForms {
+  show_forms(shown.with_article(), shown.comparative, shown.superlative)
+  read_reply(
+    "Type all three forms, starting with \"a {shown.plain}\" or \"an {shown.plain}\", with slashes "
+      + "between. Or just press Enter:",
+    line => replies.adjective_forms(line, shown),
   )
-  replies.adjective(word).guess_forms()
+}
+
+fn show_forms(first: Str, second: Str, third: Str) {
+  Console.print("Do these sound right?")
+  Console.print("{first} / {second} / {third}")
+  Console.print("Press Enter if so. Or type all three in that order, with slashes between.")
 }
 
 type Packing { known: List<Thing>, packed: List<Noun> = [] }

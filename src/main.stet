@@ -11,16 +11,20 @@ import ./things
 
 // Asks for twelve words, and tells a story with them.
 data Options {
-  story: u32?,        // tell story number N, to hear it again with the same words
-  teach: Text?,       // answer the questions about NOUN afresh, in place of playing
-  teach_verb: Text?,  // put the endings of VERB right, in place of playing
-  memory: cli.File?,  // keep your answers in this file, in place of the usual one
-} where teach is none or teach_verb is none, "give only one teaching option"
+  story: u32?,             // tell story number N, to hear it again with the same words
+  teach: Text?,            // answer the questions about NOUN afresh, in place of playing
+  teach_verb: Text?,       // put the endings of VERB right, in place of playing
+  teach_adjective: Text?,  // put the article and endings of ADJECTIVE right, in place of playing
+  memory: cli.File?,       // keep your answers in this file, in place of the usual one
+}
+  where [teach, teach_verb, teach_adjective].count(word => word is not none) <= 1,
+    "give only one teaching option"
 
 Options is cli.Cli {
   story as "--story N",
   teach as "--teach NOUN",
   teach_verb as "--teach-verb VERB",
+  teach_adjective as "--teach-adjective ADJECTIVE",
   memory as "--memory FILE"
 }
 
@@ -81,6 +85,14 @@ fn teach_verb(file: MemoryFile, word: Str) -> u8 {
   finish_lesson(file, :verb(interview.ask_about_verb(forms)))
 }
 
+fn teach_adjective(file: MemoryFile, word: Str) -> u8 {
+  tidied =
+    replies.tidy(word) else return io.report(2, "trombone: --teach-adjective needs an adjective")
+  adjective = replies.adjective(tidied)
+  forms = memory.load(file.path).find_adjective(adjective) else adjective.guess_forms()
+  finish_lesson(file, :adjective(interview.ask_about_adjective(forms)))
+}
+
 fn finish_lesson(file: MemoryFile, lesson: Lesson) -> u8 {
   if not save(file, lesson) { return not_saved }
   Console.print("Thank you. I'll remember that.")
@@ -90,6 +102,7 @@ fn finish_lesson(file: MemoryFile, lesson: Lesson) -> u8 {
 fn run(options: Options, file: MemoryFile) -> u8 {
   if options.teach is some(word) { return teach_thing(file, word) }
   if options.teach_verb is some(word) { return teach_verb(file, word) }
+  if options.teach_adjective is some(word) { return teach_adjective(file, word) }
   play(file, options.story else u32(Random.below(100_000)))
 }
 

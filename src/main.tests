@@ -653,7 +653,7 @@ test "a guess that was accepted by mistake can be put right" with scenarios {
 }
 
 test "every teaching option exits in the same way" with scenarios {
-  (option, replies) = each(("--teach", about_zorp), ("--teach-verb", ""))
+  (option, replies) = each(("--teach", about_zorp), ("--teach-verb", ""), ("--teach-adjective", ""))
   input = as_input(replies)
   on_machine(() => {
     expect run_command("{option} zorp").exit_code == 1
@@ -671,7 +671,13 @@ test "every teaching option exits in the same way" with scenarios {
 }
 
 test "two teaching options together are refused" with scenarios {
-  options = "--teach kayak --teach-verb kayak"
+  options = each(
+    "--teach kayak --teach-verb kayak",
+    "--teach kayak --teach-adjective kayak",
+    "--teach-adjective kayak --teach-verb kayak",
+    "--teach kayak --teach-verb kayak --teach-adjective kayak",
+  )
+
   on_machine(() => {
     result = run_command(options, input: as_input(",{about_zorp}"))
     expect result.exit_code == 2 and result.stdout == "" and read_file(usual_file) is none
@@ -683,4 +689,63 @@ test "a crash or a failing disk loses no earlier verb" with scenarios {
     expect run_command("--teach-verb kayak", input: as_input(kayak_forms)).exit_code == 0
     check_all_or_nothing("--teach-verb zorp", input: "\n")
   })
+}
+
+test "an adjective's article can be put right" with scenarios {
+  endings = "unidirectional / more unidirectional / most unidirectional"
+  on_machine(() => {
+    replies = usual_words.replace("orange", "Unidirectional")
+    expect story_in(play_with(replies)).contains(" an unidirectional wave")
+
+    input = as_input("the {endings},a {endings}")
+    lesson = run_command("--teach-adjective unidirectional", input)
+    expect lesson.exit_code == 0 and shows_line(lesson, "an {endings}")
+    expect lesson.stdout.count("Type all three forms") == 1
+    expect story_in(play_with(replies)).contains(" a unidirectional wave")
+    expect shows_line(run_command("--teach-adjective unidirectional"), "a {endings}")
+  })
+}
+
+test "an adjective that was taught isn't doubted for seeming to have an ending" with scenarios {
+  on_machine(() => {
+    replies = usual_words.replace("wobbly", "somber")
+    expect play_with(replies).stdout.contains("I add the endings")
+    expect run_command("--teach-adjective somber", input: "\n").exit_code == 0
+    expect story_in(play_with(replies)).contains("the most somber beach")
+  })
+}
+
+type Kind = noun | verb | adjective
+
+// A run with a teaching option. If `is_typed`, the family types new forms, or else presses Enter.
+data Teaching { kind: Kind, is_typed: Bool, is_shouted: Bool }
+
+type Teachings = List<Teaching> where it.size <= 5
+
+test "every story has the forms that were last typed or accepted, for each kind of word" (
+  teachings: Teachings,
+) with scenarios {
+  var verb = "zorped / zorping / zorps", adjective = "a zorp / more zorp / most zorp"
+  on_machine(
+    () => for turn, teaching in teachings {
+      word = if teaching.is_shouted { "ZORP" } else { "zorp" }
+      match teaching.kind {
+        :noun => expect run_command("--teach {word}", input: as_input(about_zorp)).exit_code == 0
+        :verb => {
+          typed = if teaching.is_typed { "Zarp{turn} / zorpin{turn}' / zorpz{turn}" } else { "" }
+          expect shows_line(run_command("--teach-verb {word}", input: "{typed}\n"), verb)
+          if teaching.is_typed { verb = typed }
+        }
+        :adjective => {
+          typed = if teaching.is_typed { "an Zorp / zorper{turn} / zorpest{turn}" } else { "" }
+          expect shows_line(run_command("--teach-adjective {word}", input: "{typed}\n"), adjective)
+          if teaching.is_typed { adjective = typed }
+        }
+      }
+
+      replies = "trombone,{word},sausage,zorp,bucket,zorp,scissors,{word},pillow,zorp,jam,zorp"
+      text = story_in(play_with(replies))
+      expect "{verb} / {adjective}".split_text(" / ").all(form => text.contains(" {form}"))
+    }
+  )
 }

@@ -1,15 +1,20 @@
 // Keeps what the family has taught the game, in a JSON file.
 import io
 import json { Json }
+import ./adjectives { Adjective, AdjectiveForms }
 import ./things { Thing, key_of }
 import ./verbs { Verb, VerbForms }
 
-pub data Memory { things: List<Thing> = [], verbs: List<VerbForms> = [] }
+pub data Memory {
+  things: List<Thing> = [],
+  verbs: List<VerbForms> = [],
+  adjectives: List<AdjectiveForms> = [],
+}
 
 Memory is Json { is_saved = true }
 
 // What the family has said about one word.
-pub type Lesson = thing(Thing) | verb(VerbForms)
+pub type Lesson = thing(Thing) | verb(VerbForms) | adjective(AdjectiveForms)
 
 // A lesson replaces any earlier one about the same word, or about a thing's plural.
 pub fn Memory.learn(edit self, lesson: Lesson) {
@@ -22,12 +27,21 @@ pub fn Memory.learn(edit self, lesson: Lesson) {
       @verbs.retain(other => key_of(other.plain) != key_of(forms.plain))
       @verbs.push(forms)
     }
+    :adjective(forms) => {
+      @adjectives.retain(other => key_of(other.plain) != key_of(forms.plain))
+      @adjectives.push(forms)
+    }
   }
 }
 
 pub fn Memory.find_verb(self, verb: Verb) -> VerbForms? {
   key = key_of(verb.plain)
   @verbs.first_where(forms => key_of(forms.plain) == key)
+}
+
+pub fn Memory.find_adjective(self, adjective: Adjective) -> AdjectiveForms? {
+  key = key_of(adjective.plain)
+  @adjectives.first_where(forms => key_of(forms.plain) == key)
 }
 
 pub fn load(file: Path) -> Memory {

@@ -34,7 +34,11 @@ test "any thing comes back from the file as it went in" (thing: Thing) {
   expect load("things.json") == Memory { things: [thing] }
 }
 
-test "any verb comes back from the file as it went in" (forms: VerbForms) {
-  remember("things.json", :verb(forms))
-  expect load("things.json") == Memory { verbs: [forms] }
+test "any verb and adjective come back from the file as they went in" (
+  verb: VerbForms,
+  adjective: AdjectiveForms,
+) {
+  remember("things.json", :verb(verb))
+  remember("things.json", :adjective(adjective))
+  expect load("things.json") == Memory { verbs: [verb], adjectives: [adjective] }
 }

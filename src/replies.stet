@@ -1,6 +1,6 @@
 // Makes sense of what the family types.
 import unicode
-import ./adjectives { Adjective }
+import ./adjectives { Adjective, AdjectiveForms }
 import ./articles
 import ./facts { Answer, Property }
 import ./nouns { Noun }
@@ -138,11 +138,30 @@ pub fn verb(tidied: Str) -> Verb {
   Verb { plain: tidy(lower.trim_prefix("to ")) else lower }
 }
 
+// A capital is kept only on a word such as "French" or "Victorian".
+pub fn adjective(tidied: Str) -> Adjective {
+  is_proper = ends_with_any(tidied, "an ish ese French Dutch Welsh Greek Swiss Thai")
+    and not is_among(tidied, "Clean Mean Lean Tan")
+
+  Adjective { plain: if is_proper { Text(tidied) } else { unicode.lower(tidied) } }
+}
+
 // Reads a correction such as "swam / swimming / swims". An empty line accepts what was shown.
 pub fn verb_forms(line: Str, shown: VerbForms) -> VerbForms? {
   if unicode.trim(line).is_empty() { return shown }
   (past, participle, present) = try three_forms(line, shown.plain)
   VerbForms { plain: shown.plain, past, participle, present }
+}
+
+// The same for "a big / bigger / biggest", whose first form has to be of the adjective that was
+// shown.
+pub fn adjective_forms(line: Str, shown: AdjectiveForms) -> AdjectiveForms? {
+  if unicode.trim(line).is_empty() { return shown }
+  (first, comparative, superlative) = try three_forms(line, shown.plain)
+  (a_or_an, some(plain)) = first.cut(' ') else return none
+  if key_of(plain) != key_of(shown.plain) { return none }
+  article = try articles.Article.from_name(a_or_an.lower_ascii())
+  AdjectiveForms { article, plain, comparative, superlative }
 }
 
 // Only their spaces are tidied, since a form such as "boxin'" has to stay as it's spelled.
@@ -152,14 +171,6 @@ fn three_forms(line: Str, plain: Str) -> (Text, Text, Text)? {
   forms = line.split_text(separator).map(form => unicode.words(form).join(" "))
   [first, second, third] = forms else return none
   if forms.all(form => tidy(form) is not none) { (first, second, third) } else { none }
-}
-
-// A capital is kept only on a word such as "French" or "Victorian".
-pub fn adjective(tidied: Str) -> Adjective {
-  is_proper = ends_with_any(tidied, "an ish ese French Dutch Welsh Greek Swiss Thai")
-    and not is_among(tidied, "Clean Mean Lean Tan")
-
-  Adjective { plain: if is_proper { Text(tidied) } else { unicode.lower(tidied) } }
 }
 
 pub fn answer(line: Str) -> Answer? {

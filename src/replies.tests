@@ -114,6 +114,21 @@ test "a verb with a slash in it can be put right" {
     is some(VerbForms { past: "hopped/skipped about", present: "hops/skips about", .. })
 }
 
+test "an adjective's first form is a or an, and then that adjective" {
+  shown = adjective("sky blue").guess_forms()
+  expect adjective_forms("", shown) == shown
+  expect adjective_forms("An  Sky Blue/sky bluer/sky bluest", shown) == AdjectiveForms {
+    article: :an,
+    plain: "Sky Blue",
+    comparative: "sky bluer",
+    superlative: "sky bluest",
+  }
+
+  first = each("sky blue", "the sky blue", "a", "a sky", "a sky blue wave", "asky blue", "a red")
+  expect adjective_forms("{first} / sky bluer / sky bluest", shown) is none
+  expect adjective_forms("a sky blue / sky bluer", shown) is none
+}
+
 test "an answer is yes, no or not sure, and nothing else counts as one" {
   expect [answer("Yes!"), answer(" n"), answer("?")] == [some(Answer.yes), some(:no), some(:unsure)]
   expect answer(each("", "banana", "yes no")) is none
@@ -132,6 +147,7 @@ test "any line can be read" (line: Text) {
   guess = noun(word)
   _ = wording(line, guess)
   _ = verb_forms(line, verb(word).guess_forms())
+  _ = adjective_forms(line, adjective(word).guess_forms())
   expect [guess.word, verb(word).plain, adjective(word).plain].all(text => not text.is_blank())
 }
 
