@@ -15,6 +15,9 @@ pub fn one_per_item<T: Owned>(make: fn(Item) -> T) -> [T; item_count] {
 // A thing is scattered if it was broken, and then the sea took the pieces.
 pub type Fate = at_hand | eaten | broken | sunk | adrift | vanished | scattered
 
+// The tent is flat until it's first put up, and gone once the wind or the sea has taken it.
+pub type Tent = flat | up(pole: Item) | fallen | gone
+
 pub type Event =
   | scene(Scene)
   | solved(Job, Item)

@@ -1,8 +1,8 @@
 // Plots a trip. This code only proposes events, and the Trip decides which of them can happen.
 import random
 import ./consequences {
-  all_earned, carried_count, gains_nothing, is_carrying, is_earned, is_left_in_camp, is_pole,
-  is_raft, leaves_no_more, nothing_would_do,
+  all_earned, carried_count, gains_nothing, is_carrying, is_earned, is_left_in_camp, is_raft,
+  leaves_no_more, nothing_would_do,
 }
 import ./events { Event, Item, Loss, Scene, item_count }
 import ./facts { Facts }
@@ -32,12 +32,10 @@ pub fn plot(things: [Facts; item_count], seed: u32) -> Trip {
 type Plotter {
   trip: Trip,
   rng: random.Rng,
-  pole: Item? = none,      // What's holding up the tent, if it's up.
   raft: Item? = none,      // What we're sitting on, once we've put to sea.
   has_fled: Bool = false,  // Whether we've run from the tide, which we do only once.
 }
   claim all_earned(@trip)
-  claim if @pole is some(item) { is_pole(@trip.events, item) }
   claim if @raft is some(item) { is_raft(@trip.events, item) }
   claim @has_fled or carried_count(@trip.events) == 0
 
@@ -67,14 +65,14 @@ fn Plotter.scene(edit self, scene: Scene) {
 fn Plotter.candidates(edit self) -> List<Item> {
   claim every item in 0..item_count { item == @raft or result.has(item) }
   claim every at in 0..result.size {
-    if result[at] == @pole {
-      every later in at..result.size { result[later] == @pole }
+    if result[at] == @trip.pole() {
+      every later in at..result.size { result[later] == @trip.pole() }
     }
   }
 
   var items = events.every_item().filter(item => item != @raft)
   @rng.shuffle(edit items)
-  items.sorted_by(item => (item == @pole, @parts_played(item)))
+  items.sorted_by(item => (item == @trip.pole(), @parts_played(item)))
 }
 
 fn Plotter.parts_played(self, item: Item) -> Int {
@@ -106,7 +104,7 @@ fn Plotter.find_solution(edit self, jobs: [Job]) -> (Job, Item)? {
     every job in jobs { nothing_would_do(@trip.things, @trip.events, job) }
   }
 
-  claim if jobs.has(:catch_drips) and result is some((_, item)) and item == @pole {
+  claim if jobs.has(:catch_drips) and result is some((_, item)) and item == @trip.pole() {
     nothing_would_do(@trip.things, @trip.events, :catch_drips)
   }
 
@@ -132,7 +130,7 @@ fn Plotter.employ(edit self, job: Job, item: Item) {
 }
 
 fn Plotter.pull_from_tent(edit self, item: Item) {
-  if item == @pole and @offer(:appeared(:pulled_from_tent, item)) { @pole = none }
+  if item == @trip.pole() { _ = @offer(:appeared(:pulled_from_tent, item)) }
 }
 
 // Tries something that's no good for any of the jobs. No thing flops twice.
@@ -143,7 +141,7 @@ fn Plotter.flop(edit self, jobs: [Job]) {
   for item in @candidates() {
     has_flopped = @trip.events.any(event => event is :flopped(_, _) and event.item() == item)
     is_useful = jobs.any(other => other.suits(@trip.things[item]))
-    if item == @pole or has_flopped or is_useful { continue }
+    if item == @trip.pole() or has_flopped or is_useful { continue }
     if not @offer(:flopped(job, item)) { continue }
 
     // A raft that doesn't float is a costly mistake.
@@ -178,10 +176,6 @@ fn Plotter.lose(edit self, loss: Loss, item: Item) -> Bool {
   claim @trip.things == old @trip.things
 
   if not @offer(:lost(loss, item)) { return false }
-  if item == @pole {
-    @pole = none
-    @scene(:tent_falls)
-  }
-
+  if item == @trip.pole() { @scene(:tent_falls) }
   true
 }

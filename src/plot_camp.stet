@@ -15,8 +15,7 @@ fn Plotter.camp(edit self) {
 
 fn Plotter.pitch_tent(edit self) {
   @scene(:pitching)
-  (_, item) = @attempt([:prop_tent, :drape_tent]) else return @scene(:tent_stays_flat)
-  @pole = item
+  if @attempt([:prop_tent, :drape_tent]) is none { @scene(:tent_stays_flat) }
 }
 
 fn Plotter.gull(edit self) {
@@ -32,8 +31,7 @@ fn Plotter.gull(edit self) {
 fn Plotter.wind(edit self) {
   @scene(:wind_rises)
   if @attempt([:weigh_tent, :tie_tent]) is not none { return }
-  if @pole is some(pole) and @lose(:snapped, pole) { return @mend(pole) }
-  @pole = none
+  if @trip.pole() is some(pole) and @lose(:snapped, pole) { return @mend(pole) }
   @scene(:tent_blows_away)
 }
 
@@ -60,11 +58,11 @@ fn Plotter.mend(edit self, broken: Item) {
 }
 
 fn Plotter.rain(edit self) {
-  if @pole is none { return @scene(:soaked_in_the_open) }
+  if @trip.pole() is none { return @scene(:soaked_in_the_open) }
   @scene(:rain_on_tent)
 
   // Pulling out the pole to catch the drips would only make us wetter.
-  if @find_solution([:catch_drips]) is some((_, item)) and item == @pole {
+  if @find_solution([:catch_drips]) is some((_, item)) and item == @trip.pole() {
     return @scene(:soaked_in_tent)
   }
 

@@ -28,7 +28,6 @@ fn Plotter.tide(edit self) {
   }
 
   @scene(:tide_takes_camp)
-  @pole = none
   for at, item in objects {
     invariant every other in 0..item_count {
       if is_left_in_camp(@trip.events, other) {

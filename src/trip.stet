@@ -1,11 +1,12 @@
 // The record of a trip. It accepts only events that are fair, so no plot can break the rules.
-import ./events { Event, Fate, Item, Loss, item_count }
+import ./events { Event, Fate, Item, Loss, Tent, item_count }
 import ./facts { Facts }
 import ./fairness
 
 pub type Trip {
   pub readonly things: [Facts; item_count],
   pub readonly events: List<Event> = [],
+  pub readonly tent: Tent = :flat,
   fates: [Fate; item_count] = [Fate.at_hand; item_count],
 }
   claim every at in 0..@events.size { fairness.is_fair(@things, @events[..at], @events[at]) }
@@ -23,6 +24,11 @@ pub fn Trip.fate(self, item: Item) -> Fate {
   @fates[item]
 }
 
+// What's holding up the tent, if it's up.
+pub fn Trip.pole(self) -> Item? {
+  if @tent is :up(pole) { pole } else { none }
+}
+
 // Records the event if it's fair, and returns whether it was.
 pub fn Trip.offer(edit self, event: Event) -> Bool {
   claim result == fairness.is_fair(old @things, old @events, event)
@@ -36,6 +42,9 @@ pub fn Trip.offer(edit self, event: Event) -> Bool {
     :lost(loss, item) => @fates[item] = loss.fate
     :recovered(_, item) => @fates[item] = :at_hand
     :pieces_lost(item) => @fates[item] = :scattered
+    :solved(:prop_tent | :drape_tent, item) => @tent = :up(item)
+    :scene(:tent_falls) | :appeared(:pulled_from_tent, _) => @tent = :fallen
+    :scene(:tent_blows_away | :tide_takes_camp) => @tent = :gone
     else => {}
   }
 

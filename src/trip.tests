@@ -67,3 +67,14 @@ test "pieces that are saved stay broken, and those that the sea takes never come
   expect trip.offer(:pieces_lost(trombone)) and trip.offer(:solved(:glue, jam))
   expect not trip.offer(:recovered(each(events.Recovery.all), trombone))
 }
+
+test "the record says what has become of the tent" {
+  var trip = packed()
+  expect trip.tent == :flat
+  expect not trip.offer(:solved(:prop_tent, rope)) and trip.tent == :flat
+  expect trip.offer(:solved(:prop_tent, trombone)) and trip.pole() == trombone
+  expect trip.offer(each(Event.scene(:tent_falls), :appeared(:pulled_from_tent, trombone)))
+  expect trip.tent == :fallen and trip.pole() is none
+  expect trip.offer(:scene(each(events.Scene.tent_blows_away, :tide_takes_camp)))
+  expect trip.tent == :gone
+}
