@@ -46,13 +46,16 @@ fn jobs_given_up(event: Event) -> List<Job> {
   }
 }
 
+// The last thing to have held the tent up, which is the pole for as long as the tent stands.
+fn last_pole(trip: Trip) -> Item? {
+  trip.events.last_where(event => event is :solved(:prop_tent | :drape_tent, _))?.item()
+}
+
 // Whether a thing at hand suits the job. The pole can't also catch drips, or the raft paddle.
 fn could_do(trip: Trip, job: Job) -> Bool {
   events.every_item().any(item => {
-    is_pole =
-      trip.events.has(:solved(:prop_tent, item)) or trip.events.has(:solved(:drape_tent, item))
     is_raft = trip.events.has(:solved(:be_raft, item))
-    is_busy = (job == :catch_drips and is_pole) or (job == :paddle and is_raft)
+    is_busy = (job == :catch_drips and item == last_pole(trip)) or (job == :paddle and is_raft)
     trip.allows(:solved(job, item)) and not is_busy
   })
 }
@@ -120,7 +123,7 @@ fn problem_settled_by(event: Event) -> Scene? {
 
 test "each problem is solved or given up before the next" {
   for trip in made_up_trips() {
-    var open: Scene? = none
+    var open: Scene? = none, was_pitched = false
     for event in trip.events {
       if event is :scene(scene)
           and scene is :pitching | :gull_arrives | :wind_rises | :suppertime | :darkness
@@ -128,7 +131,11 @@ test "each problem is solved or given up before the next" {
         expect replace(edit open, scene) is none
       }
 
-      if problem_settled_by(event) is some(problem) { expect open.take() == problem }
+      if problem_settled_by(event) is some(problem) {
+        // The tent goes up again only between one problem and the next.
+        is_again = problem == :pitching and replace(edit was_pitched, true)
+        expect open.take() == if is_again { none } else { some(problem) }
+      }
     }
 
     expect open is none
@@ -181,6 +188,112 @@ test "the tent is up only while its pole is in it" (things: [Facts; item_count],
 
 test "the tent is up only while its pole is in it, on the made-up trips too" {
   for trip in made_up_trips() { check_tent(trip) }
+}
+
+// Whether the event starts one of the camp's troubles, or the tide.
+fn moves_on(event: Event) -> Bool {
+  event is :scene(
+    :gull_arrives | :wind_rises | :suppertime | :darkness | :rain_on_tent | :soaked_in_the_open
+      | :tide_comes_in
+  )
+}
+
+// Returns how many times the tent went up.
+fn check_pitching(trip: Trip) -> Int {
+  var replay = Trip.new(trip.things), is_up = false, is_too_late = false, count = 0
+  for at, event in trip.events {
+    if moves_on(event) and not is_up and not is_too_late {
+      expect not could_do(replay, :prop_tent) and not could_do(replay, :drape_tent)
+    }
+
+    match event {
+      :solved(:prop_tent | :drape_tent, _) => {
+        expect not is_up and not is_too_late
+
+        // Nothing is left to do of the last trouble, or of the mending.
+        expect moves_on(trip.events[at + 1])
+        is_up = true
+        count += 1
+      }
+      :scene(:tent_falls) | :appeared(:pulled_from_tent, _) => expect replace(edit is_up, false)
+      :scene(:tent_blows_away | :tide_comes_in) => is_too_late = true
+      else => {}
+    }
+
+    expect replay.offer(event)
+  }
+
+  count
+}
+
+test "a fallen tent goes up again if it can, until the wind takes it or the tide comes" (
+  things: [Facts; item_count],
+  seed: u32,
+) {
+  _ = check_pitching(plot(things, seed))
+}
+
+test "the tent may go up never, once or several times" {
+  expect Set.of(made_up_trips().map(trip => check_pitching(trip))).has_all(Set.of([0, 1, 2, 3]))
+}
+
+fn numbered_trips(words: [Str; item_count]) -> List<Trip> {
+  things = facts_of(words)
+  List.filled_by(seeds, seed => plot(things, u32(seed)))
+}
+
+// What happens after the event, as far as the next trouble or the tide.
+fn sequel(trip: Trip, event: Event) -> List<Event>? {
+  rest = trip.events[(try trip.events.find(event)) + 1..]
+  copy rest[..rest.find_where(later => moves_on(later)) else rest.size]
+}
+
+test "the tent goes up again on a trombone that was mended or borrowed" {
+  trips = numbered_trips(["trombone", "sausage", "bucket", "scissors", "pillow", "jam"])
+  cause = each(Event.recovered(:glued, 0), :solved(:scare_gull, 0))
+  sequels = trips.filter_map(trip => sequel(trip, cause))
+  expect not sequels.is_empty() and sequels.all(events => events == [:solved(:prop_tent, 0)])
+}
+
+test "the broom takes the place of a broken umbrella, and keeps the rain off" {
+  trips = numbered_trips(["umbrella", "broom", "key", "spoon", "pillow", "sock"])
+  broken = trips.filter(trip => trip.events.has(:lost(:snapped, 0)))
+  expect broken.any(trip => trip.has_scene(:rain_on_tent))
+  for trip in broken {
+    expect sequel(trip, :lost(:snapped, 0)) == [:scene(:tent_falls), :solved(:prop_tent, 1)]
+    expect not trip.events.has(:recovered(:glued, 0)) and not trip.has_scene(:soaked_in_the_open)
+  }
+
+  expect trips.any(trip => trip.has_scene(:tent_blows_away))
+  for trip in trips {
+    at = trip.events.find(:scene(:tent_blows_away)) else continue
+    expect not trip.events[at..].any(event => event is :solved(:prop_tent | :drape_tent, _))
+  }
+}
+
+test "the tent stays down if its only pole is broken for good" {
+  trips = numbered_trips(["trombone", "sausage", "spoon", "scissors", "pillow", "sock"])
+  broken = trips.filter(trip => trip.events.has(:lost(:snapped, 0)))
+  expect broken.any(trip => trip.has_scene(:soaked_in_the_open))
+  for trip in broken {
+    at = trip.events.find(:lost(:snapped, 0)) else panic("it broke")
+    expect not trip.events[at..].any(
+      event => event is :solved(:prop_tent, _) | :scene(:rain_on_tent)
+    )
+  }
+}
+
+test "an umbrella that's no longer the pole catches the drips" {
+  trips = numbered_trips(["umbrella", "broom", "glue", "spoon", "pillow", "sock"])
+  relieved =
+    trips.filter(trip => trip.events.has(:recovered(:glued, 0)) and trip.has_scene(:rain_on_tent))
+
+  expect not relieved.is_empty()
+  for trip in relieved {
+    expect follows(trip, :solved(:prop_tent, 1), :scene(:suppertime))
+  }
+
+  expect relieved.all(trip => trip.events.has(:solved(:catch_drips, 0)))
 }
 
 test "a trombone may hold up the tent, summon help or sink" {

@@ -1,21 +1,34 @@
 // The day and the evening, before the tide comes in.
 part of plot
 
+const pitches = [Job.prop_tent, :drape_tent]
+
 // Two or three troubles out of four keep the story short enough to read aloud.
 fn Plotter.camp(edit self) {
   @pitch_tent()
   has_gull = @rng.chance(0.5)
   if has_gull { @gull() }
+  @pitch_again()
   if not has_gull or @rng.chance(0.3) { @wind() }
+  @pitch_again()
   @supper()
+  @pitch_again()
   has_darkness = @rng.chance(0.65)
   if has_darkness { @darkness() }
+  @pitch_again()
   if not has_darkness or @rng.chance(0.3) { @rain() }
 }
 
 fn Plotter.pitch_tent(edit self) {
   @scene(:pitching)
-  if @attempt([:prop_tent, :drape_tent]) is none { @scene(:tent_stays_flat) }
+  if @attempt(pitches) is none { @scene(:tent_stays_flat) }
+}
+
+// This follows each trouble that can fell the tent.
+fn Plotter.pitch_again(edit self) {
+  if @trip.tent != :fallen { return }
+  (job, item) = @find_solution(pitches) else return
+  @employ(job, item)
 }
 
 fn Plotter.gull(edit self) {

@@ -37,6 +37,10 @@ const phrase_table = """
   solved prop_tent creature: asked to be the pole
   solved drape_tent: big enough to camp beside
   solved drape_tent creature: big enough not to mind
+  solved prop_tent again: put the tent up again, on|up again, a little warily|got the tent up again on
+  solved prop_tent again creature: promised to stand very still|as its pole
+  solved drape_tent again: up again, in a lumpy sort of way|up again by hanging it
+  solved drape_tent again creature: up again by spreading it
   solved weigh_tent: too heavy to budge|pinned the canvas
   solved weigh_tent creature: heavy enough to hold down
   solved tie_tent: tied the tent

@@ -162,6 +162,22 @@
 - We threw the canvas over {the}, who {was} big enough not to mind. We had a tent, as long as nobody
   sneezed.
 
+= solved prop_tent again
+- Then we put the tent up again, on {the}, and agreed that nobody was to lean on anything.
+- After that {leader} stood {the} under the canvas, and the tent went up again, a little warily.
+- "Places, everyone," said {partner}, and we got the tent up again on {the}.
+
+= solved prop_tent again creature
+- Then the tent went up again on {the}, who promised to stand very still.
+- We asked {the} nicely, and soon had the tent up again, with {the} as its pole.
+
+= solved drape_tent again
+- Then {partner} dragged the canvas over {the}, and the tent was up again, in a lumpy sort of way.
+- After that we put the tent up again by hanging it over {the}.
+
+= solved drape_tent again creature
+- Then we got the tent up again by spreading it over {the}, who {was} very patient about it.
+
 = solved weigh_tent
 - We tucked one corner under {the}. The wind tugged until it was out of breath, but {the} {was} much
   too heavy to budge.

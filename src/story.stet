@@ -72,7 +72,10 @@ fn Narrator.new(words: Words, trip: Trip, seed: u32) -> Narrator {
 fn Narrator.narrate(edit self, event: Event) {
   match event {
     :scene(scene) => @say("scene {scene.name}")
-    :solved(job, item) => @say_about(item, "solved {job.name}")
+    :solved(job, item) => {
+      is_again = job is :prop_tent | :drape_tent and @so_far.tent == :fallen
+      @say_about(item, "solved {job.name}{if is_again { " again" } else { "" }}")
+    }
     :flopped(job, item) => {
       @say_about(item, "tried {job.name}")
       @say_about(item, "flaw {@flaw_name(job, item)}")

@@ -129,9 +129,14 @@ fn is_real_flaw(meaning: Str, thing: Facts, job: Job) -> Bool {
   thing.get(property) == :no and (job.needs == property or job.also_needs == property)
 }
 
+fn is_pitching(event: Event) -> Bool { event is :solved(:prop_tent | :drape_tent, _) }
+
 fn statement_for(event: Event, so_far: Trip) -> Statement {
   match event {
     :scene(scene) => Statement { meaning: "scene {scene.name}" }
+    :solved(job, item)
+      if is_pitching(event) and so_far.events.any(earlier => is_pitching(earlier)) =>
+        about(so_far, item, "solved {job.name} again")
     :solved(job, item) => about(so_far, item, "solved {job.name}")
     :flopped(job, item) => about(so_far, item, "tried {job.name}")
     :missed(_, item) => about(so_far, item, "missed {so_far.fate(item).name}")
@@ -245,7 +250,7 @@ test "the script has a cue for everything that can happen" {
   cues += Cameo.all.map(cameo => "appeared {cameo.name}")
   cues += Loss.all.map(loss => "lost {loss.name}")
   cues += Recovery.all.map(recovery => "recovered {recovery.name}")
-  cues += ["pieces saved", "pieces lost"]
+  cues += ["pieces saved", "pieces lost", "solved prop_tent again", "solved drape_tent again"]
   for fate in Fate.all {
     if fate != :at_hand { cues += ["missed {fate.name}", "ended {fate.name}"] }
   }
@@ -408,4 +413,20 @@ test "no story speaks of a tent that the wind or the sea has taken" (
 
 test "no story speaks of a tent that the wind or the sea has taken, on the made-up trips too" {
   for seed in 0..600 { check_tent_stays_gone(made_up_facts(seed), u32(seed)) }
+}
+
+test "the trombone is mended, the tent goes up on it, and we aren't rained on in the open" {
+  packed = ["trombone", "sausage", "bucket", "scissors", "pillow", "jam"]
+  meanings = reader.read(numbered_stories(packed)[1], packed).map(reading => reading.meaning)
+  expect meanings.find("recovered glued") is some(at)
+    and meanings[at + 1] == "solved prop_tent again"
+  expect not meanings.has("scene soaked_in_the_open")
+}
+
+test "a passage that puts the tent up again says so" {
+  for cue, group in passages {
+    if cue.contains(" again") {
+      expect group.all(passage => passage.text.contains(" up again"))
+    }
+  }
 }
