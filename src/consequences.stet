@@ -2,7 +2,7 @@
 // tide overlooks nothing either. The plotter is proved to keep to this, and none of it runs.
 import ./events { Event, Item, item_count }
 import ./facts { Facts }
-import ./fairness { fate_after }
+import ./fairness { fate_after, tent_after }
 import ./jobs { Job, is_up_to }
 import ./trip { Trip }
 
@@ -11,16 +11,17 @@ pub spec fn is_raft(events: [Event], item: Int) -> Bool {
 }
 
 pub spec fn is_pole(events: [Event], item: Int) -> Bool {
-  any event in events {
-    event is :solved(:prop_tent | :drape_tent, which) and which == item
-  }
+  tent_after(events) is :up(pole) and pole == item
 }
 
-// We can't pick up the raft that we're sitting on, or take out the pole to keep the tent dry.
+// We can't pick up the raft that we're sitting on.
+pub spec fn is_in_reach(events: [Event], item: Int) -> Bool {
+  fate_after(events, item) == :at_hand and not is_raft(events, item)
+}
+
+// Nor can we take out the pole to keep the tent dry.
 pub spec fn is_free(events: [Event], item: Int, job: Job) -> Bool {
-  fate_after(events, item) == :at_hand
-    and not is_raft(events, item)
-    and not (job == :catch_drips and is_pole(events, item))
+  is_in_reach(events, item) and not (job == :catch_drips and is_pole(events, item))
 }
 
 pub spec fn nothing_would_do(things: [Facts; item_count], events: [Event], job: Job) -> Bool {
@@ -107,9 +108,7 @@ pub spec fn all_earned(trip: Trip) -> Bool {
 // Whether the later events leave us with nothing that the earlier ones didn't.
 pub spec fn gains_nothing(earlier: [Event], later: [Event]) -> Bool {
   every item in 0..item_count {
-    every job: Job {
-      if is_free(later, item, job) { is_free(earlier, item, job) }
-    }
+    if is_in_reach(later, item) { is_in_reach(earlier, item) }
   }
 }
 

@@ -1,6 +1,6 @@
 // What it means for a story to be fair, and proofs of what follows for every trip. None of this
 // runs.
-import ./events { Event, Fate, Item, item_count }
+import ./events { Event, Fate, Item, Tent, item_count }
 import ./facts { Facts }
 import ./jobs { is_up_to }
 import ./trip { Trip }
@@ -14,6 +14,17 @@ pub spec fn fate_after(events: [Event], item: Int) -> Fate {
     :recovered(_, which) if which == item => :at_hand
     :pieces_lost(which) if which == item => :scattered
     else => fate_after(events[..events.size - 1], item)
+  }
+}
+
+// What has become of the tent once these events have happened.
+pub spec fn tent_after(events: [Event]) -> Tent {
+  last = events.last() else return :flat
+  match last {
+    :solved(:prop_tent | :drape_tent, item) => :up(item)
+    :scene(:tent_falls) | :appeared(:pulled_from_tent, _) => :fallen
+    :scene(:tent_blows_away | :tide_takes_camp) => :gone
+    else => tent_after(events[..events.size - 1])
   }
 }
 

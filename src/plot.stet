@@ -135,7 +135,7 @@ fn Plotter.pull_from_tent(edit self, item: Item) {
 
 // Tries something that's no good for any of the jobs. No thing flops twice.
 fn Plotter.flop(edit self, jobs: [Job]) {
-  claim gains_nothing(old @trip.events, @trip.events)
+  claim gains_nothing(old @trip.events, @trip.events) and @trip.tent == old @trip.tent
 
   job = @rng.choice(jobs) else return
   for item in @candidates() {
@@ -152,7 +152,7 @@ fn Plotter.flop(edit self, jobs: [Job]) {
 
 // Remembers a thing that would have done one of the jobs, if it weren't gone.
 fn Plotter.regret(edit self, jobs: [Job]) {
-  claim gains_nothing(old @trip.events, @trip.events)
+  claim gains_nothing(old @trip.events, @trip.events) and @trip.tent == old @trip.tent
 
   for item in @candidates() {
     for job in jobs {

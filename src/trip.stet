@@ -11,6 +11,7 @@ pub type Trip {
 }
   claim every at in 0..@events.size { fairness.is_fair(@things, @events[..at], @events[at]) }
   claim every item in 0..item_count { @fates[item] == fairness.fate_after(@events, item) }
+  claim @tent == fairness.tent_after(@events)
 
 pub fn Trip.new(things: [Facts; item_count]) -> Trip {
   claim result.things == things and result.events.is_empty()
