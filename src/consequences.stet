@@ -94,11 +94,55 @@ pub spec fn is_no_free_rescue(before: [Event], event: Event) -> Bool {
   }
 }
 
+pub spec fn is_pitch(job: Job) -> Bool { job is :prop_tent | :drape_tent }
+
+pub spec fn is_for_tent(job: Job) -> Bool {
+  is_pitch(job) or job is :weigh_tent | :tie_tent | :catch_drips
+}
+
+// Whether the event makes sense only if we still have a tent, standing or not.
+pub spec fn needs_tent(event: Event) -> Bool {
+  match event {
+    :scene(:pitching | :tent_stays_flat | :tent_falls | :wind_rises | :tent_blows_away) => true
+    :scene(:rain_on_tent | :soaked_in_tent) => true
+    :solved(job, _) | :flopped(job, _) | :missed(job, _) => is_for_tent(job)
+    :appeared(:pulled_from_tent, _) | :lost(:snapped, _) => true
+    else => false
+  }
+}
+
+// Whether the event starts one of the camp's troubles, or the tide.
+pub spec fn moves_on(event: Event) -> Bool {
+  event is :scene(:gull_arrives | :wind_rises | :suppertime | :darkness)
+    or event is :scene(:rain_on_tent | :soaked_in_the_open | :tide_comes_in)
+}
+
+// Whether we've done all that we can about a fallen tent.
+pub spec fn may_move_on(things: [Facts; item_count], events: [Event]) -> Bool {
+  tent_after(events) != :fallen
+    or (nothing_would_do(things, events, :prop_tent)
+      and nothing_would_do(things, events, :drape_tent))
+}
+
+pub spec fn may_pitch(events: [Event]) -> Bool {
+  tent_after(events) is :flat | :fallen and not events.has(:scene(:tide_comes_in))
+}
+
+pub spec fn keeps_to_the_tent(things: [Facts; item_count], before: [Event], event: Event) -> Bool {
+  (not needs_tent(event) or tent_after(before) != :gone)
+    and (not moves_on(event) or may_move_on(things, before))
+    and (event is not :solved(job, _) or not is_pitch(job) or may_pitch(before))
+    and (event is not :scene(:soaked_in_the_open) or tent_after(before) is not :up(_))
+}
+
 // Whether the event may come next.
 pub spec fn is_earned(things: [Facts; item_count], before: [Event], event: Event) -> Bool {
-  keeps_to_the_tide(things, before, event) and is_no_free_rescue(before, event) and every job: Job {
-    if gives_up(event, job) { nothing_would_do(things, before, job) }
-  }
+  keeps_to_the_tide(things, before, event)
+    and keeps_to_the_tent(things, before, event)
+    and is_no_free_rescue(before, event)
+    and every job: Job {
+      if gives_up(event, job) { nothing_would_do(things, before, job) }
+    }
 }
 
 pub spec fn all_earned(trip: Trip) -> Bool {
@@ -130,4 +174,15 @@ pub proof fn nothing_escapes_the_tide(trip: Trip, item: Item, rock_at: Int, unti
   claim not is_ours(trip.events[..until], item)
 
   if until > rock_at { nothing_escapes_the_tide(trip, item, rock_at, until - 1) }
+}
+
+// Once the wind or the sea has taken the tent, it doesn't go up, fall, flap or leak again.
+pub proof fn taken_tent_stays_gone(trip: Trip, taken_at: Int, until: Int) {
+  require all_earned(trip)
+  require 0 <= taken_at < until <= trip.events.size
+    and trip.events[taken_at] is :scene(:tent_blows_away | :tide_takes_camp)
+  claim tent_after(trip.events[..until]) == :gone
+  claim if until < trip.events.size { not needs_tent(trip.events[until]) }
+
+  if until > taken_at + 1 { taken_tent_stays_gone(trip, taken_at, until - 1) }
 }

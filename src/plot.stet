@@ -1,8 +1,8 @@
 // Plots a trip. This code only proposes events, and the Trip decides which of them can happen.
 import random
 import ./consequences {
-  all_earned, carried_count, gains_nothing, is_carrying, is_earned, is_left_in_camp, is_raft,
-  leaves_no_more, nothing_would_do,
+  is_for_tent, is_pitch, may_move_on, all_earned, carried_count, gains_nothing, is_carrying,
+  is_earned, is_left_in_camp, is_raft, leaves_no_more, nothing_would_do,
 }
 import ./events { Event, Item, Loss, Scene, item_count }
 import ./facts { Facts }
@@ -17,8 +17,8 @@ pub fn plot(things: [Facts; item_count], seed: u32) -> Trip {
   // The plot is judged by the facts that it was given.
   claim result.things == things
 
-  // We give up on a job only if nothing at hand would do it, the tide keeps to its rules, and
-  // no rescue comes for free.
+  // We give up on a job only if nothing at hand would do it, the tide and the tent keep to their
+  // rules, and no rescue comes for free.
   claim all_earned(result)
 
   var plotter = Plotter { trip: Trip.new(things), rng: random.new(seed) }
@@ -37,15 +37,28 @@ type Plotter {
 }
   claim all_earned(@trip)
   claim if @raft is some(item) { is_raft(@trip.events, item) }
-  claim @has_fled or carried_count(@trip.events) == 0
+  claim @has_fled
+    or (carried_count(@trip.events) == 0 and not @trip.events.has(:scene(:tide_comes_in)))
+
+// Whether the tent is in a state for the job to come up.
+spec fn Plotter.may_face(self, job: Job) -> Bool {
+  if is_pitch(job) {
+    @trip.tent is :flat | :fallen and not @has_fled
+  } else {
+    not is_for_tent(job) or @trip.tent != :gone
+  }
+}
 
 // Every event goes through here, so each caller has to show that its event is earned.
 fn Plotter.offer(edit self, event: Event) -> Bool {
   proved require is_earned(@trip.things, @trip.events, event)
-  proved require @has_fled or not is_carrying(event)
+  proved require @has_fled or not (is_carrying(event) or event == :scene(:tide_comes_in))
   claim result == fairness.is_fair(old @trip.things, old @trip.events, event)
   claim @trip.events == if result { old @trip.events + [event] } else { old @trip.events }
   claim @trip.things == old @trip.things
+  claim @trip.tent != :gone
+    or old @trip.tent == :gone
+    or event is :scene(:tent_blows_away | :tide_takes_camp)
   claim event is :recovered(_, _) or gains_nothing(old @trip.events, @trip.events)
   claim event is :recovered(_, _) or leaves_no_more(old @trip.events, @trip.events)
   claim carried_count(@trip.events)
@@ -56,6 +69,7 @@ fn Plotter.offer(edit self, event: Event) -> Bool {
 
 fn Plotter.scene(edit self, scene: Scene) {
   proved require is_earned(@trip.things, @trip.events, :scene(scene))
+  proved require @has_fled or scene != :tide_comes_in
 
   _ = @offer(:scene(scene))
 }
@@ -82,6 +96,8 @@ fn Plotter.parts_played(self, item: Item) -> Int {
 // Faces a problem that any of the jobs would solve, often with a false start. Returns what solved
 // it, or none if nothing at hand can.
 fn Plotter.attempt(edit self, jobs: [Job]) -> (Job, Item)? {
+  proved require every job in jobs { @may_face(job) }
+  claim @trip.tent != :gone or old @trip.tent == :gone
   claim if result is some((job, item)) { jobs.has(job) and @trip.events.has(:solved(job, item)) }
   claim if result is none {
     every job in jobs { nothing_would_do(@trip.things, @trip.events, job) }
@@ -125,6 +141,8 @@ fn Plotter.find_solution(edit self, jobs: [Job]) -> (Job, Item)? {
 
 // The pole can weigh the tent down from where it is, but any other job costs us the tent.
 fn Plotter.employ(edit self, job: Job, item: Item) {
+  proved require @may_face(job)
+
   if job != :weigh_tent { @pull_from_tent(item) }
   if not @offer(:solved(job, item)) { panic("the thing was at hand and suited the job") }
 }
@@ -135,6 +153,7 @@ fn Plotter.pull_from_tent(edit self, item: Item) {
 
 // Tries something that's no good for any of the jobs. No thing flops twice.
 fn Plotter.flop(edit self, jobs: [Job]) {
+  proved require every job in jobs { @may_face(job) }
   claim gains_nothing(old @trip.events, @trip.events) and @trip.tent == old @trip.tent
 
   job = @rng.choice(jobs) else return
@@ -152,6 +171,7 @@ fn Plotter.flop(edit self, jobs: [Job]) {
 
 // Remembers a thing that would have done one of the jobs, if it weren't gone.
 fn Plotter.regret(edit self, jobs: [Job]) {
+  proved require every job in jobs { @may_face(job) }
   claim gains_nothing(old @trip.events, @trip.events) and @trip.tent == old @trip.tent
 
   for item in @candidates() {
@@ -174,6 +194,7 @@ fn Plotter.lose(edit self, loss: Loss, item: Item) -> Bool {
   }
 
   claim @trip.things == old @trip.things
+  claim @trip.tent == if result and old @trip.tent == :up(item) { :fallen } else { old @trip.tent }
 
   if not @offer(:lost(loss, item)) { return false }
   if item == @trip.pole() { @scene(:tent_falls) }

@@ -5,6 +5,9 @@ const pitches = [Job.prop_tent, :drape_tent]
 
 // Two or three troubles out of four keep the story short enough to read aloud.
 fn Plotter.camp(edit self) {
+  proved require @trip.tent == :flat and not @has_fled
+  claim may_move_on(@trip.things, @trip.events)
+
   @pitch_tent()
   has_gull = @rng.chance(0.5)
   if has_gull { @gull() }
@@ -17,24 +20,37 @@ fn Plotter.camp(edit self) {
   if has_darkness { @darkness() }
   @pitch_again()
   if not has_darkness or @rng.chance(0.3) { @rain() }
+  @pitch_again()
 }
 
 fn Plotter.pitch_tent(edit self) {
+  proved require @trip.tent == :flat and not @has_fled
+  claim @trip.tent is :flat | :up(_)
+
   @scene(:pitching)
   if @attempt(pitches) is none { @scene(:tent_stays_flat) }
 }
 
-// This follows each trouble that can fell the tent.
+// This follows each trouble, and any mending that came of it.
 fn Plotter.pitch_again(edit self) {
+  proved require not @has_fled
+  claim @trip.tent != :gone or old @trip.tent == :gone
+  claim may_move_on(@trip.things, @trip.events)
+
   if @trip.tent != :fallen { return }
   (job, item) = @find_solution(pitches) else return
   @employ(job, item)
 }
 
 fn Plotter.gull(edit self) {
+  proved require may_move_on(@trip.things, @trip.events)
+  claim @trip.tent != :gone or old @trip.tent == :gone
+
   @scene(:gull_arrives)
   if @attempt([:scare_gull]) is not none { return }
   for item in @candidates() {
+    invariant @trip.tent != :gone or old @trip.tent == :gone
+
     if @lose(:gull_ate, item) { break }
   }
 
@@ -42,6 +58,8 @@ fn Plotter.gull(edit self) {
 }
 
 fn Plotter.wind(edit self) {
+  proved require may_move_on(@trip.things, @trip.events) and @trip.tent != :gone
+
   @scene(:wind_rises)
   if @attempt([:weigh_tent, :tie_tent]) is not none { return }
   if @trip.pole() is some(pole) and @lose(:snapped, pole) { return @mend(pole) }
@@ -49,11 +67,15 @@ fn Plotter.wind(edit self) {
 }
 
 fn Plotter.supper(edit self) {
+  proved require may_move_on(@trip.things, @trip.events)
+
   @scene(:suppertime)
   if @attempt([:be_supper]) is none { @scene(:no_supper) }
 }
 
 fn Plotter.darkness(edit self) {
+  proved require may_move_on(@trip.things, @trip.events)
+
   @scene(:darkness)
   if @attempt([:light_way]) is not none { return }
   @scene(:stumble)
@@ -71,6 +93,8 @@ fn Plotter.mend(edit self, broken: Item) {
 }
 
 fn Plotter.rain(edit self) {
+  proved require may_move_on(@trip.things, @trip.events)
+
   if @trip.pole() is none { return @scene(:soaked_in_the_open) }
   @scene(:rain_on_tent)
 

@@ -6,10 +6,11 @@ const escapes = [Job.be_raft, :call_help, :signal_help]
 
 fn Plotter.tide(edit self) {
   proved require @raft is none and not @has_fled
+  proved require may_move_on(@trip.things, @trip.events)
   claim every item in 0..item_count { not is_left_in_camp(@trip.events, item) }
 
-  @scene(:tide_comes_in)
   @has_fled = true
+  @scene(:tide_comes_in)
   var objects = @see_creatures_off()
 
   // We grab things at random, and always leave the sea at least one.
