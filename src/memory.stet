@@ -18,6 +18,27 @@ pub type Lesson = thing(Thing) | verb(VerbForms) | adjective(AdjectiveForms)
 
 // A lesson replaces any earlier one about the same word, or about a thing's plural.
 pub fn Memory.learn(edit self, lesson: Lesson) {
+  // A word's forms are those of the latest lesson about it, and no other lesson touches them.
+  claim every verb: Verb {
+    @find_verb(verb)
+      == if lesson is :verb(forms) and key_of(forms.plain) == key_of(verb.plain) {
+        some(forms)
+      } else {
+        (old self).find_verb(verb)
+      }
+  }
+
+  claim every adjective: Adjective {
+    @find_adjective(adjective)
+      == if lesson is :adjective(forms) and key_of(forms.plain) == key_of(adjective.plain) {
+        some(forms)
+      } else {
+        (old self).find_adjective(adjective)
+      }
+  }
+
+  claim lesson is :thing(_) or @things == old @things
+
   match lesson {
     :thing(thing) => {
       @things.retain(other => not things.is_same_thing(other.noun, thing.noun))
