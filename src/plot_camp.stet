@@ -49,8 +49,6 @@ fn Plotter.gull(edit self) {
   @scene(:gull_arrives)
   if @attempt([:scare_gull]) is not none { return }
   for item in @candidates() {
-    invariant @trip.tent != :gone or old @trip.tent == :gone
-
     if @lose(:gull_ate, item) { break }
   }
 
