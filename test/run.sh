@@ -20,3 +20,20 @@ grep -qF 'THE END' out
 long_word=$(head -c 200000 /dev/zero | tr '\0' z)
 printf '%s\n' "$long_word" 1 n y n n '1 4' $other_words | "$PROGRAM" > out
 grep -qF 'THE END' out
+
+# So can a verb with spaces in it, and the forms that are typed for it.
+long_verb=$(yes kick | head -n 40000 | tr '\n' ' ')
+printf '%s\n' trombone big bucket "$long_verb" "${long_word}ed / kicking / kicks" > in
+printf '%s\n' geese honest egg "$long_verb" sand smelly Grandma cry >> in
+"$PROGRAM" < in > out
+grep -q 'zzzed' out
+grep -qF 'THE END' out
+
+# What's taught about a verb or an adjective holds in the next game.
+echo 'swimmed / swimming / swims' | "$PROGRAM" --teach-verb swim > out
+grep -qxF 'swam / swimming / swims' out
+echo 'a honest / honester / honestest' | "$PROGRAM" --teach-adjective honest > out
+grep -qxF 'an honest / more honest / most honest' out
+printf '%s\n' trombone $other_words | "$PROGRAM" | tr '\n' ' ' > out
+grep -qF ' swimmed ' out
+grep -qF ' a honest wave' out
