@@ -35,13 +35,16 @@ None.
 - A correction such as "an iPod, two iPods" is kept to the letter, capitals and all.
 - A verb or adjective that seems to have an ending already, or is like "very big", is asked for
   again, and kept if it's typed a second time. One whose forms were taught is taken at once.
-- A verb with a space in it, not counting a "to" before it, is asked about when it's first given.
-  Enter accepts the guess, or else all three forms are typed with slashes between. Any other line is
-  asked for again. A one-word verb or an adjective is asked about only by its teaching option.
+- A "to" before a verb is dropped, so "to hop" is a one-word verb.
+- In the question about a word's forms, any line but Enter or three forms is asked for again.
 - An answer about forms, even Enter, is saved at once and comes before the guess. The word is found
   in any case, and its forms are kept as spelled. Nouns, verbs and adjectives are remembered
   separately.
-- An adjective's first form has to be "a" or "an" and then that adjective.
+- An adjective's first form has to be "a" or "an" and then that adjective. The story has the
+  article in lower case.
+- If a word has a slash of its own, the slashes between its forms need a space on each side.
+- Two different teaching options are refused. One that's repeated takes its last word, as any option
+  does.
 - In the last question about a thing, a property that isn't picked is false, and "4?" means not sure.
 - A thing that may or may not float is swept away unseen, and never comes back.
 - A broken thing can be mended only with something sticky.
