@@ -1,8 +1,8 @@
 // Plots a trip. This code only proposes events, and the Trip decides which of them can happen.
 import random
 import ./consequences {
-  is_for_tent, is_pitch, may_move_on, all_earned, carried_count, gains_nothing, is_carrying,
-  is_earned, is_left_in_camp, is_raft, leaves_no_more, nothing_would_do,
+  all_earned, carried_count, gains_nothing, is_carrying, is_earned, is_for_tent, is_left_in_camp,
+  is_pitch, is_raft, leaves_no_more, may_move_on, nothing_would_do,
 }
 import ./events { Event, Item, Loss, Scene, item_count }
 import ./facts { Facts }
