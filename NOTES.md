@@ -1,7 +1,9 @@
 # Notes
 
 ## Open questions about the spec
-None.
+- On the rock, a thing can fail in one way and be good for another, as a boat is after `noise`. We
+  can't pick it for our second try. May the game, if we then press Enter? For now it may, since Enter
+  settles a problem "as it does today", and today it never gives up while something would do.
 
 ## Rules that must always hold
 1. Every word we gave is in the story, with the right article and ending.
@@ -15,6 +17,12 @@ None.
 8. A form of a verb or an adjective that we accepted or typed is the one in every later story.
 9. We never go on with a fallen tent, before the tide, while something at hand would hold it up.
 10. A tent that the wind or the sea has taken stays gone.
+11. With `--choose`, what we pick is what's tried or saved, and the game picks for us at a question
+    only when we press Enter. No pick makes a thing do what it can't, or brings back what's gone.
+12. What's been told stands. Nothing printed before a question depends on our reply to it, or is
+    contradicted later.
+13. Pressing Enter at every question gives the same sentences, in the same order, and the same title
+    as that story without `--choose`.
 
 ## Other rules that a user would notice
 - Only nouns have properties. Adjectives describe the scenery and the family.
@@ -54,10 +62,21 @@ None.
   put it up again, by the same rule as at first, and the story says on what. If nothing would do, it
   stays down. None goes up once the tide has come.
 - The pole is whatever holds the tent up now. A thing that held it up earlier is free for any job.
-- When the tide comes, the family saves every creature and up to two other things, at random, and
-  leaves at least one. A big, heavy thing can be saved only if it floats.
+- When the tide comes, the family saves every creature and up to two other things, and leaves at
+  least one. They're taken at random unless we pick them. A big, heavy thing can be saved only if it
+  floats.
 - The pieces of a broken thing count as one thing at the tide. If they're saved, they go home still
   broken. If they're left, the sea takes them for good, whether or not the thing floated.
+- For the tent and the wind, a picked thing is used in whichever way would work. If neither would,
+  the story tells of a way that nobody is sure about, if there is one, and otherwise of the thing as
+  a pole or a weight.
+- If a failed try leaves nothing to list, the problem wins. The game doesn't step in.
+- After a failed try of ours, Enter adds no false start of the game's own.
+- A tent that we left flat hasn't fallen, so it's never put up later.
+- The tide's question comes before the people and animals leave. It never offers more things than it
+  lists, and they're carried in the order that we typed them.
+- A reply's numbers are parted by spaces alone, and `raft`, `noise` and `signal` may be in any case.
+  A line of spaces counts as Enter.
 - A packed thing that the story has one of already is "the spare tent", "the spare rock" and so on.
   If Dad is packed, somebody else leads the trip.
 - A damaged memory file stops the game before it starts, and is never overwritten. If an answer
