@@ -430,3 +430,16 @@ test "a passage that puts the tent up again says so" {
     }
   }
 }
+
+// The number was taken before the game had choices, so that `--story N` still tells the story that
+// a family remembers. It should change only when the stories are meant to.
+test "each story number tells the story that it always has" {
+  var texts = numbered_stories(["trombone", "sausage", "bucket", "scissors", "pillow", "jam"])
+  for seed in 0..600 {
+    texts.push(story_text(nonsense_words(made_up_facts(seed)), u32(seed)))
+  }
+
+  var checksum = 0
+  for byte in texts.join("\n").bytes { checksum = (checksum * 257 + Int(byte)) % 1_000_000_007 }
+  expect checksum == 473_316_879
+}
