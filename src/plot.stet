@@ -1,5 +1,6 @@
 // Plots a trip. This code only proposes events, and the Trip decides which of them can happen.
 import random
+import ./choices { Problem }
 import ./consequences {
   all_earned, carried_count, gains_nothing, is_carrying, is_earned, is_for_tent, is_left_in_camp,
   is_pitch, is_raft, leaves_no_more, may_move_on, nothing_would_do,
@@ -93,14 +94,24 @@ fn Plotter.parts_played(self, item: Item) -> Int {
   @trip.events.count(event => event.item() == item and event is not :appeared(_, _))
 }
 
-// Faces a problem that any of the jobs would solve, often with a false start. Returns what solved
-// it, or none if nothing at hand can.
-fn Plotter.attempt(edit self, jobs: [Job]) -> (Job, Item)? {
-  proved require every job in jobs { @may_face(job) }
+// Faces a problem, often with a false start. Returns what solved it, or none if nothing at hand
+// can.
+fn Plotter.attempt(edit self, problem: Problem) -> (Job, Item)? {
+  proved require every job in problem.jobs() { @may_face(job) }
   claim @trip.tent != :gone or old @trip.tent == :gone
-  claim if result is some((job, item)) { jobs.has(job) and @trip.events.has(:solved(job, item)) }
+  claim if result is some((job, item)) {
+    problem.jobs().has(job) and @trip.events.has(:solved(job, item))
+  }
+
   claim if result is none {
-    every job in jobs { nothing_would_do(@trip.things, @trip.events, job) }
+    every job in problem.jobs() { nothing_would_do(@trip.things, @trip.events, job) }
+  }
+
+  jobs = problem.jobs()
+
+  // Pulling out the pole to catch the drips would only make us wetter.
+  if problem == :drip and @find_solution(jobs) is some((_, item)) and item == @trip.pole() {
+    return none
   }
 
   solution = @find_solution(jobs)

@@ -1,8 +1,6 @@
 // The day and the evening, before the tide comes in.
 part of plot
 
-const pitches = [Job.prop_tent, :drape_tent]
-
 // Two or three troubles out of four keep the story short enough to read aloud.
 fn Plotter.camp(edit self) {
   proved require @trip.tent == :flat and not @has_fled
@@ -28,7 +26,7 @@ fn Plotter.pitch_tent(edit self) {
   claim @trip.tent is :flat | :up(_)
 
   @scene(:pitching)
-  if @attempt(pitches) is none { @scene(:tent_stays_flat) }
+  if @attempt(:tent) is none { @scene(:tent_stays_flat) }
 }
 
 // This follows each trouble, and any mending that came of it.
@@ -38,7 +36,7 @@ fn Plotter.pitch_again(edit self) {
   claim may_move_on(@trip.things, @trip.events)
 
   if @trip.tent != :fallen { return }
-  (job, item) = @find_solution(pitches) else return
+  (job, item) = @find_solution(Problem.tent.jobs()) else return
   @employ(job, item)
 }
 
@@ -47,7 +45,7 @@ fn Plotter.gull(edit self) {
   claim @trip.tent != :gone or old @trip.tent == :gone
 
   @scene(:gull_arrives)
-  if @attempt([:scare_gull]) is not none { return }
+  if @attempt(:gull) is not none { return }
   for item in @candidates() {
     if @lose(:gull_ate, item) { break }
   }
@@ -59,7 +57,7 @@ fn Plotter.wind(edit self) {
   proved require may_move_on(@trip.things, @trip.events) and @trip.tent != :gone
 
   @scene(:wind_rises)
-  if @attempt([:weigh_tent, :tie_tent]) is not none { return }
+  if @attempt(:wind) is not none { return }
   if @trip.pole() is some(pole) and @lose(:snapped, pole) { return @mend(pole) }
   @scene(:tent_blows_away)
 }
@@ -68,14 +66,14 @@ fn Plotter.supper(edit self) {
   proved require may_move_on(@trip.things, @trip.events)
 
   @scene(:suppertime)
-  if @attempt([:be_supper]) is none { @scene(:no_supper) }
+  if @attempt(:supper) is none { @scene(:no_supper) }
 }
 
 fn Plotter.darkness(edit self) {
   proved require may_move_on(@trip.things, @trip.events)
 
   @scene(:darkness)
-  if @attempt([:light_way]) is not none { return }
+  if @attempt(:dark) is not none { return }
   @scene(:stumble)
   for item in @candidates() {
     if @lose(:sat_on, item) { return @mend(item) }
@@ -95,11 +93,5 @@ fn Plotter.rain(edit self) {
 
   if @trip.pole() is none { return @scene(:soaked_in_the_open) }
   @scene(:rain_on_tent)
-
-  // Pulling out the pole to catch the drips would only make us wetter.
-  if @find_solution([:catch_drips]) is some((_, item)) and item == @trip.pole() {
-    return @scene(:soaked_in_tent)
-  }
-
-  if @attempt([:catch_drips]) is none { @scene(:soaked_in_tent) }
+  if @attempt(:drip) is none { @scene(:soaked_in_tent) }
 }

@@ -2,7 +2,6 @@
 part of plot
 
 const armfuls = 2
-const escapes = [Job.be_raft, :call_help, :signal_help]
 
 fn Plotter.tide(edit self) {
   proved require @raft is none and not @has_fled
@@ -112,10 +111,11 @@ fn Plotter.wait_on_rock(edit self) {
   is_wet = @trip.has_scene(:soaked_in_tent) or @trip.has_scene(:soaked_in_the_open)
   if is_wet or @rng.chance(0.4) {
     @scene(:shivering)
-    if @attempt([:keep_warm]) is none { @scene(:stays_cold) }
+    if @attempt(:cold) is none { @scene(:stays_cold) }
   }
 
   // One thing that has had no part, and won't get us home, has a moment of its own.
+  escapes = Problem.rock.jobs()
   for item in @candidates() {
     is_idle = @parts_played(item) == 0 and not escapes.any(job => job.suits(@trip.things[item]))
     if is_idle and @offer(:appeared(:idled, item)) { break }
@@ -132,7 +132,7 @@ fn Plotter.fish_something_out(edit self) {
 
 fn Plotter.escape(edit self) {
   @scene(:stranded)
-  match @attempt(escapes) {
+  match @attempt(:rock) {
     some((:be_raft, raft)) => @put_to_sea(raft)
     some(_) => {
       @scene(:lifeboat)
@@ -151,7 +151,7 @@ fn Plotter.put_to_sea(edit self, raft: Item) {
   @raft = raft
   if @trip.things[raft].has(:creature) {
     @scene(:ridden_ashore)
-  } else if @attempt([:paddle]) is not none {
+  } else if @attempt(:paddling) is not none {
     @scene(:paddled_ashore)
   } else {
     @scene(:drifted_ashore)
