@@ -1,4 +1,6 @@
 // Where a story can stop for the family, and what they can decide there.
+import ./events { Item }
+import ./facts { Facts }
 import ./jobs { Job }
 
 pub type Problem = tent | gull | wind | supper | dark | drip | cold | rock | paddling
@@ -15,5 +17,29 @@ pub fn Problem.jobs(self) -> List<Job> {
     :cold => [:keep_warm]
     :rock => [:be_raft, :call_help, :signal_help]
     :paddling => [:paddle]
+  }
+}
+
+// The way of using the thing that would work, or else one that nothing is known against.
+pub fn Problem.likeliest_job(self, thing: Facts) -> Job {
+  jobs = @jobs()
+  jobs.first_where(job => job.suits(thing))
+    else jobs.first_where(job => job.may_try(thing) and job.flaw(thing) is none)
+    else jobs[0]
+}
+
+pub type Question = what_to_try(problem: Problem, listed: List<Item>)
+
+pub type Choice =
+  | up_to_game
+  | nothing
+  | try_out(item: Item, way: Job?)  // We say in which way on the rock, and nowhere else.
+
+pub fn Question.allows(self, choice: Choice) -> Bool {
+  :what_to_try(problem, listed) = self
+  match choice {
+    :up_to_game | :nothing => true
+    :try_out(item, some(job)) => problem == :rock and listed.has(item) and problem.jobs().has(job)
+    :try_out(item, none) => problem != :rock and listed.has(item)
   }
 }

@@ -22,6 +22,7 @@ pub type Event =
   | scene(Scene)
   | solved(Job, Item)
   | flopped(Job, Item)  // It was tried, and is known to be no good.
+  | doubted(Job, Item)  // It was tried, but nobody is sure enough of it.
   | missed(Job, Item)   // It would have done the job, but it's gone.
   | appeared(Cameo, Item)
   | lost(Loss, Item)
@@ -84,7 +85,7 @@ pub table Recovery | undoes: Fate | job: Job? {
 pub fn Event.item(self) -> Item? {
   match self {
     :scene(_) => none
-    :solved(_, item) | :flopped(_, item) | :missed(_, item) => item
+    :solved(_, item) | :flopped(_, item) | :doubted(_, item) | :missed(_, item) => item
     :appeared(_, item) => item
     :lost(_, item) => item
     :recovered(_, item) => item

@@ -38,6 +38,12 @@ pub spec fn is_fair(things: [Facts; item_count], before: [Event], event: Event) 
         and job.may_try(things[item])
         and job.flaw(things[item]) is not none
     }
+    :doubted(job, item) => {
+      fate_after(before, item) == :at_hand
+        and job.may_try(things[item])
+        and job.flaw(things[item]) is none
+        and not is_up_to(things[item], job)
+    }
     :missed(job, item) => fate_after(before, item) != :at_hand and is_up_to(things[item], job)
     :appeared(cameo, item) => {
       fate_after(before, item) == :at_hand
@@ -81,7 +87,7 @@ pub spec fn brings_back(event: Event, item: Int) -> Bool {
 // Whether the event shows the thing as present and whole.
 spec fn shows(event: Event, item: Int) -> Bool {
   match event {
-    :solved(_, which) | :flopped(_, which) => which == item
+    :solved(_, which) | :flopped(_, which) | :doubted(_, which) => which == item
     :appeared(_, which) => which == item
     :lost(_, which) => which == item
     else => false

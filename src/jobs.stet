@@ -67,5 +67,21 @@ pub fn Job.flaw(self, thing: Facts) -> Flaw? {
   none
 }
 
+// The flaw that the thing may have, for all that anybody knows.
+pub fn Job.doubt(self, thing: Facts) -> Flaw? {
+  claim if result is some(:lacks(property)) { thing.get(property) == :unsure }
+  claim if result is some(:too_bendy) { thing.bends == :unsure }
+
+  // There's always a reason to give for a failed try.
+  claim if @may_try(thing) {
+    is_up_to(thing, self) == (result is none and @flaw(thing) is none)
+  }
+
+  if thing.get(@needs) == :unsure { return :lacks(@needs) }
+  if @also_needs is some(other) and thing.get(other) == :unsure { return :lacks(other) }
+  if @must_be_stiff and thing.bends == :unsure { return :too_bendy }
+  none
+}
+
 // A thing that nobody is sure about is never relied on, and never blamed.
 claim every job: Job { not job.suits(Facts {}) and job.flaw(Facts {}) is none }

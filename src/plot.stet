@@ -1,6 +1,6 @@
 // Plots a trip. This code only proposes events, and the Trip decides which of them can happen.
 import random
-import ./choices { Problem }
+import ./choices { Choice, Problem, Question }
 import ./consequences {
   all_earned, carried_count, gains_nothing, is_carrying, is_earned, is_for_tent, is_left_in_camp,
   is_pitch, is_raft, leaves_no_more, may_move_on, nothing_would_do,
@@ -11,9 +11,9 @@ import ./fairness
 import ./jobs { Job }
 import ./trip { Trip }
 
-part plot_camp, plot_tide
+part plot_camp, plot_picks, plot_tide
 
-// The same things and seed always give the same trip.
+// The trip in which the game decides everything. The same things and seed always give the same one.
 pub fn plot(things: [Facts; item_count], seed: u32) -> Trip {
   // The plot is judged by the facts that it was given.
   claim result.things == things
@@ -22,17 +22,33 @@ pub fn plot(things: [Facts; item_count], seed: u32) -> Trip {
   // rules, and no rescue comes for free.
   claim all_earned(result)
 
-  var plotter = Plotter { trip: Trip.new(things), rng: random.new(seed) }
+  plot_with(things, seed, []).trip
+}
+
+// A question, and how many of the trip's events come before it.
+pub data Stop { question: Question, after: Size }
+
+pub data Plot { trip: Trip, stops: List<Stop> }
+
+// The choices answer the stops in order, and any stops that are left over are up to the game. A
+// choice isn't looked at before its stop, so adding one changes nothing that comes earlier.
+pub fn plot_with(things: [Facts; item_count], seed: u32, choices: [Choice]) -> Plot {
+  claim result.trip.things == things
+  claim all_earned(result.trip)
+
+  var plotter = Plotter { trip: Trip.new(things), rng: random.new(seed), choices: copy choices }
   plotter.camp()
   plotter.tide()
   plotter.wait_on_rock()
   plotter.escape()
-  plotter.trip
+  Plot { trip: plotter.trip, stops: plotter.stops }
 }
 
 type Plotter {
   trip: Trip,
   rng: random.Rng,
+  choices: List<Choice>,
+  stops: List<Stop> = [],
   raft: Item? = none,      // What we're sitting on, once we've put to sea.
   has_fled: Bool = false,  // Whether we've run from the tide, which we do only once.
 }
@@ -75,6 +91,13 @@ fn Plotter.scene(edit self, scene: Scene) {
   _ = @offer(:scene(scene))
 }
 
+fn Plotter.ask(edit self, question: Question) -> Choice {
+  choice = @choices.get(@stops.size) else :up_to_game
+  if not question.allows(choice) { panic("a choice is one that its question allows") }
+  @stops.push(Stop { question, after: @trip.events.size })
+  choice
+}
+
 // Every thing but the raft, with those that have had the least to do first, and the tent's pole
 // last.
 fn Plotter.candidates(edit self) -> List<Item> {
@@ -94,9 +117,9 @@ fn Plotter.parts_played(self, item: Item) -> Int {
   @trip.events.count(event => event.item() == item and event is not :appeared(_, _))
 }
 
-// Faces a problem, often with a false start. Returns what solved it, or none if nothing at hand
-// can.
-fn Plotter.attempt(edit self, problem: Problem) -> (Job, Item)? {
+// The game's own way with a problem, which often has a false start. Returns what solved it, or none
+// if nothing at hand can.
+fn Plotter.settle(edit self, problem: Problem, may_flop: Bool) -> (Job, Item)? {
   proved require every job in problem.jobs() { @may_face(job) }
   claim @trip.tent != :gone or old @trip.tent == :gone
   claim if result is some((job, item)) {
@@ -115,7 +138,7 @@ fn Plotter.attempt(edit self, problem: Problem) -> (Job, Item)? {
   }
 
   solution = @find_solution(jobs)
-  if solution is none or @rng.chance(0.4) { @flop(jobs) }
+  if may_flop and (solution is none or @rng.chance(0.4)) { @flop(jobs) }
   (job, item) = solution else {
     @regret(jobs)
     return none

@@ -84,6 +84,17 @@ const phrase_table = """
   flaw soft: cuddling a bus stop|cosy as a drainpipe
   flaw floats: did not float
   flaw floats creature: could not swim
+  doubt too_bendy: would stay straight
+  doubt bends: would bend, so
+  doubt long: long enough, so we gave
+  doubt big: big enough, and we were not
+  doubt heavy: heavy enough, and we were not
+  doubt loud: loud enough, and we lost
+  doubt edible: could be eaten, so
+  doubt shiny: would shine
+  doubt hollow: would hold water
+  doubt soft: soft enough, and
+  doubt floats: nobody offered to go first
   missed eaten: hadn't been eaten
   missed broken: perfect, in one piece
   missed sunk: at the bottom of the sea|looked down into the water

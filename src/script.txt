@@ -330,6 +330,41 @@
 = flaw floats creature
 - {The} could not swim, and firmly refused to go in.
 
+# ---- A thing is tried, and nobody is sure enough of it
+
+= doubt too_bendy
+- But nobody was sure that {it} would stay straight, so we gave that up.
+
+= doubt bends
+- But nobody was sure that {it} would bend, so we gave that up.
+
+= doubt long
+- But nobody was sure that {it} {was} long enough, so we gave that up.
+
+= doubt big
+- But nobody was sure that {it} {was} big enough, and we were not going to risk it.
+
+= doubt heavy
+- But nobody was sure that {it} {was} heavy enough, and we were not going to risk it.
+
+= doubt loud
+- But nobody was sure that {it} {was} loud enough, and we lost our nerve.
+
+= doubt edible
+- But nobody was sure that {it} could be eaten, so we gave that up.
+
+= doubt shiny
+- But nobody was sure that {it} would shine, and we soon tired of waiting.
+
+= doubt hollow
+- But nobody was sure that {it} would hold water, so we gave that up.
+
+= doubt soft
+- But nobody was sure that {it} {was} soft enough, and it's hard to relax while you're wondering.
+
+= doubt floats
+- But nobody was sure that {it} would float, and nobody offered to go first.
+
 # ---- A thing would have done the job
 
 = missed eaten

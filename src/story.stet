@@ -4,7 +4,7 @@ import unicode
 import unicode/wrapping
 import ./blanks { Words }
 import ./events { Event, Item, every_item, one_per_item }
-import ./jobs { Job }
+import ./jobs { Flaw }
 import ./nouns { Noun }
 import ./plot
 import ./script { Blanks, Passage, passages }
@@ -15,7 +15,10 @@ pub data Story { title: Text, paragraphs: List<Text> }
 
 // The same words and seed always give the same story.
 pub fn tell(words: Words, seed: u32) -> Story {
-  trip = plot.plot(one_per_item(item => words.things[item].facts), seed)
+  tell_trip(words, plot.plot(one_per_item(item => words.things[item].facts), seed), seed)
+}
+
+fn tell_trip(words: Words, trip: Trip, seed: u32) -> Story {
   var narrator = Narrator.new(words, trip, seed)
   narrator.say("packing")
   narrator.say("journey")
@@ -77,8 +80,14 @@ fn Narrator.narrate(edit self, event: Event) {
       @say_about(item, "solved {job.name}{if is_again { " again" } else { "" }}")
     }
     :flopped(job, item) => {
+      flaw = job.flaw(@so_far.things[item]) else panic("only a flawed thing flops")
       @say_about(item, "tried {job.name}")
-      @say_about(item, "flaw {@flaw_name(job, item)}")
+      @say_about(item, "flaw {flaw_name(flaw)}")
+    }
+    :doubted(job, item) => {
+      doubt = job.doubt(@so_far.things[item]) else panic("a thing is doubted for a reason")
+      @say_about(item, "tried {job.name}")
+      @say_about(item, "doubt {flaw_name(doubt)}")
     }
     :missed(_, item) => @say_about(item, "missed {@so_far.fate(item).name}")
     :appeared(cameo, item) => @say_about(item, "appeared {cameo.name}")
@@ -91,8 +100,8 @@ fn Narrator.narrate(edit self, event: Event) {
   if not @so_far.offer(event) { panic("the event was fair when it was plotted") }
 }
 
-fn Narrator.flaw_name(self, job: Job, item: Item) -> Text {
-  match job.flaw(@so_far.things[item]) else panic("only a flawed thing flops") {
+fn flaw_name(flaw: Flaw) -> Text {
+  match flaw {
     :lacks(property) => property.name
     :too_bendy => "too_bendy"
   }

@@ -1,5 +1,8 @@
+import ./choices { Choice }
 import ./events { Cameo, Fate, Loss, Recovery, Scene, item_count }
-import ./facts { Facts }
+import ./facts { Answer, Facts }
+import ./family
+import ./jobs { Job }
 import ./packing { familiar_things, made_up_facts, words_with }
 import ./reader
 import ./replies
@@ -16,6 +19,10 @@ fn nonsense_words(known: [Facts; item_count]) -> Words {
 }
 
 fn story_text(words: Words, seed: u32) -> Text { tell(words, seed).lines().join(" ") }
+
+fn chosen_text(known: [Facts; item_count], seed: u32, made: [Choice]) -> Text {
+  tell_trip(nonsense_words(known), plot.plot_with(known, seed, made).trip, seed).lines().join(" ")
+}
 
 test "every word is in the story, with its article or ending" (
   known: [Facts; item_count],
@@ -118,15 +125,19 @@ fn about(trip: Trip, item: Item, meaning: Str) -> Statement {
   Statement { meaning: if is_told_apart { "{meaning} creature" } else { meaning }, about: item }
 }
 
-// The flaw that a reader is told of has to be true of the thing, and has to matter for the job.
-fn is_real_flaw(meaning: Str, thing: Facts, job: Job) -> Bool {
-  name = meaning.trim_prefix("flaw ").trim_suffix(" creature")
+// A flaw that a reader is told of has to be true of the thing, and a doubt has to be unsettled.
+// Either has to matter for the job.
+fn is_real_reason(meaning: Str, thing: Facts, job: Job, is_doubt: Bool) -> Bool {
+  reason = meaning.strip_prefix(if is_doubt { "doubt " } else { "flaw " }) else return false
+  name = reason.trim_suffix(" creature")
   if name == "too_bendy" {
-    return thing.bends == :yes and job is :prop_tent | :drape_tent | :paddle
+    return thing.bends == (if is_doubt { Answer.unsure } else { :yes })
+      and job is :prop_tent | :drape_tent | :paddle
   }
 
   property = facts.Property.from_name(name) else return false
-  thing.get(property) == :no and (job.needs == property or job.also_needs == property)
+  thing.get(property) == (if is_doubt { Answer.unsure } else { :no })
+    and (job.needs == property or job.also_needs == property)
 }
 
 fn is_pitching(event: Event) -> Bool { event is :solved(:prop_tent | :drape_tent, _) }
@@ -138,7 +149,7 @@ fn statement_for(event: Event, so_far: Trip) -> Statement {
       if is_pitching(event) and so_far.events.any(earlier => is_pitching(earlier)) =>
         about(so_far, item, "solved {job.name} again")
     :solved(job, item) => about(so_far, item, "solved {job.name}")
-    :flopped(job, item) => about(so_far, item, "tried {job.name}")
+    :flopped(job, item) | :doubted(job, item) => about(so_far, item, "tried {job.name}")
     :missed(_, item) => about(so_far, item, "missed {so_far.fate(item).name}")
     :appeared(cameo, item) => about(so_far, item, "appeared {cameo.name}")
     :lost(loss, item) => about(so_far, item, "lost {loss.name}")
@@ -173,17 +184,17 @@ fn statements_at_home(trip: Trip) -> List<Statement> {
 }
 
 // Reads the printed story against its plot, and returns the meanings that were found in it.
-fn check_telling(known: [Facts; item_count], seed: u32) -> List<Text> {
-  readings = reader.read(story_text(nonsense_words(known), seed), nonsense)
+fn check_telling(known: [Facts; item_count], seed: u32, made: [Choice] = []) -> List<Text> {
+  readings = reader.read(chosen_text(known, seed, made), nonsense)
   var unread = readings.reversed(), so_far = Trip.new(known)
   expect_next(edit unread, Statement { meaning: "packing" })
   expect_next(edit unread, Statement { meaning: "journey" })
-  for event in plot.plot(known, seed).events {
+  for event in plot.plot_with(known, seed, made).trip.events {
     expect_next(edit unread, statement_for(event, so_far))
-    if event is :flopped(job, item) {
+    if event is :flopped(job, item) | :doubted(job, item) {
       expect unread.pop() is some(flaw)
         and flaw.subject == item
-        and is_real_flaw(flaw.meaning, known[item], job)
+        and is_real_reason(flaw.meaning, known[item], job, is_doubt: event is :doubted(_, _))
     }
 
     expect so_far.offer(event)
@@ -202,11 +213,17 @@ fn expect_next(edit unread: List<reader.Reading>, statement: Statement) {
 
 test "a story reads as its plot, from start to end" (known: [Facts; item_count], seed: u32) {
   _ = check_telling(known, seed)
+  _ = check_telling(known, seed, family.random_choices(known, seed))
 }
 
 test "everything that the script can say is read in some story, in its right place" {
   var found = Set<Text>()
   for seed in 0..600 { found.extend(check_telling(made_up_facts(seed), u32(seed))) }
+
+  for seed in 0..1500 {
+    known = made_up_facts(seed)
+    found.extend(check_telling(known, u32(seed), family.random_choices(known, u32(seed))))
+  }
 
   // With so much that's too bulky to save, nothing whole may come home.
   for last in ["plate", "car"] {
@@ -260,8 +277,8 @@ test "the script has a cue for everything that can happen" {
 
     // Gluing and hooking are done at the first try or not at all.
     if job is :glue | :hook { continue }
-    cues += ["tried {job.name}", "flaw {job.needs.name}"]
-    if job.also_needs is some(property) { cues.push("flaw {property.name}") }
+    cues += ["tried {job.name}", "flaw {job.needs.name}", "doubt {job.needs.name}"]
+    if job.also_needs is some(other) { cues += ["flaw {other.name}", "doubt {other.name}"] }
   }
 
   expect cues.filter(cue => not passages.has(cue)).is_empty()

@@ -62,6 +62,9 @@ pub fn Trip.allows(self, event: Event) -> Bool {
     :scene(_) => true
     :solved(job, _) => is_here and job.suits(thing)
     :flopped(job, _) => is_here and job.may_try(thing) and job.flaw(thing) is not none
+    :doubted(job, _) => {
+      is_here and job.may_try(thing) and job.flaw(thing) is none and not job.suits(thing)
+    }
     :missed(job, _) => not is_here and job.suits(thing)
     :appeared(:swam, _) => is_here and thing.has(:creature) and thing.has(:floats)
     :appeared(:climbed, _) => is_here and thing.has(:creature)
