@@ -122,8 +122,13 @@ fn Checker.check_problem(edit self, problem: Problem) {
     tried.push(item)
   }
 
+  solutions = @solutions(problem)
+  if not solutions.is_empty() {
+    expect @next_event() is :overlooked(job, item) and solutions.has((job, item))
+  }
+
   var event = @next_event()
-  if event is :missed(_, _) { event = @next_event() }
+  if solutions.is_empty() and event is :missed(_, _) { event = @next_event() }
   expect is_defeat(event, problem)
 }
 

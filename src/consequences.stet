@@ -105,7 +105,8 @@ pub spec fn needs_tent(event: Event) -> Bool {
   match event {
     :scene(:pitching | :tent_stays_flat | :tent_falls | :wind_rises | :tent_blows_away) => true
     :scene(:rain_on_tent | :soaked_in_tent) => true
-    :solved(job, _) | :flopped(job, _) | :doubted(job, _) | :missed(job, _) => is_for_tent(job)
+    :solved(job, _) | :flopped(job, _) | :doubted(job, _) => is_for_tent(job)
+    :missed(job, _) | :overlooked(job, _) => is_for_tent(job)
     :appeared(:pulled_from_tent, _) | :lost(:snapped, _) => true
     else => false
   }

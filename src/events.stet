@@ -21,9 +21,10 @@ pub type Tent = flat | up(pole: Item) | fallen | gone
 pub type Event =
   | scene(Scene)
   | solved(Job, Item)
-  | flopped(Job, Item)  // It was tried, and is known to be no good.
-  | doubted(Job, Item)  // It was tried, but nobody is sure enough of it.
-  | missed(Job, Item)   // It would have done the job, but it's gone.
+  | flopped(Job, Item)     // It was tried, and is known to be no good.
+  | doubted(Job, Item)     // It was tried, but nobody is sure enough of it.
+  | missed(Job, Item)      // It would have done the job, but it's gone.
+  | overlooked(Job, Item)  // It's at hand and would have done the job, but we didn't pick it.
   | appeared(Cameo, Item)
   | lost(Loss, Item)
   | recovered(Recovery, Item)
@@ -85,7 +86,8 @@ pub table Recovery | undoes: Fate | job: Job? {
 pub fn Event.item(self) -> Item? {
   match self {
     :scene(_) => none
-    :solved(_, item) | :flopped(_, item) | :doubted(_, item) | :missed(_, item) => item
+    :solved(_, item) | :flopped(_, item) | :doubted(_, item) => item
+    :missed(_, item) | :overlooked(_, item) => item
     :appeared(_, item) => item
     :lost(_, item) => item
     :recovered(_, item) => item

@@ -32,7 +32,9 @@ pub spec fn tent_after(events: [Event]) -> Tent {
 pub spec fn is_fair(things: [Facts; item_count], before: [Event], event: Event) -> Bool {
   match event {
     :scene(_) => true
-    :solved(job, item) => fate_after(before, item) == :at_hand and is_up_to(things[item], job)
+    :solved(job, item) | :overlooked(job, item) => {
+      fate_after(before, item) == :at_hand and is_up_to(things[item], job)
+    }
     :flopped(job, item) => {
       fate_after(before, item) == :at_hand
         and job.may_try(things[item])
@@ -88,6 +90,7 @@ pub spec fn brings_back(event: Event, item: Int) -> Bool {
 spec fn shows(event: Event, item: Int) -> Bool {
   match event {
     :solved(_, which) | :flopped(_, which) | :doubted(_, which) => which == item
+    :overlooked(_, which) => which == item
     :appeared(_, which) => which == item
     :lost(_, which) => which == item
     else => false

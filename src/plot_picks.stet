@@ -23,7 +23,7 @@ fn Plotter.attempt(edit self, problem: Problem) -> (Job, Item)? {
     if listed.is_empty() { break }
   }
 
-  @regret(problem.jobs())
+  @give_up(problem)
   none
 }
 
@@ -49,4 +49,15 @@ fn Plotter.try_out(edit self, job: Job, item: Item) -> Bool {
 
   if job == :be_raft { _ = @lose(:launched, item) }
   false
+}
+
+// Names a thing that we could have picked, or else one that's gone.
+fn Plotter.give_up(edit self, problem: Problem) {
+  proved require every job in problem.jobs() { @may_face(job) }
+
+  if @find_solution(problem.jobs()) is some((job, item)) and @may_pick(problem, item) {
+    _ = @offer(:overlooked(job, item))
+  } else {
+    @regret(problem.jobs())
+  }
 }

@@ -12,6 +12,7 @@ const phrase_table = """
   scene tent_falls: Down came the tent|nothing left to lean on
   scene gull_arrives: gull landed|gull walked into
   scene gull_stays: nothing to scare it off|no getting rid of the gull
+  scene gull_stays needlessly: stuck with the gull
   scene wind_rises: wind got up|turned breezy
   scene tent_blows_away: left the country|took the tent clean over
   scene suppertime: stomach could be heard|What's for supper
@@ -27,11 +28,13 @@ const phrase_table = """
   scene on_the_rock: The rock was about|room on the rock
   scene shivering: teeth were chattering|bitterly cold
   scene stays_cold: went on shivering|nothing to do but shiver
+  scene stays_cold needlessly: we stayed cold
   scene stranded: water was still rising|had to get ashore
   scene lifeboat: lifeboat arrived|came the lifeboat
   scene paddled_ashore: landed at dawn, right beside|hardly going round in circles
   scene ridden_ashore: thank you for the ride|asking for another go
   scene drifted_ashore: where the sea was going|nothing to row with
+  scene drifted_ashore needlessly: Instead we drifted
   scene long_night: Nobody came|stayed where we were
   solved prop_tent: up went the tent|The tent stood up
   solved prop_tent creature: asked to be the pole
@@ -101,6 +104,10 @@ const phrase_table = """
   missed adrift: a mile out to sea
   missed vanished: wherever
   missed scattered: broken and then washed away
+  overlooked: would have done, but|would have done, as
+  overlooked be_raft: would have done as a raft
+  overlooked call_help: would have done for making a noise
+  overlooked signal_help: would have done for flashing
   appeared pulled_from_tent: came, and down came the tent|out, and the tent lay down
   appeared pulled_from_tent creature: resigned as tent pole
   appeared carried: saved|would not leave without|got hold of

@@ -2,6 +2,8 @@
 #
 # A passage may say only what its cue makes certain, since the thing in it could be anything.
 # A cue that ends in "creature" is used in place of the plain one for a person or an animal.
+# One that ends in "needlessly" is used when we passed over a thing that would have done, so it can't
+# say that we had nothing.
 # Every passage of a cue marked "Has" must keep those blanks, so that every word gets in the story.
 # A packed thing is called "the spare" one if any passage has "the" before the same words.
 # Every passage needs a phrase in src/reader.tests, by which the tests tell what it says.
@@ -48,6 +50,9 @@
 = scene gull_stays
 - With nothing to scare it off, the gull settled on {leader}'s head and became one of the family.
 - After that there was no getting rid of the gull. {child} named it Kevin.
+
+= scene gull_stays needlessly
+- So we were stuck with the gull, and soon it was giving orders.
 
 = scene wind_rises
 > Then the wind got up, and the tent started walking towards the horizon.
@@ -115,6 +120,9 @@
 - We went on shivering. It passed the time.
 - There was nothing to do but shiver, so we did it properly.
 
+= scene stays_cold needlessly
+- Instead we stayed cold, and got rather good at it.
+
 = scene stranded
 > The water was still rising. Far away we could see a lighthouse. "I have a plan," said {leader}, and
   we all groaned.
@@ -137,6 +145,9 @@
 = scene drifted_ashore
 - So we went where the sea was going, and ran aground at breakfast time, eleven miles from the car.
 - With nothing to row with, we revolved slowly down the coast until we bumped into a golf course.
+
+= scene drifted_ashore needlessly
+- Instead we drifted, and were washed up at breakfast time, eleven miles from the car.
 
 = scene long_night
 - Nobody came. We stood on that rock until morning, when the tide got bored and went out.
@@ -385,6 +396,22 @@
 
 = missed scattered
 - {The} would have done nicely, if {it} hadn't been broken and then washed away.
+
+# ---- A thing at hand would have done the job, but we didn't pick it
+
+= overlooked
+- {The} would have done, but we only worked that out afterwards.
+- {The} would have done, as {child} has often told us since.
+
+# On the rock we may have tried the right thing in the wrong way, so these say how.
+= overlooked be_raft
+- {The} would have done as a raft, but we only saw that afterwards.
+
+= overlooked call_help
+- {The} would have done for making a noise, but we only saw that afterwards.
+
+= overlooked signal_help
+- {The} would have done for flashing a signal, but we only saw that afterwards.
 
 # ---- A thing appears
 

@@ -3,8 +3,8 @@ import random
 import unicode
 import unicode/wrapping
 import ./blanks { Words }
-import ./events { Event, Item, every_item, one_per_item }
-import ./jobs { Flaw }
+import ./events { Event, Item, Scene, every_item, one_per_item }
+import ./jobs { Flaw, Job }
 import ./nouns { Noun }
 import ./plot
 import ./script { Blanks, Passage, passages }
@@ -74,7 +74,11 @@ fn Narrator.new(words: Words, trip: Trip, seed: u32) -> Narrator {
 
 fn Narrator.narrate(edit self, event: Event) {
   match event {
-    :scene(scene) => @say("scene {scene.name}")
+    :scene(scene) => {
+      is_needless =
+        @so_far.events.any(earlier => earlier is :overlooked(job, _) and job == lacked_in(scene))
+      @say("scene {scene.name}{if is_needless { " needlessly" } else { "" }}")
+    }
     :solved(job, item) => {
       is_again = job is :prop_tent | :drape_tent and @so_far.tent == :fallen
       @say_about(item, "solved {job.name}{if is_again { " again" } else { "" }}")
@@ -90,6 +94,12 @@ fn Narrator.narrate(edit self, event: Event) {
       @say_about(item, "doubt {flaw_name(doubt)}")
     }
     :missed(_, item) => @say_about(item, "missed {@so_far.fate(item).name}")
+    :overlooked(job, item) => {
+      @say_about(
+        item,
+        if passages.has("overlooked {job.name}") { "overlooked {job.name}" } else { "overlooked" },
+      )
+    }
     :appeared(cameo, item) => @say_about(item, "appeared {cameo.name}")
     :lost(loss, item) => @say_about(item, "lost {loss.name}")
     :recovered(recovery, item) => @say_about(item, "recovered {recovery.name}")
@@ -98,6 +108,14 @@ fn Narrator.narrate(edit self, event: Event) {
   }
 
   if not @so_far.offer(event) { panic("the event was fair when it was plotted") }
+}
+
+// The job that a scene's usual passages may say we had nothing for.
+table lacked_in(scene: Scene) -> Job? {
+  :gull_stays     => :scare_gull
+  :stays_cold     => :keep_warm
+  :drifted_ashore => :paddle
+  else            => none
 }
 
 fn flaw_name(flaw: Flaw) -> Text {

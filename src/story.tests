@@ -107,8 +107,10 @@ fn blanks_about(words: Words, item: Item) -> Blanks {
 test "every passage says what its cue means, and nothing else" {
   filled = blanks_about(nonsense_words([Facts {}; item_count]), 0)
   for cue, group in passages {
-    is_about_thing =
-      spelling.starts_with_any(cue, "solved tried missed appeared lost pieces recovered ended")
+    is_about_thing = spelling.starts_with_any(
+      cue,
+      "solved tried missed overlooked appeared lost pieces recovered ended",
+    )
     for passage in group {
       readings = reader.read(passage.fill(filled), nonsense)
       expect readings.map(reading => reading.meaning) == [cue]
@@ -142,8 +144,19 @@ fn is_real_reason(meaning: Str, thing: Facts, job: Job, is_doubt: Bool) -> Bool 
 
 fn is_pitching(event: Event) -> Bool { event is :solved(:prop_tent | :drape_tent, _) }
 
+fn was_avoidable(scene: Scene, so_far: Trip) -> Bool {
+  so_far.events.any(
+    event => (scene, event) is (:gull_stays, :overlooked(:scare_gull, _))
+      | (:stays_cold, :overlooked(:keep_warm, _))
+      | (:drifted_ashore, :overlooked(:paddle, _))
+  )
+}
+
 fn statement_for(event: Event, so_far: Trip) -> Statement {
   match event {
+    :scene(scene) if was_avoidable(scene, so_far) => Statement {
+      meaning: "scene {scene.name} needlessly",
+    }
     :scene(scene) => Statement { meaning: "scene {scene.name}" }
     :solved(job, item)
       if is_pitching(event) and so_far.events.any(earlier => is_pitching(earlier)) =>
@@ -151,6 +164,9 @@ fn statement_for(event: Event, so_far: Trip) -> Statement {
     :solved(job, item) => about(so_far, item, "solved {job.name}")
     :flopped(job, item) | :doubted(job, item) => about(so_far, item, "tried {job.name}")
     :missed(_, item) => about(so_far, item, "missed {so_far.fate(item).name}")
+    :overlooked(job, item) if job is :be_raft | :call_help | :signal_help =>
+      about(so_far, item, "overlooked {job.name}")
+    :overlooked(_, item) => about(so_far, item, "overlooked")
     :appeared(cameo, item) => about(so_far, item, "appeared {cameo.name}")
     :lost(loss, item) => about(so_far, item, "lost {loss.name}")
     :recovered(recovery, item) => about(so_far, item, "recovered {recovery.name}")
@@ -446,6 +462,25 @@ test "a passage that puts the tent up again says so" {
       expect group.all(passage => passage.text.contains(" up again"))
     }
   }
+}
+
+// This goes by the words alone, so it covers any passage that might deny what we had.
+test "a story that names a thing that would have done doesn't go on to say that we had nothing" {
+  var count = 0
+  for seed in 0..600 {
+    known = made_up_facts(seed)
+    trip = plot.plot_with(known, u32(seed), family.random_choices(known, u32(seed))).trip
+    for paragraph in tell_trip(nonsense_words(known), trip, u32(seed)).paragraphs {
+      (_, some(rest)) = paragraph.cut_text("would have done") else continue
+      if rest.starts_with(" nicely, if") { continue }
+      count += 1
+
+      // A tent whose pole has broken has nothing left to lean on.
+      expect not rest.replace("nothing left to lean on", "").contains("nothing")
+    }
+  }
+
+  expect count > 100
 }
 
 // The number was taken before the game had choices, so that `--story N` still tells the story that

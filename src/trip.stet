@@ -60,7 +60,7 @@ pub fn Trip.allows(self, event: Event) -> Bool {
   is_here = @fates[item] == :at_hand
   match event {
     :scene(_) => true
-    :solved(job, _) => is_here and job.suits(thing)
+    :solved(job, _) | :overlooked(job, _) => is_here and job.suits(thing)
     :flopped(job, _) => is_here and job.may_try(thing) and job.flaw(thing) is not none
     :doubted(job, _) => {
       is_here and job.may_try(thing) and job.flaw(thing) is none and not job.suits(thing)
