@@ -28,18 +28,32 @@ pub fn Problem.likeliest_job(self, thing: Facts) -> Job {
     else jobs[0]
 }
 
-pub type Question = what_to_try(problem: Problem, listed: List<Item>)
+pub type Question =
+  | what_to_try(problem: Problem, listed: List<Item>)
+  | what_to_save(limit: Int, listed: List<Item>)
 
 pub type Choice =
   | up_to_game
   | nothing
   | try_out(item: Item, way: Job?)  // We say in which way on the rock, and nowhere else.
+  | save(List<Item>)
 
 pub fn Question.allows(self, choice: Choice) -> Bool {
-  :what_to_try(problem, listed) = self
   match choice {
     :up_to_game | :nothing => true
-    :try_out(item, some(job)) => problem == :rock and listed.has(item) and problem.jobs().has(job)
-    :try_out(item, none) => problem != :rock and listed.has(item)
+    :try_out(item, way) => {
+      self is :what_to_try(problem, listed)
+        and listed.has(item)
+        and if way is some(job) {
+          problem == :rock and problem.jobs().has(job)
+        } else {
+          problem != :rock
+        }
+    }
+    :save(items) => {
+      self is :what_to_save(limit, listed)
+        and items.size <= limit
+        and items.all(item => listed.has(item) and items.count(other => other == item) == 1)
+    }
   }
 }

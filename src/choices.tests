@@ -132,13 +132,45 @@ fn Checker.check_problem(edit self, problem: Problem) {
   expect is_defeat(event, problem)
 }
 
+fn Checker.check_tide(edit self) {
+  so_far = @so_far()
+  in_camp = every_item().filter(item => so_far.fate(item) is :at_hand | :broken)
+  objects = in_camp.filter(item => so_far.things[item].creature != :yes)
+  listed = objects.filter(
+    item => so_far.things[item] is not Facts { big: :yes, heavy: :yes, floats: :no | :unsure, .. }
+  )
+
+  limit = max(min(2, min(objects.size - 1, listed.size)), 0)
+  choice = if limit == 0 { Choice.nothing } else { @expect_question(:what_to_save(limit, listed)) }
+  var carried = List<Item>()
+  loop {
+    match @next_event() {
+      :appeared(:carried, item) | :pieces_saved(item) => carried.push(item)
+      :scene(:on_the_rock) => break
+      else => {}
+    }
+  }
+
+  match choice {
+    :up_to_game => expect carried.size == limit
+    :save(items) => expect carried == items
+    else => expect carried.is_empty()
+  }
+
+  on_rock = @so_far()
+  for item in every_item() {
+    is_saved = carried.has(item) or so_far.things[item].creature == :yes
+    expect (on_rock.fate(item) is :at_hand | :broken) == is_saved
+  }
+}
+
 // Returns the questions that were asked.
 fn check_choices(things: [Facts; item_count], seed: u32) -> List<Question> {
   made = family.random_choices(things, seed)
   plotted = plot_with(things, seed, made)
   var checker = Checker { plot: plotted, made }
   while checker.at < plotted.trip.events.size {
-    _ = checker.next_event()
+    if checker.next_event() == :scene(:tide_comes_in) { checker.check_tide() }
 
     // Solving one problem can pose the next.
     while problem_shown(plotted.trip.events[checker.at - 1], plotted.trip) is some(problem) {
@@ -157,11 +189,15 @@ test "we're asked just when we should be, and what we pick is what happens" (
   _ = check_choices(things, seed)
 }
 
-test "every problem is asked about on the made-up trips, and goes as we choose" {
+test "every question is asked on the made-up trips, and goes as we choose" {
   var asked = List<Question>()
   for seed in 0..1500 { asked += check_choices(made_up_facts(seed), u32(seed)) }
   for problem in Problem.all {
     expect asked.any(question => question is :what_to_try(which, _) and which == problem)
+  }
+
+  for limit in 1..=2 {
+    expect asked.any(question => question is :what_to_save(most, _) and most == limit)
   }
 }
 
@@ -185,4 +221,28 @@ test "a failed try is told of the way that came nearest to working" {
   expect Problem.wind.likeliest_job(Facts { heavy: :no, long: :yes, creature: :yes }) == :weigh_tent
   expect Problem.tent.likeliest_job(Facts { long: :no }) == :drape_tent
   expect Problem.tent.likeliest_job(bucket) == :prop_tent
+}
+
+test "the tide's question lists pieces, and offers no more things than it lists" {
+  things = facts_of(["egg", "piano", "fridge", "bike", "scooter", "plate"])
+  var has_saved_pieces = false
+  for seed in 0..100 {
+    expect check_choices(things, u32(seed)).has(:what_to_save(1, [5]))
+      or check_choices(things, u32(seed)).has(:what_to_save(2, [0, 5]))
+    trip = plot_with(things, u32(seed), family.random_choices(things, u32(seed))).trip
+    has_saved_pieces = has_saved_pieces or trip.events.has(:pieces_saved(5))
+  }
+
+  expect has_saved_pieces
+}
+
+test "there's no question at the tide if we may take nothing" {
+  things = facts_of(
+    each(
+      ["dog", "cat", "horse", "Dad", "frog", "spoon"],
+      ["car", "piano", "fridge", "bike", "scooter", "bus"],
+    )
+  )
+
+  expect not check_choices(things, 1).any(question => question is :what_to_save(_, _))
 }

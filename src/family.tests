@@ -18,7 +18,14 @@ pub fn random_choices(things: [Facts; item_count], seed: u32) -> List<Choice> {
 fn random_choice(question: Question, edit rng: random.Rng) -> Choice {
   if rng.chance(0.25) { return :up_to_game }
   if rng.chance(0.15) { return :nothing }
-  :what_to_try(problem, listed) = question
-  item = rng.choice(listed) else panic("a question lists something")
-  :try_out(item, if problem == :rock { rng.choice(problem.jobs()) } else { none })
+  match question {
+    :what_to_try(problem, listed) => {
+      item = rng.choice(listed) else panic("a question lists something")
+      :try_out(item, if problem == :rock { rng.choice(problem.jobs()) } else { none })
+    }
+    :what_to_save(limit, listed) => {
+      count = if rng.chance(0.25) { 1 } else { limit }
+      :save(rng.sample(listed, count))
+    }
+  }
 }

@@ -10,12 +10,16 @@ fn Plotter.tide(edit self) {
 
   @has_fled = true
   @scene(:tide_comes_in)
+  picked = @ask_what_to_save()
   var objects = @see_creatures_off()
 
-  // We grab things at random, and always leave the sea at least one.
+  // Unless the family has picked, we grab things at random.
   @rng.shuffle(edit objects)
-  portable = objects.filter(item => is_portable(@trip.things[item]))
-  carried = portable.first_items(min(armfuls, max(objects.size - 1, 0)))
+  carried = picked else {
+    portable = objects.filter(item => is_portable(@trip.things[item]))
+    copy portable.first_items(most_to_carry(objects.size))
+  }
+
   for at, item in carried {
     invariant carried_count(@trip.events) <= at
     invariant every other in 0..item_count {
@@ -36,6 +40,25 @@ fn Plotter.tide(edit self) {
     }
 
     if not carried.has(item) { @leave_to_sea(item) }
+  }
+}
+
+// We always leave the sea at least one thing.
+fn most_to_carry(object_count: Size) -> Size { min(armfuls, max(object_count - 1, 0)) }
+
+// Returns none if it's up to the game.
+fn Plotter.ask_what_to_save(edit self) -> List<Item>? {
+  objects = events.every_item().filter(item => {
+    @trip.fate(item) is :at_hand | :broken and not @trip.things[item].has(:creature)
+  })
+
+  listed = objects.filter(item => is_portable(@trip.things[item]))
+  limit = min(most_to_carry(objects.size), listed.size)
+  if limit == 0 { return none }
+  match @ask(:what_to_save(limit, listed)) {
+    :up_to_game => none
+    :save(items) => items
+    :nothing | :try_out(_, _) => List<Item>()
   }
 }
 
