@@ -3,6 +3,7 @@ import random
 import unicode
 import unicode/wrapping
 import ./blanks { Words }
+import ./choices { Choice, Question }
 import ./events { Event, Item, Scene, every_item, one_per_item }
 import ./jobs { Flaw, Job }
 import ./nouns { Noun }
@@ -15,18 +16,24 @@ pub data Story { title: Text, paragraphs: List<Text> }
 
 // The same words and seed always give the same story.
 pub fn tell(words: Words, seed: u32) -> Story {
-  tell_trip(words, plot.plot(one_per_item(item => words.things[item].facts), seed), seed)
+  var narrator = Narrator.new(words, seed)
+  narrator.finish(plot.plot(narrator.so_far.things, seed))
 }
 
-fn tell_trip(words: Words, trip: Trip, seed: u32) -> Story {
-  var narrator = Narrator.new(words, trip, seed)
-  narrator.say("packing")
-  narrator.say("journey")
-  for event in trip.events { narrator.narrate(event) }
-  narrator.take_stock()
-  hero = hero_of(trip)
-  narrator.sign_off(hero)
-  Story { title: title_for(words.things[hero].noun), paragraphs: narrator.paragraphs }
+// A part of a story that ends at a question, and the trip as it stands there.
+pub data Part { paragraphs: List<Text>, question: Question, so_far: Trip }
+
+// Hands each part to `ask`, and returns the title and what follows the last question. The trip is
+// plotted afresh after each choice, and only what's new in it is told.
+pub fn tell_in_parts<E>(words: Words, seed: u32, ask: fn(Part) -> Choice fails E) -> Story {
+  var narrator = Narrator.new(words, seed), made = List<Choice>()
+  loop {
+    plotted = plot.plot_with(narrator.so_far.things, seed, made)
+    stop = plotted.stops.get(made.size) else return narrator.finish(plotted.trip)
+    narrator.catch_up(plotted.trip.events[..stop.after])
+    paragraphs = replace(edit narrator.paragraphs, [])
+    made.push(ask(Part { paragraphs, question: stop.question, so_far: narrator.so_far }))
+  }
 }
 
 // The thing that solved the most problems.
@@ -47,9 +54,14 @@ fn title_for(hero: Noun) -> Text {
 const page_width = 72.0
 
 // The story as it's printed.
-pub fn Story.lines(self) -> List<Text> {
-  var lines: List<Text> = [@title, "=".repeat(unicode.display_width(@title))]
-  for paragraph in @paragraphs {
+pub fn Story.lines(self) -> List<Text> { @heading() + as_lines(@paragraphs) }
+
+pub fn Story.heading(self) -> List<Text> { [@title, "=".repeat(unicode.display_width(@title))] }
+
+// Each paragraph has a blank line before it.
+pub fn as_lines(paragraphs: [Text]) -> List<Text> {
+  var lines = List<Text>()
+  for paragraph in paragraphs {
     lines.push("")
     lines += wrapping.at_spaces(paragraph, page_width, word => F64(unicode.display_width(word)))
   }
@@ -66,10 +78,30 @@ type Narrator {
   paragraphs: List<Text> = [],
 }
 
-fn Narrator.new(words: Words, trip: Trip, seed: u32) -> Narrator {
+// It starts by telling how we set off.
+fn Narrator.new(words: Words, seed: u32) -> Narrator {
   var rng = random.stream(seed, 1)
   story_blanks = blanks.for_story(words, edit rng)
-  Narrator { words, so_far: Trip.new(trip.things), rng, blanks: story_blanks }
+  so_far = Trip.new(one_per_item(item => words.things[item].facts))
+  var narrator = Narrator { words, so_far, rng, blanks: story_blanks }
+  narrator.say("packing")
+  narrator.say("journey")
+  narrator
+}
+
+// Tells those of the events that it hasn't yet.
+fn Narrator.catch_up(edit self, events: [Event]) {
+  told = @so_far.events.size
+  if events.first_items(told) != @so_far.events { panic("what's been told stands") }
+  for event in events[told..] { @narrate(event) }
+}
+
+fn Narrator.finish(edit self, trip: Trip) -> Story {
+  @catch_up(trip.events)
+  @take_stock()
+  hero = hero_of(trip)
+  @sign_off(hero)
+  Story { title: title_for(@words.things[hero].noun), paragraphs: @paragraphs }
 }
 
 fn Narrator.narrate(edit self, event: Event) {
@@ -160,7 +192,7 @@ fn Narrator.say(edit self, cue: Str) {
   fresh = choices.filter(choice => not @said.has(choice))
   passage = @rng.choice(fresh) else @rng.choice(choices) else panic("every cue has a passage")
   text = passage.fill(@blanks)
-  if passage.opens_paragraph {
+  if passage.opens_paragraph or @paragraphs.is_empty() {
     @paragraphs.push(text)
   } else {
     @paragraphs[@paragraphs.size - 1].add(" {text}")

@@ -20,18 +20,28 @@ fn nonsense_words(known: [Facts; item_count]) -> Words {
 
 fn story_text(words: Words, seed: u32) -> Text { tell(words, seed).lines().join(" ") }
 
-fn chosen_text(known: [Facts; item_count], seed: u32, made: [Choice]) -> Text {
-  tell_trip(nonsense_words(known), plot.plot_with(known, seed, made).trip, seed).lines().join(" ")
+// All the parts of a story, put together. Once the choices run out, it's up to the game.
+fn chosen_story(known: [Facts; item_count], seed: u32, made: [Choice]) -> Story {
+  var told = List<Text>(), count = 0
+  ending = tell_in_parts(nonsense_words(known), seed, part => {
+    told += part.paragraphs
+    count += 1
+    made.get(count - 1) else :up_to_game
+  })
+
+  Story { title: ending.title, paragraphs: told + ending.paragraphs }
 }
 
 test "every word is in the story, with its article or ending" (
   known: [Facts; item_count],
   seed: u32,
 ) {
-  text = story_text(nonsense_words(known), seed)
-  expect text.contains("a zorp, an ibbet, a quangle, a flumph, an oggin and a snerd.")
-  for form in ["swam", "yodelling", "biggest", "an honest", "cries", "smellier"] {
-    expect text.contains(form)
+  chosen = chosen_story(known, seed, family.random_choices(known, seed))
+  for text in [story_text(nonsense_words(known), seed), chosen.lines().join(" ")] {
+    expect text.contains("a zorp, an ibbet, a quangle, a flumph, an oggin and a snerd.")
+    for form in ["swam", "yodelling", "biggest", "an honest", "cries", "smellier"] {
+      expect text.contains(form)
+    }
   }
 }
 
@@ -82,7 +92,7 @@ test "every familiar noun is packed as the list words it" {
 
 test "the words of an event name its thing and no other" (known: [Facts; item_count], seed: u32) {
   trip = plot.plot(known, seed)
-  var narrator = Narrator.new(nonsense_words(known), trip, seed)
+  var narrator = Narrator.new(nonsense_words(known), seed)
   for event in trip.events {
     narrator.paragraphs = [""]
     narrator.narrate(event)
@@ -201,7 +211,13 @@ fn statements_at_home(trip: Trip) -> List<Statement> {
 
 // Reads the printed story against its plot, and returns the meanings that were found in it.
 fn check_telling(known: [Facts; item_count], seed: u32, made: [Choice] = []) -> List<Text> {
-  readings = reader.read(chosen_text(known, seed, made), nonsense)
+  told = if made.is_empty() {
+    tell(nonsense_words(known), seed)
+  } else {
+    chosen_story(known, seed, made)
+  }
+
+  readings = reader.read(told.lines().join(" "), nonsense)
   var unread = readings.reversed(), so_far = Trip.new(known)
   expect_next(edit unread, Statement { meaning: "packing" })
   expect_next(edit unread, Statement { meaning: "journey" })
@@ -421,8 +437,15 @@ test "the piano that held up the tent sinks, and the tent isn't heard of again" 
 
 // This goes by the words alone, so it covers any event or passage that might bring the tent back.
 fn check_tent_stays_gone(known: [Facts; item_count], seed: u32) {
+  check_no_taken_tent(story_text(nonsense_words(known), seed))
+  check_no_taken_tent(
+    chosen_story(known, seed, family.random_choices(known, seed)).lines().join(" ")
+  )
+}
+
+fn check_no_taken_tent(text: Str) {
   var is_gone = false
-  for sentence in story_text(nonsense_words(known), seed).split_text(". ") {
+  for sentence in text.split_text(". ") {
     meanings = reader.read(sentence, []).map(reading => reading.meaning)
 
     // Once the wind has it, we may still wish for a tent when it rains.
@@ -464,13 +487,31 @@ test "a passage that puts the tent up again says so" {
   }
 }
 
+fn check_leaving_to_game(known: [Facts; item_count], seed: u32) {
+  usual = tell(nonsense_words(known), seed)
+  in_parts = chosen_story(known, seed, [])
+  expect in_parts.title == usual.title
+  expect in_parts.paragraphs.join(" ") == usual.paragraphs.join(" ")
+}
+
+test "leaving every choice to the game gives the usual story" (
+  known: [Facts; item_count],
+  seed: u32,
+) {
+  check_leaving_to_game(known, seed)
+}
+
+test "leaving every choice to the game gives the usual story, on the made-up trips too" {
+  for seed in 0..600 { check_leaving_to_game(made_up_facts(seed), u32(seed)) }
+}
+
 // This goes by the words alone, so it covers any passage that might deny what we had.
 test "a story that names a thing that would have done doesn't go on to say that we had nothing" {
   var count = 0
   for seed in 0..600 {
     known = made_up_facts(seed)
-    trip = plot.plot_with(known, u32(seed), family.random_choices(known, u32(seed))).trip
-    for paragraph in tell_trip(nonsense_words(known), trip, u32(seed)).paragraphs {
+    told = chosen_story(known, u32(seed), family.random_choices(known, u32(seed)))
+    for paragraph in told.paragraphs {
       (_, some(rest)) = paragraph.cut_text("would have done") else continue
       if rest.starts_with(" nicely, if") { continue }
       count += 1
