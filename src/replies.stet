@@ -2,7 +2,10 @@
 import unicode
 import ./adjectives { Adjective, AdjectiveForms }
 import ./articles
+import ./choices { Choice, Question }
+import ./events { Item }
 import ./facts { Answer, Property }
+import ./jobs { Job }
 import ./nouns { Noun }
 import ./spelling { capitalize, ends_with_any, is_among }
 import ./things { key_of }
@@ -207,4 +210,39 @@ fn find_extra(name_or_number: Str) -> Int? {
   }
 
   none
+}
+
+// Reads a reply such as "3", "raft 3" or "1 5". Returns none unless the question allows it.
+pub fn choice(line: Str, question: Question) -> Choice? {
+  claim if result is some(chosen) { question.allows(chosen) }
+
+  lower = line.lower_ascii()
+  words = unicode.words(lower)
+  meant: Choice = match words {
+    [] => :up_to_game
+    ["0"] => :nothing
+    _ if question is :what_to_save(_, _) => :save(try numbered_items(words))
+    [number] => :try_out(try numbered_item(number), none)
+    [way, number] => :try_out(try numbered_item(number), try way_off_rock(way))
+    else => return none
+  }
+
+  if question.allows(meant) { meant } else { none }
+}
+
+fn numbered_item(number: Str) -> Item? {
+  events.every_item().first_where(item => number == "{item + 1}")
+}
+
+fn numbered_items(numbers: [Str]) -> List<Item>? {
+  var items = List<Item>()
+  for number in numbers { items.push(try numbered_item(number)) }
+  items
+}
+
+table way_off_rock(word: Str) -> Job? {
+  "raft"   => :be_raft
+  "noise"  => :call_help
+  "signal" => :signal_help
+  else     => none
 }

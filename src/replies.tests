@@ -156,3 +156,30 @@ test "whatever is dropped from the front of a line, what's left is a tidy word" 
   word = tidy("{front} {each(rest, "--", "'{rest}s'")}") else return
   for left in [noun(word).word, verb(word).plain] { expect tidy(left) == left }
 }
+
+test "a problem takes the number of a listed thing, 0 or Enter" {
+  question = Question.what_to_try(:tent, [0, 2, 5])
+  expect choice("3", question) == :try_out(2, none)
+  expect choice(" 6\t", question) == :try_out(5, none)
+  expect choice("0", question) == :nothing
+  expect choice(each("", "  "), question) == :up_to_game
+  expect choice(each("2", "7", "-1", "1 3", "1 1", "0 0", "13", "yes", "raft 3"), question) is none
+}
+
+test "on the rock we also say how" {
+  question = Question.what_to_try(:rock, [0, 2])
+  expect choice("raft 3", question) == :try_out(2, :be_raft)
+  expect choice("Noise  1", question) == :try_out(0, :call_help)
+  expect choice("signal 1", question) == :try_out(0, :signal_help)
+  expect choice("0", question) == :nothing and choice("", question) == :up_to_game
+  slip = each("1", "raft", "raft 2", "raft 0", "3 raft", "paddle 1", "raft 1 3")
+  expect choice(slip, question) is none
+}
+
+test "the tide takes different listed numbers, up to its limit" {
+  question = Question.what_to_save(2, [0, 2, 4])
+  expect choice("5 1", question) == :save([4, 0]) and choice("3", question) == :save([2])
+  expect choice("0", question) == :nothing and choice("", question) == :up_to_game
+  expect choice(each("1 3 5", "3 3", "1 2", "0 1", "1,5", "15", "raft 1"), question) is none
+  expect choice("1 3", :what_to_save(1, [0, 2, 4])) is none
+}
