@@ -3,6 +3,7 @@ import cli
 import io
 import json
 import settings
+import ./blanks { Words }
 import ./interview
 import ./memory { Lesson }
 import ./replies
@@ -11,6 +12,7 @@ import ./things
 
 // Asks for twelve words, and tells a story with them.
 data Options {
+  choose: Bool,            // stop in the story, for you to choose what to try and what to save
   story: u32?,             // tell story number N, to hear it again with the same words
   teach: Text?,            // answer the questions about NOUN afresh, in place of playing
   teach_verb: Text?,       // put the endings of VERB right, in place of playing
@@ -18,7 +20,9 @@ data Options {
   memory: cli.File?,       // keep your answers in this file, in place of the usual one
 }
   where [teach, teach_verb, teach_adjective].count(word => word is not none) <= 1,
-    "give only one teaching option"
+    "give only one teaching option",
+    not choose or [teach, teach_verb, teach_adjective].all(word => word is none),
+    "--choose can't be given with a teaching option"
 
 Options is cli.Cli {
   story as "--story N",
@@ -59,16 +63,37 @@ fn save(file: MemoryFile, lesson: Lesson) -> Bool {
 }
 
 // Returns the exit code. A failure to save doesn't spoil the game.
-fn play(file: MemoryFile, seed: u32) -> u8 {
+fn play(file: MemoryFile, seed: u32, has_choices: Bool) -> u8 {
   var exit_code: u8 = 0
   words = interview.ask_for_words(memory.load(file.path), lesson => {
     if not save(file, lesson) { exit_code = not_saved }
   })
 
-  Console.print("\n")
-  for line in story.tell(words, seed).lines() { Console.print(line) }
+  if has_choices {
+    tell_with_choices(words, seed)
+  } else {
+    Console.print("\n")
+    print_lines(story.tell(words, seed).lines())
+  }
+
   Console.print("\nTHE END (of story number {seed})")
   exit_code
+}
+
+// The title would give the ending away, so it comes last.
+fn tell_with_choices(words: Words, seed: u32) {
+  ending = story.tell_in_parts(words, seed, part => {
+    print_lines(story.as_lines(part.paragraphs))
+    interview.ask_for_choice(part.question, words, part.so_far)
+  })
+
+  print_lines(story.as_lines(ending.paragraphs))
+  Console.print("")
+  print_lines(ending.heading())
+}
+
+fn print_lines(lines: [Text]) {
+  for line in lines { Console.print(line) }
 }
 
 fn teach_thing(file: MemoryFile, word: Str) -> u8 {
@@ -103,7 +128,7 @@ fn run(options: Options, file: MemoryFile) -> u8 {
   if options.teach is some(word) { return teach_thing(file, word) }
   if options.teach_verb is some(word) { return teach_verb(file, word) }
   if options.teach_adjective is some(word) { return teach_adjective(file, word) }
-  play(file, options.story else u32(Random.below(100_000)))
+  play(file, options.story else u32(Random.below(100_000)), has_choices: options.choose)
 }
 
 fn main() -> u8 {

@@ -749,3 +749,120 @@ test "every story has the forms that were last typed or accepted, for each kind 
     }
   )
 }
+
+// A question of a game with choices. `told` is the story since the last one, on one line, and
+// `listed` has its numbers, as in "1 3 4".
+data Exchange { told: Text, question: Text, listed: Text, refused: List<Text> = [] }
+
+data Game { exchanges: List<Exchange>, story: Text, title: Text }
+
+// The questions that have these words in them.
+fn Game.asked(self, topic: Str) -> List<Exchange> {
+  @exchanges.filter(exchange => exchange.question.contains(topic))
+}
+
+fn on_one_line(lines: [Str]) -> Text { lines.join(" ").words().list().join(" ") }
+
+// Plays as a family would, reading each question before it replies. Each plan has some words of a
+// question, and the replies to give there. Once those run out, or at any other question, it presses
+// Enter.
+fn choose(number: Int, plans: [(Str, Str)] = [], words: Str = usual_words) -> Game {
+  var unused = plans.map(((_, typed)) => typed.split(',').list().reversed())
+  var exchanges = List<Exchange>(), read = 0, reply = ""
+  game = start_command("--choose --story {number}")
+  game.type_text(as_input(words))
+  loop {
+    expect becomes_true(
+      1s,
+      () => game.exit_code() is not none
+        or game.stdout()[read..].ends_with("Enter:\n")
+        or game.stdout()[read..].ends_with("let me pick:\n"),
+    )
+
+    shown = game.stdout()
+    fresh = if read == 0 { after_last_word(shown) } else { shown[read..] }
+    read = shown.size
+    if game.exit_code() is some(code) {
+      expect code == 0 and game.stderr() == ""
+      return finished_game(exchanges, fresh, number)
+    }
+
+    if fresh.starts_with("  I need") {
+      expect fresh.lines().size == 1
+      exchanges[exchanges.size - 1].refused.push(reply)
+    } else {
+      exchanges.push(exchange_in(fresh))
+    }
+
+    plan = plans.find_where(((topic, _)) => exchanges[exchanges.size - 1].question.contains(topic))
+    reply = if plan is some(at) { unused[at].pop() else "" } else { "" }
+    game.type_text("{reply}\n")
+  }
+}
+
+fn after_last_word(shown: Str) -> Str {
+  (interview, some(rest)) = shown.cut_text("any that you like:\n") else panic("no twelfth word")
+  expect reader.read(interview, []).is_empty()
+  rest
+}
+
+fn exchange_in(shown: Str) -> Exchange {
+  (told, some(question)) = shown.cut_text("\n\n  ") else panic("there's no question")
+  expect not told.contains("We Packed") and not told.contains("\n ")
+  expect question.lines()[1..].all(line => line.starts_with("  "))
+  listed = question.lines().filter(line => line.starts_with("    ")).map(line => line[4..5])
+  Exchange { told: on_one_line(told.lines()), question, listed: listed.join(" ") }
+}
+
+fn finished_game(exchanges: [Exchange], ending: Str, number: Int) -> Game {
+  lines = ending.lines()
+  [.., "", title, underline, "", last] = lines else panic("the title isn't last")
+  expect underline.starts_with("===") and last == "THE END (of story number {number})"
+  parts = exchanges.map(exchange => exchange.told) + [on_one_line(lines[..lines.size - 4])]
+  Game { exchanges: copy exchanges, story: parts.join(" "), title }
+}
+
+// The ticket's cases are each for these stories.
+const story_count = 200
+
+test "pressing Enter throughout gives the story and the title of a game without choices"
+    with scenarios {
+  set_time_limit(120s)
+  on_machine(
+    () => for number in 0..story_count {
+      game = choose(number)
+      usual = story_in(run_command("--story {number}", input: as_input(usual_words)))
+      expect "We Packed {usual}"
+        == "{game.title} {"=".repeat(game.title.size)} {game.story} THE END (of story number {number})"
+    }
+  )
+}
+
+test "a game whose input ends at a question has told no more, but has learned" with scenarios {
+  words = usual_words.replace("trombone", "zorp")
+  on_machine(() => {
+    for number in 0..story_count {
+      result = run_command("--choose --story {number}", input: as_input(usual_words))
+      expect result.exit_code == 1
+      expect reader.read(exchange_in(after_last_word(result.stdout)).told, [])
+          .map(reading => reading.meaning)
+        == ["packing", "journey", "scene pitching"]
+      expect result.stdout.ends_with("let me pick:\n")
+    }
+
+    options = "--choose --memory ours.json"
+    first = play_with(words.replace("zorp", "zorp,{about_zorp}"), options)
+    expect first.exit_code == 1 and question_count(first) == 6
+    second = play_with(words, options)
+    expect question_count(second) == 0 and second.stdout.contains("1  the zorp")
+  })
+}
+
+test "--choose is refused with a teaching option" with scenarios {
+  option = each("--teach", "--teach-verb", "--teach-adjective")
+  on_machine(() => {
+    result = run_command("--choose {option} kayak", input: as_input(",n,y,n,n,"))
+    expect result.exit_code == 2 and result.stdout == "" and result.stderr.contains("--choose")
+    expect read_file(usual_file) is none
+  })
+}
