@@ -1,7 +1,7 @@
 // Where a story can stop for the family, and what they can decide there.
 import ./events { Item }
 import ./facts { Facts }
-import ./jobs { Job }
+import ./jobs { Job, is_up_to }
 
 pub type Problem = tent | gull | wind | supper | dark | drip | cold | rock | paddling
 
@@ -22,6 +22,11 @@ pub fn Problem.jobs(self) -> List<Job> {
 
 // The way of using the thing that would work, or else one that nothing is known against.
 pub fn Problem.likeliest_job(self, thing: Facts) -> Job {
+  claim @jobs().has(result)
+  claim every job in @jobs() {
+    if is_up_to(thing, job) { is_up_to(thing, result) }
+  }
+
   jobs = @jobs()
   jobs.first_where(job => job.suits(thing))
     else jobs.first_where(job => job.may_try(thing) and job.flaw(thing) is none)

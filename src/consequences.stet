@@ -1,5 +1,5 @@
-// What a plot owes the family, beyond being fair: a thing that could help isn't overlooked, and the
-// tide overlooks nothing either. The plotter is proved to keep to this, and none of it runs.
+// What a plot owes the family, beyond being fair: a thing that could help is used, or else named,
+// and the tide overlooks nothing. The plotter is proved to keep to this, and none of it runs.
 import ./events { Event, Item, item_count }
 import ./facts { Facts }
 import ./fairness { fate_after, tent_after }
@@ -28,6 +28,31 @@ pub spec fn nothing_would_do(things: [Facts; item_count], events: [Event], job: 
   every item in 0..item_count {
     not (is_free(events, item, job) and is_up_to(things[item], job))
   }
+}
+
+// Whether the jobs are ways of solving the same problem.
+pub spec fn are_alternatives(job: Job, other: Job) -> Bool {
+  match job {
+    :prop_tent | :drape_tent => other is :prop_tent | :drape_tent
+    :weigh_tent | :tie_tent => other is :weigh_tent | :tie_tent
+    :be_raft | :call_help | :signal_help => other is :be_raft | :call_help | :signal_help
+    else => other == job
+  }
+}
+
+// Whether a thing has been named that would have solved the job's problem.
+pub spec fn is_passed_up(events: [Event], job: Job) -> Bool {
+  any event in events {
+    event is :overlooked(other, _) and are_alternatives(job, other)
+  }
+}
+
+pub spec fn overlooks_nothing(events: [Event]) -> Bool {
+  every event in events { event is not :overlooked(_, _) }
+}
+
+pub spec fn may_give_up(things: [Facts; item_count], events: [Event], job: Job) -> Bool {
+  nothing_would_do(things, events, job) or is_passed_up(events, job)
 }
 
 // Whether the event is what comes of failing to do the job.
@@ -142,7 +167,7 @@ pub spec fn is_earned(things: [Facts; item_count], before: [Event], event: Event
     and keeps_to_the_tent(things, before, event)
     and is_no_free_rescue(before, event)
     and every job: Job {
-      if gives_up(event, job) { nothing_would_do(things, before, job) }
+      if gives_up(event, job) { may_give_up(things, before, job) }
     }
 }
 

@@ -3,12 +3,12 @@ import random
 import ./choices { Choice, Problem, Question }
 import ./consequences {
   all_earned, carried_count, gains_nothing, is_carrying, is_earned, is_for_tent, is_left_in_camp,
-  is_pitch, is_raft, leaves_no_more, may_move_on, nothing_would_do,
+  is_pitch, is_raft, leaves_no_more, may_give_up, may_move_on, nothing_would_do, overlooks_nothing,
 }
 import ./events { Event, Item, Loss, Scene, item_count }
 import ./facts { Facts }
 import ./fairness
-import ./jobs { Job }
+import ./jobs { Job, is_up_to }
 import ./trip { Trip }
 
 part plot_camp, plot_picks, plot_tide
@@ -20,7 +20,7 @@ pub fn plot(things: [Facts; item_count], seed: u32) -> Trip {
 
   // We give up on a job only if nothing at hand would do it, the tide and the tent keep to their
   // rules, and no rescue comes for free.
-  claim all_earned(result)
+  claim all_earned(result) and overlooks_nothing(result.events)
 
   plot_with(things, seed, []).trip
 }
@@ -36,12 +36,19 @@ pub fn plot_with(things: [Facts; item_count], seed: u32, choices: [Choice]) -> P
   claim result.trip.things == things
   claim all_earned(result.trip)
 
+  // Only the family can let a problem win while something would do.
+  claim overlooks_nothing(result.trip.events) or has_a_say(choices)
+
   var plotter = Plotter { trip: Trip.new(things), rng: random.new(seed), choices: copy choices }
   plotter.camp()
   plotter.tide()
   plotter.wait_on_rock()
   plotter.escape()
   Plot { trip: plotter.trip, stops: plotter.stops }
+}
+
+spec fn has_a_say(choices: [Choice]) -> Bool {
+  any choice in choices { choice != :up_to_game }
 }
 
 type Plotter {
@@ -53,6 +60,7 @@ type Plotter {
   has_fled: Bool = false,  // Whether we've run from the tide, which we do only once.
 }
   claim all_earned(@trip)
+  claim overlooks_nothing(@trip.events) or has_a_say(@choices)
   claim if @raft is some(item) { is_raft(@trip.events, item) }
   claim @has_fled
     or (carried_count(@trip.events) == 0 and not @trip.events.has(:scene(:tide_comes_in)))
@@ -66,10 +74,13 @@ spec fn Plotter.may_face(self, job: Job) -> Bool {
   }
 }
 
+spec fn Plotter.latest_choice(self) -> Choice { @choices.get(@stops.size - 1) else :up_to_game }
+
 // Every event goes through here, so each caller has to show that its event is earned.
 fn Plotter.offer(edit self, event: Event) -> Bool {
   proved require is_earned(@trip.things, @trip.events, event)
   proved require @has_fled or not (is_carrying(event) or event == :scene(:tide_comes_in))
+  proved require event is not :overlooked(_, _) or has_a_say(@choices)
   claim result == fairness.is_fair(old @trip.things, old @trip.events, event)
   claim @trip.events == if result { old @trip.events + [event] } else { old @trip.events }
   claim @trip.things == old @trip.things
@@ -92,6 +103,9 @@ fn Plotter.scene(edit self, scene: Scene) {
 }
 
 fn Plotter.ask(edit self, question: Question) -> Choice {
+  claim result == :up_to_game or has_a_say(@choices)
+  claim @stops.size == old @stops.size + 1 and result == @latest_choice()
+
   choice = @choices.get(@stops.size) else :up_to_game
   if not question.allows(choice) { panic("a choice is one that its question allows") }
   @stops.push(Stop { question, after: @trip.events.size })
@@ -129,6 +143,9 @@ fn Plotter.settle(edit self, problem: Problem, may_flop: Bool) -> (Job, Item)? {
   claim if result is none {
     every job in problem.jobs() { nothing_would_do(@trip.things, @trip.events, job) }
   }
+
+  claim if result is none { @trip.tent == old @trip.tent or problem == :rock }
+  claim if result is some((_, item)) and problem == :tent { @trip.tent == :up(item) }
 
   jobs = problem.jobs()
 
