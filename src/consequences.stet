@@ -189,6 +189,13 @@ pub spec fn leaves_no_more(earlier: [Event], later: [Event]) -> Bool {
   }
 }
 
+// Whether every thing but one has the same fate after the later events as after the earlier.
+pub spec fn changes_only(earlier: [Event], later: [Event], changed: Item?) -> Bool {
+  every item in 0..item_count {
+    item == changed or fate_after(later, item) == fate_after(earlier, item)
+  }
+}
+
 // Once we're on the rock, a thing is ours, even in pieces, only if it was saved from the tide or
 // has been recovered since.
 pub proof fn nothing_escapes_the_tide(trip: Trip, item: Item, rock_at: Int, until: Int) {

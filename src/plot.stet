@@ -2,8 +2,9 @@
 import random
 import ./choices { Choice, Problem, Question }
 import ./consequences {
-  all_earned, carried_count, gains_nothing, is_carrying, is_earned, is_for_tent, is_left_in_camp,
-  is_pitch, is_raft, leaves_no_more, may_give_up, may_move_on, nothing_would_do, overlooks_nothing,
+  all_earned, carried_count, changes_only, gains_nothing, is_carrying, is_earned, is_for_tent,
+  is_left_in_camp, is_ours, is_pitch, is_raft, leaves_no_more, may_give_up, may_move_on,
+  nothing_would_do, overlooks_nothing,
 }
 import ./events { Event, Item, Loss, Scene, item_count }
 import ./facts { Facts }
@@ -237,6 +238,7 @@ fn Plotter.lose(edit self, loss: Loss, item: Item) -> Bool {
   proved require is_earned(@trip.things, @trip.events, :lost(loss, item))
   claim gains_nothing(old @trip.events, @trip.events)
   claim leaves_no_more(old @trip.events, @trip.events)
+  claim changes_only(old @trip.events, @trip.events, item)
   claim result == fairness.is_fair(old @trip.things, old @trip.events, :lost(loss, item))
   claim if result {
     fairness.fate_after(@trip.events, item) == loss.fate

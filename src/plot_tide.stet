@@ -8,8 +8,18 @@ fn Plotter.tide(edit self) {
   proved require may_move_on(@trip.things, @trip.events)
   claim every item in 0..item_count { not is_left_in_camp(@trip.events, item) }
 
+  // The objects that we picked are still ours, and the sea has all the others.
+  claim if @stops.size > old @stops.size and @latest_choice() != :up_to_game {
+    every item in 0..item_count {
+      if @trip.things[item].creature != :yes {
+        is_ours(@trip.events, item) == (@latest_choice() is :save(items) and items.has(item))
+      }
+    }
+  }
+
   @has_fled = true
   @scene(:tide_comes_in)
+  spec before = @trip.events
   picked = @ask_what_to_save()
   var objects = @see_creatures_off()
 
@@ -22,6 +32,7 @@ fn Plotter.tide(edit self) {
 
   for at, item in carried {
     invariant carried_count(@trip.events) <= at
+    invariant changes_only(before, @trip.events, none)
     invariant every other in 0..item_count {
       if is_left_in_camp(@trip.events, other) {
         objects.has(other) and not carried[..at].has(other)
@@ -39,6 +50,11 @@ fn Plotter.tide(edit self) {
       }
     }
 
+    invariant every other in 0..item_count {
+      is_ours(@trip.events, other)
+        == (is_ours(before, other) and (carried.has(other) or not objects[..at].has(other)))
+    }
+
     if not carried.has(item) { @leave_to_sea(item) }
   }
 }
@@ -48,6 +64,10 @@ fn most_to_carry(object_count: Size) -> Size { min(armfuls, max(object_count - 1
 
 // Returns none if it's up to the game.
 fn Plotter.ask_what_to_save(edit self) -> List<Item>? {
+  claim if result is some(items) {
+    every item in items { is_ours(@trip.events, item) }
+  }
+
   objects = events.every_item().filter(item => {
     @trip.fate(item) is :at_hand | :broken and not @trip.things[item].has(:creature)
   })
@@ -69,6 +89,11 @@ fn Plotter.see_creatures_off(edit self) -> List<Item> {
     if is_left_in_camp(@trip.events, item) { result.has(item) }
   }
 
+  claim every item in 0..item_count {
+    if is_ours(@trip.events, item) and @trip.things[item].creature != :yes { result.has(item) }
+  }
+
+  claim changes_only(old @trip.events, @trip.events, none)
   claim every item in result { @trip.things[item].creature != :yes }
   claim carried_count(@trip.events) == carried_count(old @trip.events)
   claim @trip.things == old @trip.things
@@ -78,6 +103,13 @@ fn Plotter.see_creatures_off(edit self) -> List<Item> {
   for at, item in items {
     invariant every other in 0..item_count {
       if is_left_in_camp(@trip.events, other) { objects.has(other) or items[at..].has(other) }
+    }
+
+    invariant changes_only(old @trip.events, @trip.events, none)
+    invariant every other in items[..at] {
+      if is_ours(@trip.events, other) and @trip.things[other].creature != :yes {
+        objects.has(other)
+      }
     }
 
     if @trip.fate(item) is not :at_hand | :broken { continue }
@@ -92,6 +124,7 @@ fn Plotter.carry(edit self, item: Item) {
   proved require is_portable(@trip.things[item])
   claim not is_left_in_camp(@trip.events, item) and leaves_no_more(old @trip.events, @trip.events)
   claim carried_count(@trip.events) <= carried_count(old @trip.events) + 1
+  claim changes_only(old @trip.events, @trip.events, none)
   claim @trip.things == old @trip.things
 
   @pull_from_tent(item)
@@ -101,6 +134,7 @@ fn Plotter.carry(edit self, item: Item) {
 fn Plotter.leave_to_sea(edit self, item: Item) {
   proved require @trip.things[item].creature != :yes
   claim not is_left_in_camp(@trip.events, item) and leaves_no_more(old @trip.events, @trip.events)
+  claim not is_ours(@trip.events, item) and changes_only(old @trip.events, @trip.events, item)
   claim @trip.things == old @trip.things
 
   _ = @lose(:floated_off, item)
@@ -119,6 +153,7 @@ fn Plotter.leave_on_foot(edit self, creature: Item) {
   claim not is_left_in_camp(@trip.events, creature)
     and leaves_no_more(old @trip.events, @trip.events)
   claim carried_count(@trip.events) == carried_count(old @trip.events)
+  claim changes_only(old @trip.events, @trip.events, none)
   claim @trip.things == old @trip.things
 
   proof fairness.creatures_come_home(@trip, creature, @trip.events.size)
