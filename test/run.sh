@@ -37,3 +37,17 @@ grep -qxF 'an honest / more honest / most honest' out
 printf '%s\n' trombone $other_words | "$PROGRAM" | tr '\n' ' ' > out
 grep -qF ' swimmed ' out
 grep -qF ' a honest wave' out
+
+# A game with choices, in which one thing has a very long name. Enter settles the later questions.
+{ printf '%s\n' "$long_word" $other_words 2 1; yes '' | head -n 20; } > in
+"$PROGRAM" --choose < in > out
+tr '\n' ' ' < out | grep -qF 'tried the bucket as a pole'
+grep -qF "zzz (the tent's pole)" out
+tail -n 4 out | grep -q '^We Packed'
+grep -qF 'THE END' out
+
+# It exits with 1 if the input ends at a question.
+status=0
+printf '%s\n' trombone $other_words | "$PROGRAM" --choose > out 2> errors || status=$?
+[ "$status" = 1 ]
+grep -qF 'hold up the tent with?' out
