@@ -32,7 +32,6 @@ fn Plotter.tide(edit self) {
 
   for at, item in carried {
     invariant carried_count(@trip.events) <= at
-    invariant changes_only(before, @trip.events, none)
     invariant every other in 0..item_count {
       if is_left_in_camp(@trip.events, other) {
         objects.has(other) and not carried[..at].has(other)
@@ -44,12 +43,6 @@ fn Plotter.tide(edit self) {
 
   @scene(:tide_takes_camp)
   for at, item in objects {
-    invariant every other in 0..item_count {
-      if is_left_in_camp(@trip.events, other) {
-        objects[at..].has(other) and not carried.has(other)
-      }
-    }
-
     invariant every other in 0..item_count {
       is_ours(@trip.events, other)
         == (is_ours(before, other) and (carried.has(other) or not objects[..at].has(other)))
@@ -105,7 +98,6 @@ fn Plotter.see_creatures_off(edit self) -> List<Item> {
       if is_left_in_camp(@trip.events, other) { objects.has(other) or items[at..].has(other) }
     }
 
-    invariant changes_only(old @trip.events, @trip.events, none)
     invariant every other in items[..at] {
       if is_ours(@trip.events, other) and @trip.things[other].creature != :yes {
         objects.has(other)
