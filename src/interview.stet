@@ -215,7 +215,7 @@ fn ask_for_extras(the: Str) -> [Answer; 9] {
 pub fn ask_for_choice(question: Question, words: Words, so_far: Trip) -> Choice {
   (heading, listed, how) = match question {
     :what_to_try(:rock, listed) =>
-      (Text(asking(:rock)), listed, "raft, noise or signal and a number, 0 to give up")
+      (Text(asking(:rock)), listed, "raft N, noise N or signal N, 0 to give up")
     :what_to_try(problem, listed) =>
       (Text(asking(problem)), listed, "one of those numbers, 0 to give up")
     :what_to_save(limit, listed) => (
@@ -246,7 +246,7 @@ table asking(problem: Problem) -> Str {
   :dark     => "What shall we light our way with?"
   :drip     => "What shall we catch the drip in?"
   :cold     => "What shall we keep warm with?"
-  :rock     => "How shall we get off the rock?"
+  :rock     => "How shall we get off the rock, and with what?"
   :paddling => "We're afloat. What shall we paddle with?"
 }
 
