@@ -1,9 +1,18 @@
+import ./family
 import ./packing { facts_of, made_up_facts }
 
 const seeds = 200
 
 fn made_up_trips() -> List<Trip> {
   List.filled_by(600, seed => plot(made_up_facts(seed), u32(seed)))
+}
+
+// The same things again, with a family that chooses at random.
+fn chosen_trips() -> List<Trip> {
+  List.filled_by(600, seed => {
+    things = made_up_facts(seed)
+    plot_with(things, u32(seed), family.random_choices(things, u32(seed))).trip
+  })
 }
 
 fn follows(trip: Trip, first: Event, second: Event) -> Bool {
@@ -64,11 +73,11 @@ fn has_fate(trip: Trip, fate: events.Fate) -> Bool {
   events.every_item().any(item => trip.fate(item) == fate)
 }
 
-// Returns the jobs that were left undone.
-fn check_giving_up(trip: Trip) -> List<Job> {
+// Returns the jobs that were left undone. With choices, only gluing and hooking are up to the game.
+fn check_giving_up(trip: Trip, has_choices: Bool = false) -> List<Job> {
   var replay = Trip.new(trip.things), undone = List<Job>()
   for event in trip.events {
-    var jobs = jobs_given_up(event)
+    var jobs = if has_choices { List<Job>() } else { jobs_given_up(event) }
 
     // No scene marks these two, so we've given up if the story moves on. We hook one thing at most.
     if event is :scene(scene) {
@@ -98,6 +107,19 @@ test "every job is sometimes done, and sometimes rightly given up" {
   }
 }
 
+test "whatever we choose, the game still glues, hooks and puts a fallen tent up again" {
+  for trip in chosen_trips() {
+    _ = check_giving_up(trip, has_choices: true)
+
+    // A tent that we left flat has never fallen.
+    if trip.has_scene(:tent_stays_flat) {
+      expect last_pole(trip) is none
+    } else {
+      _ = check_pitching(trip)
+    }
+  }
+}
+
 test "the tent's pole isn't pulled out to catch the drips" {
   things = facts_of(["umbrella", "brick", "sausage", "spoon", "sock", "bell"])
   trips = List.filled_by(seeds, seed => plot(things, u32(seed)))
@@ -122,7 +144,7 @@ fn problem_settled_by(event: Event) -> Scene? {
 }
 
 test "each problem is solved or given up before the next" {
-  for trip in made_up_trips() {
+  for trip in made_up_trips() + chosen_trips() {
     var open: Scene? = none, was_pitched = false
     for event in trip.events {
       if event is :scene(scene)
@@ -143,7 +165,7 @@ test "each problem is solved or given up before the next" {
 }
 
 test "how we get ashore, and what the sea gives back, follow from what we did" {
-  for trip in made_up_trips() {
+  for trip in made_up_trips() + chosen_trips() {
     has_summoned = trip.events.any(event => event is :solved(:call_help | :signal_help, _))
     has_sailed = trip.events.any(event => event is :solved(:be_raft, _))
     has_paddled = trip.events.any(event => event is :solved(:paddle, _))
@@ -166,7 +188,7 @@ test "how we get ashore, and what the sea gives back, follow from what we did" {
   }
 }
 
-fn check_tent(trip: Trip) {
+fn check_tent(trip: Trip, has_choices: Bool = false) {
   var pole: Item? = none
   for at, event in trip.events {
     match event {
@@ -177,6 +199,9 @@ fn check_tent(trip: Trip) {
       :scene(:soaked_in_the_open) => expect pole is none
       :lost(_, item) if item == pole => expect trip.events.get(at + 1) == :scene(:tent_falls)
       :solved(:weigh_tent, _) | :scene(_) => {}
+
+      // The family may try the pole in vain, or pass it over, and it stays where it is.
+      :flopped(_, _) | :doubted(_, _) | :overlooked(_, _) if has_choices => {}
       else => expect event.item() != pole
     }
   }
@@ -188,6 +213,7 @@ test "the tent is up only while its pole is in it" (things: [Facts; item_count],
 
 test "the tent is up only while its pole is in it, on the made-up trips too" {
   for trip in made_up_trips() { check_tent(trip) }
+  for trip in chosen_trips() { check_tent(trip, has_choices: true) }
 }
 
 // Whether the event starts one of the camp's troubles, or the tide.
