@@ -2,8 +2,8 @@
 
 ## Open questions about the spec
 - On the rock, a thing can fail in one way and be good for another, as a boat is after `noise`. We
-  can't pick it for our second try. May the game, if we then press Enter? For now it may, since Enter
-  settles a problem "as it does today", and today it never gives up while something would do.
+  can't pick it for our second try. May the game, if we then press Enter? For now it may, since
+  Enter settles a problem "as it does today", and today it never gives up while something would do.
 
 ## Rules that must always hold
 1. Every word we gave is in the story, with the right article and ending.
@@ -30,7 +30,8 @@
 - The story uses British spelling, as in "yodelled".
 - A thing that may or may not be a creature is an object. It can be lost or broken, and it's eaten
   only if the family said that it can be.
-- A thing is asked about once, as soon as it's given, and saved at once. "Not sure" is remembered too.
+- A thing is asked about once, as soon as it's given, and saved at once. "Not sure" is remembered
+  too.
 - What a family has taught comes before the game's own list. Case doesn't matter, and a plural has
   the facts of its singular. If the plural was taught first, only the singular's wording is asked
   about.
@@ -53,14 +54,15 @@
 - If a word has a slash of its own, the slashes between its forms need a space on each side.
 - Two different teaching options are refused. One that's repeated takes its last word, as any option
   does.
-- In the last question about a thing, a property that isn't picked is false, and "4?" means not sure.
+- In the last question about a thing, a property that isn't picked is false, and "4?" means not
+  sure.
 - A thing that may or may not float is swept away unseen, and never comes back.
 - A broken thing can be mended only with something sticky.
 - Using the tent's pole for another job brings the tent down, unless the job is to weigh it down.
   The pole is never taken out to catch the drip.
-- If the tent falls before the tide, the family finishes with that trouble and any mending. Then they
-  put it up again, by the same rule as at first, and the story says on what. If nothing would do, it
-  stays down. None goes up once the tide has come.
+- If the tent falls before the tide, the family finishes with that trouble and any mending. Then
+  they put it up again, by the same rule as at first, and the story says on what. If nothing would
+  do, it stays down. None goes up once the tide has come.
 - The pole is whatever holds the tent up now. A thing that held it up earlier is free for any job.
 - When the tide comes, the family saves every creature and up to two other things, and leaves at
   least one. They're taken at random unless we pick them. A big, heavy thing can be saved only if it
