@@ -1,9 +1,12 @@
 # Notes
 
 ## Open questions about the spec
-- On the rock, a thing can fail in one way and be good for another, as a boat is after `noise`. We
-  can't pick it for our second try. May the game, if we then press Enter? For now it may, since
-  Enter settles a problem "as it does today", and today it never gives up while something would do.
+- If we answer some questions and then type `like`, and the other thing differs, which wins? For now
+  our answers do, even "not sure", and `like` fills in only the rest, since what we taught is
+  remembered (rule 6). So "it doesn't float" and then `like a bucket` is a bucket that sinks.
+- Two things can share a plural, as "leaf" and a newly taught "leave" do. "Leaves" then means the
+  taught one, though nothing changes about a leaf. Does rule 14 forbid that? For now it doesn't,
+  since changing it would alter games in which nobody types `like` (rule 15).
 
 ## Rules that must always hold
 1. Every word we gave is in the story, with the right article and ending.
@@ -23,6 +26,8 @@
     contradicted later.
 13. Pressing Enter at every question gives the same sentences, in the same order, and the same title
     as that story without `--choose`.
+14. Describing one thing never changes what the game knows about another.
+15. A game in which nobody types `like` tells the story that it told before there was a `like`.
 
 ## Other rules that a user would notice
 - Only nouns have properties. Adjectives describe the scenery and the family.
@@ -56,6 +61,16 @@
   does.
 - In the last question about a thing, a property that isn't picked is false, and "4?" means not
   sure.
+- At any question about a thing's properties, `like` and a thing that the game knows fills in all
+  that we haven't answered, "not sure" included, and ends the questions. The wording isn't copied,
+  and `like` is no answer to the question about it.
+- What we've said is a person or an animal can't be eaten, whatever it's like.
+- The thing after `like` is read as a packed noun is. If only its plural was taught, its singular
+  will do. With `--teach`, it may be the thing itself, which keeps the rest of what was known.
+- If the game doesn't know the thing after `like`, it says so, and the question still stands. A bare
+  `like` gets the hint that any bad line gets.
+- A thing and what it's like are two things. Both can be packed, and teaching either afresh leaves
+  the other as it was.
 - A thing that may or may not float is swept away unseen, and never comes back.
 - A broken thing can be mended only with something sticky.
 - Using the tent's pole for another job brings the tent down, unless the job is to weigh it down.
@@ -74,6 +89,8 @@
   a pole or a weight.
 - If a failed try leaves nothing to list, the problem wins. The game doesn't step in.
 - After a failed try of ours, Enter adds no false start of the game's own.
+- On the rock, a thing that has just failed in one way can't be picked again. But if we press Enter,
+  the game may use it in another way, as it may a boat after `noise`.
 - A tent that we left flat hasn't fallen, so it's never put up later.
 - The tide's question comes before the people and animals leave. It never offers more things than it
   lists, and they're carried in the order that we typed them.
