@@ -1015,6 +1015,18 @@ test "a trombone that we saved brings the lifeboat as a noise, and sinks as a ra
   })
 }
 
+test "after the boat fails as a noise we can't pick it, but Enter sails it" with scenarios {
+  names = ["boat", "pen", "sock", "comb", "pillow", "book"]
+  words = "boat,wobbly,pen,sneeze,sock,orange,comb,yodel,pillow,grumpy,book,hop"
+  for_each_story(number => {
+    game = choose(number, [("save", "1 5"), ("off the rock", "noise 1,raft 1")], words)
+    [_, second] = game.asked("off the rock") else panic("we get two tries")
+    expect statements_in(second.told, names) == ["tried call_help: boat", "flaw loud: boat"]
+    expect second.refused == ["raft 1"]
+    expect statements_in(game.story, names).has("solved be_raft: boat")
+  })
+}
+
 test "if we save nothing, there's no question on the rock" with scenarios {
   for_each_story(number => {
     game = choose(number, [("save", "0")])
