@@ -185,6 +185,13 @@ pub fn answer(line: Str) -> Answer? {
   }
 }
 
+// Reads "like a trombone", whose noun is written as one that's packed would be.
+pub fn likeness(line: Str) -> Noun? {
+  tidied = try tidy(line)
+  (first, some(other)) = tidied.cut(' ') else return none
+  if first.lower_ascii() == "like" { noun(try tidy(other)) } else { none }
+}
+
 // The properties that are asked about all together, in the order of their numbers.
 pub const extras = [Property.long, :big, :heavy, :loud, :shiny, :hollow, :soft, :sticky, :breakable]
 

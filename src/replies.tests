@@ -141,7 +141,23 @@ test "extras are picked by number or name" {
   expect extra_answers(each("10", "yes", "not loud")) is none
 }
 
+test "a likeness is the word like, in any case, and then a noun" {
+  line = each("like a trombone", "Like trombone!", " LIKE \t MY TROMBONE ", `"like a 'trombone'"`)
+  expect likeness(line) == nouns.countable("trombone")
+  expect likeness("like two dogs") == Noun { word: "dogs", form: :several }
+}
+
+test "no other line is a likeness" {
+  line = each("", "like", " Like? ", "like --", "likely", "liked it", "unlike a dog", "a dog")
+  expect likeness(line) is none
+}
+
+test "whatever can be packed is read in the same way after like" (line: Text) {
+  expect likeness("like {line}") == tidy(line).map(word => noun(word))
+}
+
 test "any line can be read" (line: Text) {
+  _ = likeness(line)
   _ = extra_answers(line)
   word = tidy(line) else return
   guess = noun(word)

@@ -37,6 +37,12 @@ pub fn look_up(word: Str, taught: [Thing]) -> Found? {
     else find_plural(key, familiar).map(found => as_taught(found, taught))
 }
 
+// What's known of the thing, even if the family has taught only its plural.
+pub fn facts_of(noun: Noun, taught: [Thing]) -> Facts? {
+  look_up(noun.word, taught)?.entry.facts
+    else taught.first_where(other => is_same_thing(noun, other.noun))?.facts
+}
+
 // The family may have described a familiar thing afresh, and given it another plural or none.
 fn as_taught(plural: Found, taught: [Thing]) -> Found {
   entry = find_word(plural.entry.key(), taught)?.entry else return plural
