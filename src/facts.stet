@@ -76,6 +76,16 @@ pub fn Facts.set(edit self, property: Property, answer: Answer) {
 
 pub fn Facts.has(self, property: Property) -> Bool { @get(property) == :yes }
 
+// The answers that a family has given about a thing so far.
+pub type Answers = Map<Property, Answer>
+
+// The facts of a thing that's like this one in every way that the answers leave open.
+pub fn Facts.except_for(self, answers: Answers) -> Facts {
+  var facts = self
+  for property, answer in answers { facts.set(property, answer) }
+  facts
+}
+
 // Reads a list such as "long loud floats?". A property is true if it's named, unsure if a question
 // mark follows it, and otherwise false. Returns none if a word isn't a property.
 pub fn parse(list: Str) -> Facts? {

@@ -6,7 +6,7 @@ import ./adjectives { AdjectiveForms }
 import ./blanks { Words }
 import ./choices { Choice, Problem, Question }
 import ./events { Item }
-import ./facts { Answer, Facts }
+import ./facts { Answer, Answers, Facts, Property }
 import ./memory { Lesson, Memory }
 import ./nouns { Noun }
 import ./replies
@@ -142,33 +142,73 @@ fn Packing.identify(edit self, guess: Noun, on_learned: fn(Lesson)) -> things.Fo
 
   // Only the wording can show that the family has described this already, as its plural.
   earlier = @known.first_where(other => things.is_same_thing(noun, other.noun))
-  thing = Thing { noun, facts: earlier?.facts else ask_for_facts(noun) }
+  thing = Thing { noun, facts: earlier?.facts else ask_for_facts(noun, @known) }
   on_learned(:thing(thing))
   @known.push(thing)
   things.Found { entry: thing, as_given: thing }
 }
 
-// Asks six questions, or five about a creature.
-pub fn ask_about(guess: Noun) -> Thing {
+// Asks up to six questions, or five about a creature.
+pub fn ask_about(guess: Noun, taught: [Thing]) -> Thing {
   noun = ask_for_wording(guess)
-  Thing { noun, facts: ask_for_facts(noun) }
+  Thing { noun, facts: ask_for_facts(noun, taught) }
 }
 
-fn ask_for_facts(noun: Noun) -> Facts {
+// Stops as soon as the family says what the thing is like. The answers that they've given stand.
+fn ask_for_facts(noun: Noun, taught: [Thing]) -> Facts {
+  var answers: Answers = Map()
+  for property in [Property.creature, :floats, :bends, :edible] {
+    if answers.has(property) { continue }
+    Console.print("{question_about(noun, property, answers)}? (y, n, or ? if you're not sure)")
+    if answers.is_empty() {
+      Console.print("Or, at any of these questions, type what it's like, as in: like a trombone")
+    }
+
+    match read_description("y, n or ?", taught, replies.answer) {
+      :like(other) => return other.except_for(answers)
+      :answered(answer) => answers[property] = answer
+    }
+
+    if answers.get(:creature) == :yes { answers[:edible] = :no }
+  }
+
+  match ask_for_extras(noun.definite(), taught) {
+    :like(other) => return other.except_for(answers)
+    :answered(extras) => for at, answer in extras { answers[replies.extras[at]] = answer }
+  }
+
+  Facts {}.except_for(answers)
+}
+
+fn question_about(noun: Noun, property: Property, so_far: Answers) -> Text {
   the = noun.definite()
   is_plural = noun.form is :several
   does = if is_plural { "Do" } else { "Does" }
-  var known = Facts {}
-  known.creature = ask_whether(
-    if is_plural { "Are {the} people or animals" } else { "Is {the} a person or an animal" }
-  )
+  match property {
+    :creature if is_plural => "Are {the} people or animals"
+    :creature => "Is {the} a person or an animal"
+    :floats if so_far.get(:creature) == :yes => "{does} {the} float or swim"
+    :floats => "{does} {the} float"
+    :bends => "{does} {the} bend easily"
+    :edible => "Can you eat {the}"
+    else => panic("the extras are asked about together")
+  }
+}
 
-  known.floats =
-    ask_whether("{does} {the} {if known.has(:creature) { "float or swim" } else { "float" }}")
-  known.bends = ask_whether("{does} {the} bend easily")
-  known.edible = if known.has(:creature) { :no } else { ask_whether("Can you eat {the}") }
-  for at, answer in ask_for_extras(the) { known.set(replies.extras[at], answer) }
-  known
+// A reply to a question about a thing's properties. `like` has the other thing's facts.
+type Description<T> = answered(T) | like(Facts)
+
+fn read_description<T: Owned>(
+  how: Str,
+  taught: [Thing],
+  understand: fn(Str) -> T?,
+) -> Description<T> {
+  read_reply("Type {how}, or type \"like\" and a thing that I know:", line => {
+    other = replies.likeness(line) else return some(Description.answered(try understand(line)))
+    if things.facts_of(other, taught) is some(known) { return some(Description.like(known)) }
+    Console.print("I don't know that one.")
+    none
+  })
 }
 
 fn ask_for_wording(guess: Noun) -> Noun {
@@ -194,19 +234,15 @@ fn ask_for_wording(guess: Noun) -> Noun {
   )
 }
 
-fn ask_whether(question: Str) -> Answer {
-  Console.print("{question}? (y, n, or ? if you're not sure)")
-  read_reply("Type y, n or ?:", replies.answer)
-}
-
-fn ask_for_extras(the: Str) -> [Answer; 9] {
+fn ask_for_extras(the: Str, taught: [Thing]) -> Description<[Answer; 9]> {
   Console.print("And which of these describe {the}?")
   for at, extra in replies.extras { Console.print("    {at + 1}  {extra.name}: {extra.meaning}") }
   Console.print(
     "Type all the numbers that do, like 1 4 5. Press Enter for none, or ? if you're not sure."
   )
-  read_reply(
-    "Type numbers from 1 to 9 with spaces between, or just press Enter:",
+  read_description(
+    "numbers from 1 to 9 with spaces between, or just press Enter",
+    taught,
     replies.extra_answers,
   )
 }

@@ -99,8 +99,9 @@ fn print_lines(lines: [Text]) {
 fn teach_thing(file: MemoryFile, word: Str) -> u8 {
   tidied = replies.tidy(word) else return io.report(2, "trombone: --teach needs a noun")
   guess = replies.noun(tidied)
-  noun = things.look_up(guess.word, memory.load(file.path).things)?.entry.noun else guess
-  finish_lesson(file, :thing(interview.ask_about(noun)))
+  taught = memory.load(file.path).things
+  noun = things.look_up(guess.word, taught)?.entry.noun else guess
+  finish_lesson(file, :thing(interview.ask_about(noun, taught)))
 }
 
 fn teach_verb(file: MemoryFile, word: Str) -> u8 {

@@ -1065,3 +1065,141 @@ test "the tide's list has the pieces of a broken thing, and they can be saved" w
 
   expect breakages > 50
 }
+
+fn saved_things(file: Str = usual_file) -> List<things.Thing> {
+  json.decode<SavedMemory>(read_file(file) else panic("something was saved")).things
+}
+
+fn familiar_facts(word: Str) -> Facts {
+  things.look_up(word, [])?.entry.facts else panic("the word is familiar")
+}
+
+// Presses Enter at the question about wording.
+fn teach(word: Str, replies: Str) -> CommandResult {
+  run_command("--teach {word}", input: as_input(",{replies}"))
+}
+
+test "only the first question about properties says that we can type like" with scenarios {
+  on_machine(() => {
+    screen = teach("zorp", "n,y,n,n,1").stdout
+    expect screen.count("like a trombone") == 1
+    expect screen.cut_text("person or an animal?").1?.cut_text("float?").0 is some(first)
+      and first.contains("like a trombone")
+  })
+}
+
+test "like is no answer to the question about wording, and doesn't copy any" with scenarios {
+  on_machine(() => {
+    result = play_with("zorp,like sand,,like sand,{other_words}")
+    expect result.stdout.count("Type a number from 1 to 5") == 1
+    expect story_in(result).contains(" a zorp, a bucket, some geese, an egg, some sand")
+  })
+}
+
+table typed_as(answer: Answer) -> Str {
+  :yes    => "y"
+  :no     => "n"
+  :unsure => "?"
+}
+
+type FirstAnswers = List<Answer> where it.size <= 4
+
+// Teaches a zorp with these answers, and then says that it's like an ibbet.
+fn check_likeness(ibbet: Facts, answers: [Answer]) {
+  is_creature = answers.first() == :yes
+  given = answers.first_items(if is_creature { 3 } else { 4 })
+  expected = Facts {
+    ..ibbet,
+    creature: given.get(0) else ibbet.creature,
+    floats: given.get(1) else ibbet.floats,
+    bends: given.get(2) else ibbet.bends,
+    edible: if is_creature { :no } else { given.get(3) else ibbet.edible },
+  }
+
+  other = things.Thing { noun: nouns.countable("ibbet"), facts: ibbet }
+  on_machine(() => {
+    write_file(usual_file, json.encode(SavedMemory { things: [other] }))
+    lesson = teach("zorp", given.map(answer => "{typed_as(answer)},").join("") + "like ibbets")
+    expect lesson.exit_code == 0 and question_count(lesson) == given.size + 2
+    expect saved_things()
+      == [other, things.Thing { noun: nouns.countable("zorp"), facts: expected }]
+  })
+}
+
+test "like fills in just what we haven't answered, and leaves the other thing alone" (
+  ibbet: Facts,
+  answers: FirstAnswers,
+) with scenarios {
+  check_likeness(ibbet, answers)
+}
+
+test "like is taken at each question, and a creature that's like a sausage can't be eaten"
+    with scenarios {
+  check_likeness(familiar_facts("sausage"), List.filled(each(0..=4), each(Answer.all)))
+}
+
+test "at each question, a bare like is a slip, and an unknown thing costs nothing" with scenarios {
+  at = each(0..5)
+  on_machine(() => {
+    answers = ["n", "y", "n", "n", "1 4"]
+    with_slip = ["banana", "like", "like a flumph"].map(slip => {
+      lesson = teach("zorp", (answers[..at] + [slip] + answers[at..]).join(","))
+      expect lesson.exit_code == 0 and question_count(lesson) == 6
+      expect saved_things().map(thing => thing.facts)
+        == [facts.parse("floats long loud") else panic("those are properties")]
+
+      lesson.stdout
+    })
+
+    [nonsense, bare, unknown] = with_slip else panic("there were three slips")
+    expect bare == nonsense and bare.count("a thing that I know:") == 1
+    expect unknown.count("I don't know that one.\n") == 1
+    expect unknown.replace("I don't know that one.\n", "") == bare
+  })
+}
+
+test "the other thing may be written in any way that we could pack it" with scenarios {
+  (typed, other) = each(
+    ("LIKE MY TWO GEESE!", "goose"),
+    ("like a 'rubber  duck'", "rubber duck"),
+    ("Like The Moon", "moon"),
+    ("like grandma", "Grandma"),
+    ("like glasses", "glasses"),
+    ("like a maraca", "drum"),
+  )
+
+  on_machine(() => {
+    expect teach("maracas", "like a drum").exit_code == 0
+    expect teach("zorp", typed).exit_code == 0
+    expect saved_things()[1].facts == familiar_facts(other)
+  })
+}
+
+test "a thing that's taught afresh may be like itself, but a new one can't" with scenarios {
+  on_machine(() => {
+    expect teach("zorp", "like a zorp").exit_code == 1 and read_file(usual_file) is none
+    expect teach("trombone", "n,y,like a trombone").exit_code == 0
+    expect saved_things().map(thing => thing.facts)
+      == [Facts { ..familiar_facts("trombone"), floats: :yes }]
+  })
+}
+
+test "a thing can be like one from this game, even if that couldn't be saved" with scenarios {
+  on_machine(() => {
+    replies = "zorp,{about_zorp},big,ibbet,,like a zorp,{last_words}"
+    result = play_with(replies, "--memory nowhere/things.json")
+    expect result.exit_code == 3 and result.stdout.contains("THE END")
+    expect question_count(result) == 8
+  })
+}
+
+test "two games at once keep each other's things when both type like" with scenarios {
+  on_machine(
+    () => check_concurrent(
+      "--story 1",
+      "--story 2",
+      first_input: as_input("zorp,,like a trombone,{other_words}"),
+      second_input: as_input("ibbet,,like a trombone,{other_words}"),
+    )
+  )
+}
