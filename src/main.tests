@@ -766,10 +766,15 @@ fn on_one_line(lines: [Str]) -> Text { lines.join(" ").words().list().join(" ") 
 // Plays as a family would, reading each question before it replies. Each plan has some words of a
 // question, and the replies to give there. Once those run out, or at any other question, it presses
 // Enter.
-fn choose(number: Int, plans: [(Str, Str)] = [], words: Str = usual_words) -> Game {
+fn choose(
+  number: Int,
+  plans: [(Str, Str)] = [],
+  words: Str = usual_words,
+  options: Str = "",
+) -> Game {
   var unused = plans.map(((_, typed)) => typed.split(',').list().reversed())
   var exchanges = List<Exchange>(), read = 0, reply = ""
-  game = start_command("--choose --story {number}")
+  game = start_command("--choose --story {number} {options}".trim())
   game.type_text(as_input(words))
   loop {
     expect becomes_true(
@@ -1202,4 +1207,105 @@ test "two games at once keep each other's things when both type like" with scena
       second_input: as_input("ibbet,,like a trombone,{other_words}"),
     )
   )
+}
+
+// Each story number has a memory of its own, which starts empty.
+fn play_story(number: Int, replies: Str) -> CommandResult {
+  run_command("--story {number} --memory {number}.json", input: as_input(replies))
+}
+
+// The title and the story that these words give, with another noun for one of theirs.
+fn retold(number: Int, words: Str, noun: Str, other: Str) -> Text {
+  titled_story_in(run_command("--story {number}", input: as_input(words)))
+    .replace(noun, other)
+    .replace(spelling.capitalize(noun), spelling.capitalize(other))
+}
+
+// The title's underline is left out, since it's as long as the title.
+fn titled_story_in(result: CommandResult) -> Text { story_in(result).replace("=", "") }
+
+test "a euphonium that's like a trombone has the trombone's story, and is remembered"
+    with scenarios {
+  set_time_limit(120s)
+  for_each_story(number => {
+    first = play_story(number, usual_words.replace("trombone", "euphonium,,like a trombone"))
+    expect first.stdout.cut_text("Is the euphonium a person or an animal?").1 is some(rest)
+      and rest.lines()[2..4] == ["", "2 of 12. An adjective, like \"wobbly\":"]
+    expect titled_story_in(first) == retold(number, usual_words, "trombone", "euphonium")
+
+    second = play_story(number, usual_words.replace("trombone", "euphonium"))
+    expect question_count(second) == 0 and story_in(second) == story_in(first)
+  })
+}
+
+test "a pail that's like buckets is one pail, and nobody is sure that it's loud" with scenarios {
+  set_time_limit(120s)
+  words = usual_words.replace("bucket", "pail,,n,y,Like buckets")
+  names = ["trombone", "sausage", "pail", "scissors", "pillow", "jam"]
+  var gulls = 0
+  for_each_story(number => {
+    told = titled_story_in(play_story(number, words))
+    expect told == retold(number, usual_words, "bucket", "pail") and told.contains(", a pail, ")
+
+    game = choose(number, [("gull", "3")], words, "--memory chosen{number}.json")
+    [_, after_try] = game.asked("gull") else return
+    gulls += 1
+    expect statements_in(after_try.told, names) == ["tried scare_gull: pail", "doubt loud: pail"]
+  })
+
+  expect gulls > 50
+}
+
+test "a poodle that's like a dog has the dog's story" with scenarios {
+  set_time_limit(120s)
+  for_each_story(number => {
+    expect titled_story_in(play_story(number, usual_words.replace("sausage", "poodle,,like dog")))
+      == retold(number, usual_words.replace("sausage", "dog"), "dog", "poodle")
+  })
+}
+
+test "secateurs can't be like a flumph, or like nothing, but can be like scissors" with scenarios {
+  set_time_limit(120s)
+  start = "trombone,wobbly,sausage,sneeze,bucket,orange,secateurs,,like flumph"
+  for_each_story(number => {
+    stopped = play_story(number, start)
+    expect stopped.exit_code == 1 and read_file("{number}.json") is none
+
+    result = play_story(number, "{start},like,like scissors,yodel,pillow,grumpy,jam,hop")
+    expect result.stdout.count("I don't know that one.") == 1
+    expect result.stdout.count("Type y, n or ?") == 2
+    expect question_count(result) == 2 and not result.stdout.contains("flumph")
+    expect titled_story_in(result) == retold(number, usual_words, "scissors", "secateurs")
+  })
+}
+
+test "three things that are alike are all packed, and any of them holds up the tent"
+    with scenarios {
+  set_time_limit(120s)
+  names = ["trombone", "euphonium", "sousaphone", "scissors", "pillow", "jam"]
+  words = usual_words
+    .replace("sausage", "euphonium,,like trombone")
+    .replace("bucket", "sousaphone,,like euphonium")
+
+  pole = each(0..3)
+  for_each_story(number => {
+    game = choose(number, [("hold up", "{pole + 1}")], words, "--memory {number}.json")
+    expect game.story.contains("a trombone, a euphonium, a sousaphone, some scissors")
+    expect statements_in(game.exchanges[1].told, names)[0] == "solved prop_tent: {names[pole]}"
+  })
+}
+
+test "a euphonium stays stiff after we teach that the trombone is like a sausage" with scenarios {
+  set_time_limit(120s)
+  names = ["trombone", "sausage", "euphonium", "scissors", "pillow", "jam"]
+  on_machine(() => {
+    expect teach("euphonium", "like trombone").exit_code == 0
+    expect teach("trombone", "like sausage").exit_code == 0
+    for number in 0..story_count {
+      game = choose(number, [("hold up", "1,3")], usual_words.replace("bucket", "euphonium"))
+      expect statements_in(game.exchanges[1].told, names)
+        == ["tried prop_tent: trombone", "flaw too_bendy: trombone"]
+      expect statements_in(game.exchanges[2].told, names)[0] == "solved prop_tent: euphonium"
+    }
+  })
 }
