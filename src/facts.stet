@@ -81,8 +81,20 @@ pub type Answers = Map<Property, Answer>
 
 // The facts of a thing that's like this one in every way that the answers leave open.
 pub fn Facts.except_for(self, answers: Answers) -> Facts {
+  claim every property: Property {
+    result.get(property) == (answers.get(property) else @get(property))
+  }
+
   var facts = self
-  for property, answer in answers { facts.set(property, answer) }
+  for property, answer in answers {
+    invariant every other: Property {
+      facts.get(other)
+        == if _rest.has(other) { @get(other) } else { answers.get(other) else @get(other) }
+    }
+
+    facts.set(property, answer)
+  }
+
   facts
 }
 

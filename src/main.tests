@@ -1309,3 +1309,33 @@ test "a euphonium stays stiff after we teach that the trombone is like a sausage
     }
   })
 }
+
+// The game's own list has the last two.
+type Known = zorp | ibbet | trombone | sausage
+
+// A run with --teach, which says that one thing is like another.
+data Comparison { taught: Known, other: Known, is_plural: Bool }
+
+type Comparisons = List<Comparison> where it.size <= 6
+
+test "a lesson changes one thing and its plural, whatever was said to be like what" (
+  lessons: Comparisons,
+) with scenarios {
+  var expected = Map.of([Known.trombone, :sausage], known => (known, familiar_facts(known.name)))
+  on_machine(() => {
+    write_file(usual_file, `{"things": []}`)
+    for lesson in lessons {
+      result = teach(
+        lesson.taught.name,
+        "like {lesson.other.name}{if lesson.is_plural { "s" } else { "" }}",
+      )
+      expect result.exit_code == if expected.has(lesson.other) { 0 } else { 1 }
+      if expected.get(lesson.other) is some(copied) { expected[lesson.taught] = copied }
+      for known in Known.all {
+        for word in [Text(known.name), "{known.name}s"] {
+          expect things.look_up(word, saved_things())?.as_given.facts == expected.get(known)
+        }
+      }
+    }
+  })
+}

@@ -39,6 +39,15 @@ pub fn Memory.learn(edit self, lesson: Lesson) {
 
   claim lesson is :thing(_) or @things == old @things
 
+  // Describing one thing leaves what's found under the name of any other, taught or familiar.
+  claim every word: Text {
+    if lesson is :thing(described)
+        and things.named(word, old @things) is some(other)
+        and things.are_different(other.noun, described.noun) {
+      things.named(word, @things) == other
+    }
+  }
+
   match lesson {
     :thing(thing) => {
       @things.retain(other => not things.is_same_thing(other.noun, thing.noun))

@@ -11,8 +11,17 @@ pub fn key_of(word: Str) -> Text { unicode.name_key(word).replace("ı", "i") }
 
 pub fn Thing.key(self) -> Text { key_of(@noun.word) }
 
+// They're different words, and neither is the other's plural. It's what the proofs go by.
+pub spec fn are_different(one: Noun, other: Noun) -> Bool {
+  key_of(one.word) != key_of(other.word)
+    and not (one.form is :countable(_, plural) and key_of(plural) == key_of(other.word))
+    and not (other.form is :countable(_, plural) and key_of(plural) == key_of(one.word))
+}
+
 // A family may teach "zorps" before "zorp", so a thing's entry can be either.
 pub fn is_same_thing(one: Noun, other: Noun) -> Bool {
+  claim if are_different(one, other) { not result }
+
   key_of(one.word) == key_of(other.word) or is_plural_of(one, other) or is_plural_of(other, one)
 }
 
@@ -27,9 +36,17 @@ fn is_plural_of(several: Noun, one: Noun) -> Bool {
 // `entry` is the thing as it's stored. `as_given` differs from it if the word was its plural.
 pub data Found { entry: Thing, as_given: Thing }
 
+// The thing that has this word as its own name, and not as its plural.
+pub spec fn named(word: Str, taught: [Thing]) -> Thing? {
+  taught.first_where(thing => thing.key() == key_of(word))
+    else familiar.first_where(thing => thing.key() == key_of(word))
+}
+
 // What the family has taught comes before the game's own list. A word that's a thing in its own
 // right, such as "glasses", comes before a plural.
 pub fn look_up(word: Str, taught: [Thing]) -> Found? {
+  claim if named(word, taught) is some(thing) { result == Found { entry: thing, as_given: thing } }
+
   key = key_of(word)
   find_word(key, taught)
     else find_word(key, familiar)
