@@ -21,6 +21,12 @@ long_word=$(head -c 200000 /dev/zero | tr '\0' z)
 printf '%s\n' "$long_word" 1 n y n n '1 4' $other_words | "$PROGRAM" > out
 grep -qF 'THE END' out
 
+# So can a thing that another is like, whether or not the game knows it.
+printf '%s\n' ibbet '' "like ${long_word}y" "like a $long_word" $other_words | "$PROGRAM" > out
+grep -qxF "I don't know that one." out
+if grep -qF 'Does the ibbet float?' out; then exit 1; fi
+grep -qF 'THE END' out
+
 # So can a verb with spaces in it, and the forms that are typed for it.
 long_verb=$(yes kick | head -n 40000 | tr '\n' ' ')
 printf '%s\n' trombone big bucket "$long_verb" "${long_word}ed / kicking / kicks" > in
