@@ -56,8 +56,10 @@ pub fn look_up(word: Str, taught: [Thing]) -> Found? {
 
 // What's known of the thing, even if the family has taught only its plural.
 pub fn facts_of(noun: Noun, taught: [Thing]) -> Facts? {
-  look_up(noun.word, taught)?.entry.facts
-    else taught.first_where(other => is_same_thing(noun, other.noun))?.facts
+  if look_up(noun.word, taught) is some(found) { return found.entry.facts }
+  :countable(_, plural) = noun.form else return none
+  several = try find_word(key_of(plural), taught)?.entry
+  if is_plural_of(several.noun, noun) { several.facts } else { none }
 }
 
 // The family may have described a familiar thing afresh, and given it another plural or none.

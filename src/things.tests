@@ -29,6 +29,9 @@ test "a thing's facts are known from the list, from a lesson or from a lesson ab
   expect facts_of(trombone.noun, [maracas, trombone]) == trombone.facts
   expect facts_of(each(maracas.noun, nouns.countable("maraca")), [maracas]) == maracas.facts
   expect facts_of(nouns.countable("flumph"), [maracas, trombone]) is none
+
+  jaws = Thing { noun: Noun { word: "Jaws", form: :name }, facts: Facts {} }
+  expect facts_of(nouns.countable("jaw"), [jaws]) is none
 }
 
 test "nothing is listed twice" {
