@@ -1339,3 +1339,75 @@ test "a lesson changes one thing and its plural, whatever was said to be like wh
     }
   })
 }
+
+// Picks the fourth wording, which is the name.
+fn teach_name(word: Str, replies: Str) -> CommandResult {
+  lesson = run_command("--teach {word}", input: as_input("4,{replies}"))
+  expect lesson.exit_code == 0
+  lesson
+}
+
+// The usual words, with these replies in place of the trombone and the sausage.
+fn with_nouns(first: Str, second: Str = "sausage") -> Text {
+  "{first},wobbly,{second},sneeze,bucket,orange,scissors,yodel,pillow,grumpy,jam,hop"
+}
+
+// The title and the story of a game in which nothing is asked or refused.
+fn told_unasked(number: Int, words: Str, memory: Str = usual_file) -> Text {
+  result = run_command("--story {number} --memory {memory}", input: as_input(words))
+  expect question_count(result) == 0 and not result.stdout.contains("We've had that one")
+  titled_story_in(result)
+}
+
+// Nothing is ever saved here.
+const empty_memory = "empty.json"
+
+test "our cat Socks is a name, and a sock is still a sock" with scenarios {
+  set_time_limit(120s)
+  on_machine(() => {
+    expect shows_line(teach_name("Socks", "like a cat"), "    4  Socks (a name)")
+    _ = teach_name("Rex", "like a cat")
+    for number in 0..story_count {
+      expect told_unasked(number, with_nouns("Socks"))
+        == told_unasked(number, with_nouns("Rex")).replace("Rex", "Socks")
+
+      for words in ["a sock", "socks", "my socks"].map(typed => with_nouns(typed)) {
+        expect told_unasked(number, words) == told_unasked(number, words, empty_memory)
+      }
+
+      expect told_unasked(number, with_nouns("Socks", "socks")).contains(" Socks, some socks, ")
+    }
+  })
+}
+
+test "Jaws and a jaw are two things, whichever is taught first" with scenarios {
+  set_time_limit(120s)
+  is_name_first = each(false, true)
+  on_machine(() => {
+    expect teach("jaw --memory jaw.json", "like a fork").exit_code == 0
+    if is_name_first { _ = teach_name("Jaws", "like a shark") }
+    expect teach("jaw", "like a fork").exit_code == 0
+    if not is_name_first { _ = teach_name("Jaws", "like a shark") }
+    for number in 0..story_count {
+      expect told_unasked(number, with_nouns("Jaws", "a jaw")).contains(" Jaws, a jaw, ")
+      expect told_unasked(number, with_nouns("a jaw"))
+        == told_unasked(number, with_nouns("a jaw"), "jaw.json")
+    }
+  })
+}
+
+test "a name leaves a thing that we've only ever given in the plural" with scenarios {
+  on_machine(() => {
+    expect teach("mittens", "like a glove").exit_code == 0
+    before = told_unasked(1, with_nouns("mittens"))
+    _ = teach_name("Mittens", "like a cat")
+    expect told_unasked(1, with_nouns("mittens")) == before
+    expect told_unasked(1, with_nouns("Mittens", "mittens")).contains(" Mittens, some mittens, ")
+
+    cat = told_unasked(1, with_nouns("Mittens"))
+    for word in ["mittens", "mitten"] {
+      expect teach(word, "like a brick").exit_code == 0
+      expect told_unasked(1, with_nouns("Mittens")) == cat
+    }
+  })
+}
