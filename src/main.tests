@@ -1411,3 +1411,81 @@ test "a name leaves a thing that we've only ever given in the plural" with scena
     }
   })
 }
+
+// Things whose plurals could be names.
+table Namesake | plural: Str {
+  sock         | "socks"
+  goose        | "geese"
+  jaw          | "jaws"
+  pixie        | "pixies"
+}
+
+// A run with --teach, about the thing or about somebody who's named after its plural. It types the
+// thing's plural if it may and that means the thing, and spells a name without its capital.
+data Introduction { namesake: Namesake, is_name: Bool, is_lower_plural: Bool }
+
+type Introductions = List<Introduction> where it.size <= 6
+
+// What each lesson in turn says that its thing is like.
+const likenesses = ["trombone", "brick", "cat", "boat", "torch", "cake"]
+
+// Checks the whole story that we get by packing this, or else that the game asks about it.
+fn expect_meaning(typed: Str, meant: things.Thing?) {
+  thing = meant else {
+    expect play_with(typed).stdout.contains("That's a new one on me!")
+    return
+  }
+
+  var packed = packing.familiar_things(["pen", "pen", "hat", "comb", "key", "book"])
+  packed[0] = thing
+  result = play_with("{typed},big,pen,swim,hat,honest,comb,yodel,key,smelly,book,cry")
+  expect question_count(result) == 0
+  expect result.stdout.contains(story.tell(packing.words_with(packed), 1).lines().join("\n"))
+
+  expect teach("zorp", "like {typed}").exit_code == 0
+  expect saved_things().first_where(saved => saved.key() == "zorp")?.facts == thing.facts
+}
+
+fn check_introductions(lessons: [Introduction]) {
+  var known = Map.of([Namesake.sock, :goose], listed => (listed, familiar_facts(listed.name)))
+  var names = Map<Text, Facts>()
+  on_machine(() => {
+    for turn, lesson in lessons {
+      plural = lesson.namesake.plural
+      name = spelling.capitalize(plural)
+      like = "like {likenesses[turn]}"
+      if lesson.is_name {
+        offer = teach_name(if lesson.is_lower_plural { plural } else { name }, like)
+        expect offer.stdout.contains(" 4  {name} (a name)")
+        names[plural] = familiar_facts(likenesses[turn])
+      } else {
+        is_plural = lesson.is_lower_plural and known.has(lesson.namesake)
+        expect teach(if is_plural { plural } else { lesson.namesake.name }, like).exit_code == 0
+        known[lesson.namesake] = familiar_facts(likenesses[turn])
+      }
+    }
+
+    for namesake in Namesake.all {
+      plural = namesake.plural
+      name = spelling.capitalize(plural)
+      one = known.get(namesake)
+        .map(facts => things.Thing { noun: nouns.countable(namesake.name), facts })
+      several = known.get(namesake)
+        .map(facts => things.Thing { noun: nouns.Noun { word: plural, form: :several }, facts })
+      somebody = names.get(plural)
+        .map(facts => things.Thing { noun: nouns.Noun { word: name, form: :name }, facts })
+      expect_meaning("a {namesake.name}", one)
+      expect_meaning(name, somebody else several)
+      for typed in [Text(plural), plural.upper_ascii(), "my {name}"] {
+        expect_meaning(typed, several else somebody)
+      }
+    }
+  })
+}
+
+test "each way of giving a thing means what we last taught of that thing, and of no other" (
+  lessons: Introductions,
+) with scenarios {
+  set_time_limit(120s)
+  check_introductions(lessons)
+}
