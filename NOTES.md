@@ -1,9 +1,9 @@
 # Notes
 
 ## Open questions about the spec
-- If we answer some questions and then type `like`, and the other thing differs, which wins? For now
-  our answers do, even "not sure", and `like` fills in only the rest, since what we taught is
-  remembered (rule 6). So "it doesn't float" and then `like a bucket` is a bucket that sinks.
+- If we've only ever given "mittens" in the plural, is that its own word, so that a cat called
+  Mittens replaces it? For now it's a plural, and both are kept, since that loses nothing (rule 14).
+  So if "james" was taken for a plural by mistake, teaching the name puts right only `James`.
 - Two things can share a plural, as "leaf" and a newly taught "leave" do. "Leaves" then means the
   taught one, though nothing changes about a leaf. Does rule 14 forbid that? For now it doesn't,
   since changing it would alter games in which nobody types `like` (rule 15).
@@ -26,8 +26,12 @@
     contradicted later.
 13. Pressing Enter at every question gives the same sentences, in the same order, and the same title
     as that story without `--choose`.
-14. Describing one thing never changes what the game knows about another.
-15. A game in which nobody types `like` tells the story that it told before there was a `like`.
+14. Describing one thing never changes what the game knows about another, whether we give that one
+    in the singular or the plural.
+15. A game in which nobody types `like` tells the story that it told before there was a `like`,
+    except where the rules about names, numbers, shared plurals and things that would be called the
+    same now read its nouns differently.
+16. Answers given before `like` stand, even "not sure".
 
 ## Other rules that a user would notice
 - Only nouns have properties. Adjectives describe the scenery and the family.
@@ -40,8 +44,13 @@
 - What a family has taught comes before the game's own list. Case doesn't matter, and a plural has
   the facts of its singular. If the plural was taught first, only the singular's wording is asked
   about.
-- The same thing can't be packed twice, even as its plural. A plural that's on the game's own list,
-  such as "glasses", is a thing in its own right, and so is a name such as "Jaws".
+- A word and its own plural are one thing, which can't be packed twice. A plural that's on the
+  game's own list, such as "glasses", is a thing in its own right, and so is a name such as "Jaws".
+- The name that `--teach` offers is the word that we typed, never its singular. Typed without a
+  capital, a known word keeps the capitals that it had. If the word is a thing's plural, the other
+  four wordings are about that thing, and picking one leaves the name as it was.
+- A word that's both a taught name and another thing's plural is the name only when it's typed as
+  the name is spelled, with nothing before it. A name that's no known plural is found in any case.
 - An article, an owner such as "my" or "his", or a count before a noun is dropped, since the story
   supplies its own. A number before a singular, as in "two piece dress", is kept.
 - An adjective takes -er and -est only if it's on the game's list, or is like "smelly". Any other

@@ -9,8 +9,8 @@ import ./events { Item }
 import ./facts { Answer, Answers, Facts, Property }
 import ./memory { Lesson, Memory }
 import ./nouns { Noun }
-import ./replies
-import ./things { Thing }
+import ./replies { Wordings }
+import ./things { Mention, Thing }
 import ./trip { Trip }
 import ./verbs { VerbForms }
 
@@ -120,7 +120,7 @@ type Packing { known: List<Thing>, packed: List<Noun> = [] }
 fn Packing.ask_for_thing(edit self, number: Int, idea: Str, on_learned: fn(Lesson)) -> Thing {
   prompt(number, "A noun", idea)
   loop {
-    if @identify(replies.noun(read_word()), on_learned) is some(found)
+    if @identify(replies.mention(read_word()), on_learned) is some(found)
         and not @has(found.entry.noun) {
       @packed.push(found.entry.noun)
       return found.as_given
@@ -134,11 +134,11 @@ fn Packing.has(self, noun: Noun) -> Bool { @packed.any(other => things.is_same_t
 
 // Looks the thing up, or else asks about it. Returns none if it's plainly packed already, so that
 // no questions are wasted on it.
-fn Packing.identify(edit self, guess: Noun, on_learned: fn(Lesson)) -> things.Found? {
-  if things.look_up(guess.word, @known) is some(found) { return found }
-  if @has(guess) { return none }
+fn Packing.identify(edit self, given: Mention, on_learned: fn(Lesson)) -> things.Found? {
+  if things.meaning_of(given, @known) is some(found) { return found }
+  if @has(given.guess) { return none }
   Console.print("That's a new one on me!")
-  noun = ask_for_wording(guess)
+  noun = ask_for_wording(replies.wordings(given.guess))
 
   // Only the wording can show that the family has described this already, as its plural.
   earlier = @known.first_where(other => things.is_same_thing(noun, other.noun))
@@ -149,8 +149,8 @@ fn Packing.identify(edit self, guess: Noun, on_learned: fn(Lesson)) -> things.Fo
 }
 
 // Asks up to six questions, or five about a creature.
-pub fn ask_about(guess: Noun, taught: [Thing]) -> Thing {
-  noun = ask_for_wording(guess)
+pub fn ask_about(given: Mention, taught: [Thing]) -> Thing {
+  noun = ask_for_wording(replies.wordings_afresh(given, taught))
   Thing { noun, facts: ask_for_facts(noun, taught) }
 }
 
@@ -211,9 +211,9 @@ fn read_description<T: Owned>(
   })
 }
 
-fn ask_for_wording(guess: Noun) -> Noun {
+fn ask_for_wording(shown: Wordings) -> Noun {
   Console.print("Which sounds right? Type its number, or press Enter for the one marked *.")
-  for at, noun in replies.wordings(guess) {
+  for at, noun in shown.offered {
     example = match noun.form {
       :countable(_, plural) => ", two {plural}"
       :stuff => " (as in \"some sand\")"
@@ -223,14 +223,14 @@ fn ask_for_wording(guess: Noun) -> Noun {
     }
 
     Console.print(
-      "  {if noun == guess { "*" } else { " " }} {at + 1}  {noun.indefinite()}{example}"
+      "  {if noun == shown.marked { "*" } else { " " }} {at + 1}  {noun.indefinite()}{example}"
     )
   }
 
   Console.print("Or put me right, like this: an ox, two oxen")
   read_reply(
     "Type a number from 1 to 5, or just press Enter:",
-    line => replies.wording(line, guess),
+    line => replies.wording(line, shown),
   )
 }
 

@@ -8,7 +8,6 @@ import ./interview
 import ./memory { Lesson }
 import ./replies
 import ./story
-import ./things
 
 // Asks for twelve words, and tells a story with them.
 data Options {
@@ -98,10 +97,8 @@ fn print_lines(lines: [Text]) {
 
 fn teach_thing(file: MemoryFile, word: Str) -> u8 {
   tidied = replies.tidy(word) else return io.report(2, "trombone: --teach needs a noun")
-  guess = replies.noun(tidied)
   taught = memory.load(file.path).things
-  noun = things.look_up(guess.word, taught)?.entry.noun else guess
-  finish_lesson(file, :thing(interview.ask_about(noun, taught)))
+  finish_lesson(file, :thing(interview.ask_about(replies.mention(tidied), taught)))
 }
 
 fn teach_verb(file: MemoryFile, word: Str) -> u8 {

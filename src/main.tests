@@ -8,6 +8,7 @@ import ./nouns
 import ./packing
 import ./reader
 import ./spelling
+import ./things
 import ./word_forms { comparisons, conjugations }
 
 const usual_file = "home/.local/share/trombone/things.json"
@@ -1405,10 +1406,28 @@ test "a name leaves a thing that we've only ever given in the plural" with scena
     expect told_unasked(1, with_nouns("Mittens", "mittens")).contains(" Mittens, some mittens, ")
 
     cat = told_unasked(1, with_nouns("Mittens"))
-    for word in ["mittens", "mitten"] {
-      expect teach(word, "like a brick").exit_code == 0
+    for (word, wording) in [("mittens", 2), ("mittens", 3), ("mitten", 1)] {
+      expect run_command("--teach {word}", input: as_input("{wording},like a brick")).exit_code == 0
       expect told_unasked(1, with_nouns("Mittens")) == cat
     }
+  })
+}
+
+test "a plural that was taken for a name can be put right" with scenarios {
+  on_machine(() => {
+    expect story_in(play_with("Maracas,,like a drum,{other_words}")).contains(" Maracas, a bucket")
+    expect run_command("--teach Maracas", input: as_input("3,like a drum")).exit_code == 0
+    expect story_in(play_with("Maracas,{other_words}")).contains(" some Maracas, a bucket")
+  })
+}
+
+test "a name that's spelled like a known thing's own word is that thing" with scenarios {
+  (name, typed) = each(("Cookie", "cookie"), ("Glasses", "glasses"), ("Jaw", "jaw"))
+  on_machine(() => {
+    for word in ["jaw", "glass"] { expect teach(word, "like a fork").exit_code == 0 }
+    _ = teach_name(name, "like a dog")
+    expect told_unasked(1, with_nouns(typed)) == told_unasked(1, with_nouns(name))
+    expect told_unasked(1, with_nouns(typed)).contains(" {name}, a sausage")
   })
 }
 

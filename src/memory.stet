@@ -50,7 +50,12 @@ pub fn Memory.learn(edit self, lesson: Lesson) {
 
   match lesson {
     :thing(thing) => {
-      @things.retain(other => not things.is_same_thing(other.noun, thing.noun))
+      key = thing.key()
+      has_namesake = things.keeps_name_apart(thing.noun.word, @things)
+      @things.retain(
+        other => not things.is_same_thing(other.noun, thing.noun)
+          and (has_namesake or other.key() != key)
+      )
       @things.push(thing)
     }
     :verb(forms) => {

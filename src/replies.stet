@@ -8,7 +8,7 @@ import ./facts { Answer, Property }
 import ./jobs { Job }
 import ./nouns { Noun }
 import ./spelling { capitalize, ends_with_any, is_among }
-import ./things { key_of }
+import ./things { Mention, Thing, key_of }
 import ./verbs { Verb, VerbForms }
 
 // Tidies the spaces and the punctuation around a word. Returns none if there's no word there.
@@ -46,6 +46,8 @@ pub fn noun(tidied: Str) -> Noun {
   is_stuff = determiner == "some" or is_among(spelling.split_last_word(head).1, usually_stuff)
   if is_stuff { Noun { word, form: :stuff } } else { nouns.countable(word) }
 }
+
+pub fn mention(tidied: Str) -> Mention { Mention { typed: tidied, guess: noun(tidied) } }
 
 // Returns the word that stands in an article's place, in lower case, and what follows it.
 fn cut_determiner(phrase: Str) -> (Text, Str) {
@@ -107,29 +109,50 @@ const usually_stuff = """
   underwear cheese bread soup rice pasta meat tape
   """
 
-// The ways that a noun might be used, in the order that the family is shown them.
-pub fn wordings(guess: Noun) -> [Noun; 5] {
+// The ways that a noun might be used, in the order that the family is shown them. Enter takes the
+// one that's marked.
+pub data Wordings { offered: [Noun; 5], marked: Noun }
+
+const name_at = 3
+
+pub fn wordings(guess: Noun) -> Wordings {
   word = guess.word
-  [
+  offered = [
     if guess.form is :countable(_, _) { guess } else { nouns.countable(word) },
     Noun { word, form: :stuff },
     Noun { word, form: :several },
     Noun { word: capitalize(word), form: :name },
     Noun { word, form: :only_one },
   ]
+
+  Wordings { offered, marked: guess }
+}
+
+// For a word that the game may know. The name is the word that was typed, so "Socks" offers that
+// beside the wordings of a sock.
+pub fn wordings_afresh(given: Mention, taught: [Thing]) -> Wordings {
+  word = given.guess.word
+  var shown = wordings(things.look_up(word, taught)?.entry.noun else given.guess)
+  meant = things.meaning_of(given, taught)?.entry.noun else given.guess
+
+  // A name such as "McDonald" keeps its capitals if it's typed without them.
+  keeps_spelling = key_of(meant.word) == key_of(word) and not is_capitalized(word)
+  shown.offered[name_at].word = capitalize(if keeps_spelling { meant.word } else { word })
+  if meant.form is :name { shown.marked = shown.offered[name_at] }
+  shown
 }
 
 // Reads a choice among the wordings, or a correction such as "an ox, two oxen".
-pub fn wording(line: Str, guess: Noun) -> Noun? {
-  if line.is_blank() or answer(line) == :yes { return guess }
+pub fn wording(line: Str, shown: Wordings) -> Noun? {
+  if line.is_blank() or answer(line) == :yes { return shown.marked }
   if line.trim().to_int() is some(number) {
-    return if 1 <= number <= 5 { wordings(guess)[number - 1] } else { none }
+    return if 1 <= number <= 5 { shown.offered[number - 1] } else { none }
   }
 
   (one, some(two)) = line.cut_last(',') else return none
   (article, some(word)) = (try tidy(one)).cut(' ') else return none
   (count, some(plural)) = (try tidy(two)).cut(' ') else return none
-  if not is_among(count.lower_ascii(), "two 2") or key_of(word) != key_of(guess.word) {
+  if not is_among(count.lower_ascii(), "two 2") or key_of(word) != key_of(shown.offered[0].word) {
     return none
   }
 
@@ -186,10 +209,10 @@ pub fn answer(line: Str) -> Answer? {
 }
 
 // Reads "like a trombone", whose noun is written as one that's packed would be.
-pub fn likeness(line: Str) -> Noun? {
+pub fn likeness(line: Str) -> Mention? {
   tidied = try tidy(line)
   (first, some(other)) = tidied.cut(' ') else return none
-  if first.lower_ascii() == "like" { noun(try tidy(other)) } else { none }
+  if first.lower_ascii() == "like" { mention(try tidy(other)) } else { none }
 }
 
 // The properties that are asked about all together, in the order of their numbers.

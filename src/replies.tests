@@ -1,3 +1,5 @@
+import ./facts
+
 test "a word is tidied, and a line with no word is refused" {
   expect tidy("  \"rubber \t chicken!\" ") == "rubber chicken"
   expect tidy(each("", "  ", "?!", "--", "a\u{1b}[2J")) is none
@@ -55,18 +57,41 @@ test "what's left after an article is a word too" {
 
 test "the family can take the guess, choose another or correct it" {
   guess = nouns.countable("herb")
-  expect wording(each("", "y", "1"), guess) == guess
-  expect wording("4", guess) == Noun { word: "Herb", form: :name }
-  expect wording("an herb, two herben", guess)?.form == :countable(:an, "herben")
-  expect wording(each("0", "6", "no", "a cat, two cats", "the herb, two herbs"), guess) is none
+  shown = wordings(guess)
+  expect wording(each("", "y", "1"), shown) == guess
+  expect wording("4", shown) == Noun { word: "Herb", form: :name }
+  expect wording("an herb, two herben", shown)?.form == :countable(:an, "herben")
+  expect wording(each("0", "6", "no", "a cat, two cats", "the herb, two herbs"), shown) is none
+}
+
+test "the name that's offered afresh is the word that we typed" {
+  taught = ["McDonald", "Socks"].map(word => Thing {
+    noun: Noun { word, form: :name },
+    facts: facts.Facts {},
+  })
+
+  (typed, name, marked) = each(
+    ("Socks", "Socks", "Socks"),
+    ("socks", "Socks", "a sock"),
+    ("my Socks", "Socks", "a sock"),
+    ("sock", "Sock", "a sock"),
+    ("three mice", "Mice", "a mouse"),
+    ("mcdonald", "McDonald", "McDonald"),
+    ("Mcdonald", "Mcdonald", "Mcdonald"),
+    ("zorps", "Zorps", "some zorps"),
+  )
+
+  shown = wordings_afresh(mention(typed), taught)
+  expect wording("4", shown) == Noun { word: name, form: :name }
+  expect wording("", shown)?.indefinite() == marked and shown.offered.has(shown.marked)
 }
 
 test "a correction is what the story says, to the letter, whatever was guessed" {
   spellings = each(["zorp", "Zorp", "ZORP"], ["ipod", "iPod", "Ipod"], ["ırmak", "Irmak", "IRMAK"])
-  guess = wordings(nouns.countable(spellings[each(0..3)]))[each(0..5)]
+  guess = wordings(nouns.countable(spellings[each(0..3)])).offered[each(0..5)]
   one = "{each("a", "an")} {spellings[each(0..3)]}"
   two = "two {spellings[each(0..3)]}en"
-  expect wording("{one}, {two}", guess) is some(corrected)
+  expect wording("{one}, {two}", wordings(guess)) is some(corrected)
     and corrected.indefinite() == one
     and corrected.doubled() == two
 }
@@ -143,8 +168,8 @@ test "extras are picked by number or name" {
 
 test "a likeness is the word like, in any case, and then a noun" {
   line = each("like a trombone", "Like trombone!", " LIKE \t MY TROMBONE ", `"like a 'trombone'"`)
-  expect likeness(line) == nouns.countable("trombone")
-  expect likeness("like two dogs") == Noun { word: "dogs", form: :several }
+  expect likeness(line)?.guess == nouns.countable("trombone")
+  expect likeness("like two dogs")?.guess == Noun { word: "dogs", form: :several }
 }
 
 test "no other line is a likeness" {
@@ -153,7 +178,7 @@ test "no other line is a likeness" {
 }
 
 test "whatever can be packed is read in the same way after like" (line: Text) {
-  expect likeness("like {line}") == tidy(line).map(word => noun(word))
+  expect likeness("like {line}") == tidy(line).map(word => mention(word))
 }
 
 test "any line can be read" (line: Text) {
@@ -161,7 +186,7 @@ test "any line can be read" (line: Text) {
   _ = extra_answers(line)
   word = tidy(line) else return
   guess = noun(word)
-  _ = wording(line, guess)
+  _ = wording(line, wordings(guess))
   _ = verb_forms(line, verb(word).guess_forms())
   _ = adjective_forms(line, adjective(word).guess_forms())
   expect [guess.word, verb(word).plain, adjective(word).plain].all(text => not text.is_blank())

@@ -14,23 +14,43 @@ pub fn Thing.key(self) -> Text { key_of(@noun.word) }
 // They're different words, and neither is the other's plural. It's what the proofs go by.
 pub spec fn are_different(one: Noun, other: Noun) -> Bool {
   key_of(one.word) != key_of(other.word)
-    and not (one.form is :countable(_, plural) and key_of(plural) == key_of(other.word))
-    and not (other.form is :countable(_, plural) and key_of(plural) == key_of(one.word))
+    and not (one.form is :countable(_, plural)
+      and other.form is :several
+      and key_of(plural) == key_of(other.word))
+    and not (other.form is :countable(_, plural)
+      and one.form is :several
+      and key_of(plural) == key_of(one.word))
 }
 
 // A family may teach "zorps" before "zorp", so a thing's entry can be either.
 pub fn is_same_thing(one: Noun, other: Noun) -> Bool {
   claim if are_different(one, other) { not result }
 
-  key_of(one.word) == key_of(other.word) or is_plural_of(one, other) or is_plural_of(other, one)
+  (one.form is :name) == (other.form is :name)
+    and (key_of(one.word) == key_of(other.word)
+      or is_plural_of(one, other)
+      or is_plural_of(other, one))
+}
+
+// Whether the word as a name is one thing, and otherwise another, as with "Socks" and "socks". If
+// not, a dog called Cookie is the cookie, and a lesson about either replaces the other.
+pub fn keeps_name_apart(word: Str, taught: [Thing]) -> Bool {
+  key = key_of(word)
+  usual = look_up(word, taught)?.as_given.noun else return false
+  usual.form is not :name
+    and (is_plural(usual) or taught.any(thing => thing.noun.form is :name and thing.key() == key))
 }
 
 // A name such as "Jaws", or a word on the game's own list such as "glasses", is a thing in its own
 // right.
+fn is_plural(noun: Noun) -> Bool {
+  noun.form is :several and find_word(key_of(noun.word), familiar) is none
+}
+
 fn is_plural_of(several: Noun, one: Noun) -> Bool {
-  if several.form is not :several { return false }
-  key = key_of(several.word)
-  one.form is :countable(_, plural) and key_of(plural) == key and find_word(key, familiar) is none
+  one.form is :countable(_, plural)
+    and key_of(plural) == key_of(several.word)
+    and is_plural(several)
 }
 
 // `entry` is the thing as it's stored. `as_given` differs from it if the word was its plural.
@@ -42,23 +62,45 @@ pub spec fn named(word: Str, taught: [Thing]) -> Thing? {
     else familiar.first_where(thing => thing.key() == key_of(word))
 }
 
+// A noun as the family typed it, and the guess at it once any article or count is dropped.
+pub data Mention { typed: Text, guess: Noun }
+
+// A name such as "Socks" comes before a plural only if it's typed just as it's spelled.
+pub fn meaning_of(mention: Mention, taught: [Thing]) -> Found? {
+  word = mention.guess.word
+  if word == mention.typed
+      and taught.first_where(thing => thing.noun == Noun { word, form: :name }) is some(entry) {
+    return Found { entry, as_given: entry }
+  }
+
+  look_up(word, taught)
+}
+
 // What the family has taught comes before the game's own list. A word that's a thing in its own
-// right, such as "glasses", comes before a plural.
+// right, such as "glasses", comes before a plural, and a plural comes before a taught name.
 pub fn look_up(word: Str, taught: [Thing]) -> Found? {
-  claim if named(word, taught) is some(thing) { result == Found { entry: thing, as_given: thing } }
+  claim if named(word, taught) is some(thing) and thing.noun.form is not :name {
+    result == Found { entry: thing, as_given: thing }
+  }
 
   key = key_of(word)
-  find_word(key, taught)
-    else find_word(key, familiar)
-    else find_plural(key, taught)
+  if find_word(key, familiar) is some(listed) { return find_word(key, taught) else listed }
+  if taught.first_where(thing => thing.noun.form is not :name and thing.key() == key)
+      is some(entry) {
+    return Found { entry, as_given: entry }
+  }
+
+  find_plural(key, taught)
     else find_plural(key, familiar).map(found => as_taught(found, taught))
+    else find_word(key, taught)
 }
 
 // What's known of the thing, even if the family has taught only its plural.
-pub fn facts_of(noun: Noun, taught: [Thing]) -> Facts? {
-  if look_up(noun.word, taught) is some(found) { return found.entry.facts }
+pub fn facts_of(mention: Mention, taught: [Thing]) -> Facts? {
+  if meaning_of(mention, taught) is some(found) { return found.entry.facts }
+  noun = mention.guess
   :countable(_, plural) = noun.form else return none
-  several = try find_word(key_of(plural), taught)?.entry
+  several = try look_up(plural, taught)?.entry
   if is_plural_of(several.noun, noun) { several.facts } else { none }
 }
 

@@ -22,16 +22,20 @@ test "a word of its own comes before a plural" {
   expect look_up("glasses", taught)?.entry.noun.word == "glasses"
 }
 
+fn facts_given(guess: Noun, taught: [Thing]) -> Facts? {
+  facts_of(Mention { typed: guess.word, guess }, taught)
+}
+
 test "a thing's facts are known from the list, from a lesson or from a lesson about its plural" {
   maracas = Thing { noun: Noun { word: "maracas", form: :several }, facts: Facts { loud: :yes } }
   trombone = Thing { noun: nouns.countable("trombone"), facts: Facts { floats: :yes } }
-  expect facts_of(trombone.noun, [maracas]) == facts.parse("long loud shiny hollow? breakable")
-  expect facts_of(trombone.noun, [maracas, trombone]) == trombone.facts
-  expect facts_of(each(maracas.noun, nouns.countable("maraca")), [maracas]) == maracas.facts
-  expect facts_of(nouns.countable("flumph"), [maracas, trombone]) is none
+  expect facts_given(trombone.noun, [maracas]) == facts.parse("long loud shiny hollow? breakable")
+  expect facts_given(trombone.noun, [maracas, trombone]) == trombone.facts
+  expect facts_given(each(maracas.noun, nouns.countable("maraca")), [maracas]) == maracas.facts
+  expect facts_given(nouns.countable("flumph"), [maracas, trombone]) is none
 
   jaws = Thing { noun: Noun { word: "Jaws", form: :name }, facts: Facts {} }
-  expect facts_of(nouns.countable("jaw"), [jaws]) is none
+  expect facts_given(nouns.countable("jaw"), [jaws]) is none
 }
 
 test "nothing is listed twice" {
