@@ -1508,3 +1508,41 @@ test "each way of giving a thing means what we last taught of that thing, and of
   set_time_limit(120s)
   check_introductions(lessons)
 }
+
+// What the game showed beside the * of each question about wording.
+fn marked_wordings(result: CommandResult) -> List<Text> {
+  result.stdout.lines().filter(line => line.starts_with("  * ")).map(line => Text(line[7..]))
+}
+
+test "a three eyed fish has the story of a three-eyed fish" with scenarios {
+  set_time_limit(120s)
+  for_each_story(number => {
+    spaced = play_story(number, with_nouns("a three eyed fish,,like a fish"))
+    expect marked_wordings(spaced) == ["a three eyed fish, two three eyed fish"]
+
+    // The title gives each of its words a capital.
+    hyphened = play_story(number, with_nouns("a three-eyed fish,,like a fish"))
+    expect titled_story_in(spaced)
+      == titled_story_in(hyphened)
+        .replace("three-eyed", "three eyed")
+        .replace("Three-eyed", "Three Eyed")
+  })
+}
+
+test "a number after a or an is in the marked wording" with scenarios {
+  typed = each("a six sided dice", "a ten foot cactus", "a 52 seater bus", "an 8 legged octopus")
+  on_machine(() => {
+    expect marked_wordings(play_with(typed)) is [marked] and marked.starts_with("{typed}, two ")
+  })
+}
+
+test "two octopuses with different numbers of heads are two things" with scenarios {
+  set_time_limit(120s)
+  words =
+    with_nouns("a two headed octopus,,like an octopus", "a ten headed octopus,,like an octopus")
+  for_each_story(number => {
+    result = play_story(number, words)
+    expect result.stdout.count("That's a new one on me!") == 2
+    expect story_in(result).contains(" a two headed octopus, a ten headed octopus, ")
+  })
+}
