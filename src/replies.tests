@@ -50,6 +50,40 @@ test "a number that's part of a noun is kept" {
   expect noun(word).word == word
 }
 
+const numbers = ["one", "three", "eight", "forty-two", "two hundred", "many", "1", "52", "1,000"]
+
+fn expect_whole_after_article(phrase: Str) {
+  for article in ["a", "An"] { expect noun("{article} {phrase}") == nouns.countable(phrase) }
+}
+
+test "after a or an, a number is part of a singular, whatever the noun looks like" {
+  number = each(numbers)
+  for thing in things.familiar {
+    expect_whole_after_article("{number} eyed {thing.noun.word}")
+    :countable(_, plural) = thing.noun.form else continue
+    expect_whole_after_article("{number} eyed {plural}")
+    if plural != thing.noun.word { expect_whole_after_article("{number} {thing.noun.word}") }
+  }
+}
+
+test "after a or an, a number is part of any noun that isn't on the game's list" (rest: Text) {
+  ending = each("", "s", " dice", " sheep", "s of ice")
+  phrase = tidy("{each(numbers)} zorp{rest}{ending}") else return
+  expect_whole_after_article(phrase)
+}
+
+test "after a or an, a few words still start a count, and so does a number before a listed plural" {
+  count = each("hundred", "Thousand", "million", "billion", "dozen", "few", "hundred and one")
+  expect noun("a {count} zorps") == Noun { word: "zorps", form: :several }
+
+  plural = each("sausages", "Geese", "sheep", "scissors", "rubber ducks")
+  for number in ["100", "two hundred"] {
+    for typed in ["a {number} {plural}", "a {number} '{plural}"] {
+      expect noun(typed) == Noun { word: plural, form: :several }
+    }
+  }
+}
+
 test "what's left after an article is a word too" {
   expect tidy("her\u{2028}\u{feff}") is some(word) and not noun(word).word.is_blank()
   expect tidy(`a "banana"`) is some(quoted) and noun(quoted).word == "banana"
