@@ -24,7 +24,12 @@ fn is_wrapping(c: Char) -> Bool { c.is_space() or `.,;:!?…"'“”‘’«»`.
 // what kind of noun is left.
 pub fn noun(tidied: Str) -> Noun {
   (determiner, with_count) = cut_determiner(tidied)
-  uncounted = without_count(with_count)
+  uncounted = if determiner is "a" | "an" {
+    without_plain_count(with_count)
+  } else {
+    without_count(with_count)
+  }
+
   as_typed = tidy(uncounted) else Text(tidied)
 
   // A short word in capitals may be initials, but a long one is only shouting.
@@ -65,6 +70,17 @@ fn cut_determiner(phrase: Str) -> (Text, Str) {
   if is_determiner { (first, rest) } else { ("", phrase) }
 }
 
+// "A" goes with a singular, so a number after it is part of the noun, as in "a three eyed fish".
+// But there's no mistaking the count in "a dozen zorps" or "a 100 sausages".
+fn without_plain_count(phrase: Str) -> Str {
+  first = phrase.cut(' ').0.lower_ascii()
+  rest = without_count(phrase)
+  is_plain = first == "few"
+    or is_among(first, round_counts)
+    or (tidy(rest) is some(word) and things.is_familiar_plural(word))
+  if is_plain { rest } else { phrase }
+}
+
 // A number before a singular, as in "two piece dress", is part of the noun.
 fn without_count(phrase: Str) -> Str {
   if not nouns.may_be_plural(phrase) or seems_a_name(phrase) { return phrase }
@@ -92,6 +108,8 @@ const counts = """
   seventeen eighteen nineteen twenty thirty forty fifty sixty seventy eighty ninety hundred
   thousand million billion dozen few several many
   """
+
+const round_counts = "hundred thousand million billion dozen"
 
 // As "Her Majesty" and "Three Musketeers" do.
 fn seems_a_name(phrase: Str) -> Bool {

@@ -62,7 +62,10 @@ test "after a or an, a number is part of a singular, whatever the noun looks lik
     expect_whole_after_article("{number} eyed {thing.noun.word}")
     :countable(_, plural) = thing.noun.form else continue
     expect_whole_after_article("{number} eyed {plural}")
-    if plural != thing.noun.word { expect_whole_after_article("{number} {thing.noun.word}") }
+
+    // "52 TV" would be taken for shouting.
+    singular = thing.noun.word.lower_ascii()
+    if plural != thing.noun.word { expect_whole_after_article("{number} {singular}") }
   }
 }
 

@@ -126,6 +126,12 @@ fn find_plural(key: Str, things: [Thing]) -> Found? {
   none
 }
 
+// As "sausages", "sheep" and "scissors" are, and "bus" isn't.
+pub fn is_familiar_plural(word: Str) -> Bool {
+  key = key_of(word)
+  find_plural(key, familiar) is not none or find_word(key, familiar)?.entry.noun.form == :several
+}
+
 const familiar_list: Str = embed "familiar.txt"
 
 // A mistake in the list stops the build.
