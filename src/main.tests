@@ -1546,3 +1546,71 @@ test "two octopuses with different numbers of heads are two things" with scenari
     expect story_in(result).contains(" a two headed octopus, a ten headed octopus, ")
   })
 }
+
+test "a potatoe and a leave don't take the plurals of a potato and a leaf" with scenarios {
+  set_time_limit(120s)
+  on_machine(() => {
+    expect teach("potatoe", "like a rock").exit_code == 0
+    expect teach("leave", "like a brick").exit_code == 0
+    for number in 0..story_count {
+      for words in [with_nouns("trombone", "potatoes"), usual_words.replace("bucket", "leaves")] {
+        expect told_unasked(number, words) == told_unasked(number, words, empty_memory)
+      }
+
+      expect told_unasked(number, with_nouns("a potatoe", "potato"))
+        .contains(" a potatoe, a potato, ")
+    }
+
+    twice = play_with(with_nouns("potatoes", "potato,sausage"))
+    expect twice.stdout.count("We've had that one") == 1
+    expect story_in(twice).contains(" some potatoes, a sausage, ")
+  })
+}
+
+test "brownies stay with the brownie when it's taught afresh" with scenarios {
+  set_time_limit(120s)
+  on_machine(() => {
+    for (word, other) in [("brownie", "cake"), ("browny", "brick"), ("brownie", "biscuit")] {
+      expect teach(word, "like a {other}").exit_code == 0
+    }
+
+    for number in 0..story_count {
+      expect told_unasked(number, with_nouns("trombone", "brownies"))
+        == retold(number, with_nouns("trombone", "biscuits"), "biscuits", "brownies")
+    }
+  })
+}
+
+test "the game's own plural comes first in a memory file from an earlier game" with scenarios {
+  words = with_nouns("leaves")
+  on_machine(() => {
+    write_file(
+      usual_file,
+      `{"things": [{"noun": {"word": "leave", "form": {"countable": ["a", "leaves"]}}, "facts": {}}]}`,
+    )
+    expect told_unasked(1, words) == told_unasked(1, words, empty_memory)
+  })
+}
+
+test "a plural that was taught before its singular isn't taken by a third word" with scenarios {
+  is_from_old_file = each(false, true)
+  on_machine(() => {
+    if is_from_old_file {
+      write_file(usual_file, saved_sample)
+    } else {
+      expect teach("zorps", "like a cake").exit_code == 0
+    }
+
+    before = told_unasked(1, with_nouns("zorps"))
+    first = if is_from_old_file { "zorp" } else { "zorp," }
+    game = run_command(
+      "--story 1",
+      input: as_input("{first},big,zorpe")
+        + "a zorpe, two zorps\n"
+        + as_input("like a brick,{last_words}"),
+    )
+    expect game.stdout.contains("Is the zorpe a person or an animal?")
+    expect story_in(game).contains(" a zorp, a zorpe, ")
+    expect told_unasked(1, with_nouns("zorps")) == before
+  })
+}
