@@ -1431,12 +1431,15 @@ test "a name that's spelled like a known thing's own word is that thing" with sc
   })
 }
 
-// Things whose plurals could be names.
+// Things whose plurals could be names, and some of which share one.
 table Namesake | plural: Str {
   sock         | "socks"
   goose        | "geese"
   jaw          | "jaws"
   pixie        | "pixies"
+  pixy         | "pixies"
+  leaf         | "leaves"
+  leave        | "leaves"
 }
 
 // A run with --teach, about the thing or about somebody who's named after its plural. It types the
@@ -1465,8 +1468,14 @@ fn expect_meaning(typed: Str, meant: things.Thing?) {
   expect saved_things().first_where(saved => saved.key() == "zorp")?.facts == thing.facts
 }
 
+// A Map keeps the order in which its keys were first added.
+fn first_with(plural: Str, known: Map<Namesake, Facts>) -> Namesake? {
+  known.keys().first_where(namesake => namesake.plural == plural)
+}
+
 fn check_introductions(lessons: [Introduction]) {
-  var known = Map.of([Namesake.sock, :goose], listed => (listed, familiar_facts(listed.name)))
+  var known =
+    Map.of([Namesake.sock, :goose, :leaf], listed => (listed, familiar_facts(listed.name)))
   var names = Map<Text, Facts>()
   on_machine(() => {
     for turn, lesson in lessons {
@@ -1478,7 +1487,7 @@ fn check_introductions(lessons: [Introduction]) {
         expect offer.stdout.contains(" 4  {name} (a name)")
         names[plural] = familiar_facts(likenesses[turn])
       } else {
-        is_plural = lesson.is_lower_plural and known.has(lesson.namesake)
+        is_plural = lesson.is_lower_plural and first_with(plural, known) == lesson.namesake
         expect teach(if is_plural { plural } else { lesson.namesake.name }, like).exit_code == 0
         known[lesson.namesake] = familiar_facts(likenesses[turn])
       }
@@ -1489,7 +1498,8 @@ fn check_introductions(lessons: [Introduction]) {
       name = spelling.capitalize(plural)
       one = known.get(namesake)
         .map(facts => things.Thing { noun: nouns.countable(namesake.name), facts })
-      several = known.get(namesake)
+      several = first_with(plural, known)
+        .map(first => known[first])
         .map(facts => things.Thing { noun: nouns.Noun { word: plural, form: :several }, facts })
       somebody = names.get(plural)
         .map(facts => things.Thing { noun: nouns.Noun { word: name, form: :name }, facts })

@@ -48,6 +48,18 @@ pub fn Memory.learn(edit self, lesson: Lesson) {
     }
   }
 
+  // Nor does it change what another's singular or plural means. This leaves out a name, which gives
+  // way to a plural, and the lesson's own word unless that's a name.
+  claim every word: Text {
+    if lesson is :thing(described)
+        and things.look_up(word, old @things) is some(other)
+        and things.are_different(other.entry.noun, described.noun)
+        and other.as_given.noun.form is not :name
+        and (described.noun.form is :name or key_of(word) != described.key()) {
+      things.look_up(word, @things) == other
+    }
+  }
+
   match lesson {
     :thing(thing) => {
       key = thing.key()
