@@ -4,9 +4,6 @@
 - If we've only ever given "mittens" in the plural, is that its own word, so that a cat called
   Mittens replaces it? For now it's a plural, and both are kept, since that loses nothing (rule 14).
   So if "james" was taken for a plural by mistake, teaching the name puts right only `James`.
-- Two things can share a plural, as "leaf" and a newly taught "leave" do. "Leaves" then means the
-  taught one, though nothing changes about a leaf. Does rule 14 forbid that? For now it doesn't,
-  since changing it would alter games in which nobody types `like` (rule 15).
 
 ## Rules that must always hold
 1. Every word we gave is in the story, with the right article and ending.
@@ -46,6 +43,9 @@
   about.
 - A word and its own plural are one thing, which can't be packed twice. A plural that's on the
   game's own list, such as "glasses", is a thing in its own right, and so is a name such as "Jaws".
+- A plural that two things share stays with the one that had it first, even if either is taught
+  afresh. A thing on the game's own list had it first, whatever a memory file says. A taught thing
+  gives its plural up only if we give it another plural, or a wording that has none.
 - The name that `--teach` offers is the word that we typed, never its singular. Typed without a
   capital, a known word keeps the capitals that it had. If the word is a thing's plural, the other
   four wordings are about that thing, and picking one leaves the name as it was.

@@ -130,7 +130,9 @@ fn Packing.ask_for_thing(edit self, number: Int, idea: Str, on_learned: fn(Lesso
   }
 }
 
-fn Packing.has(self, noun: Noun) -> Bool { @packed.any(other => things.is_same_thing(noun, other)) }
+fn Packing.has(self, noun: Noun) -> Bool {
+  @packed.any(other => things.is_same_thing(noun, other, @known))
+}
 
 // Looks the thing up, or else asks about it. Returns none if it's plainly packed already, so that
 // no questions are wasted on it.
@@ -141,7 +143,7 @@ fn Packing.identify(edit self, given: Mention, on_learned: fn(Lesson)) -> things
   noun = ask_for_wording(replies.wordings(given.guess))
 
   // Only the wording can show that the family has described this already, as its plural.
-  earlier = @known.first_where(other => things.is_same_thing(noun, other.noun))
+  earlier = @known.first_where(other => things.is_same_thing(noun, other.noun, @known))
   thing = Thing { noun, facts: earlier?.facts else ask_for_facts(noun, @known) }
   on_learned(:thing(thing))
   @known.push(thing)

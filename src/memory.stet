@@ -37,39 +37,11 @@ pub fn Memory.learn(edit self, lesson: Lesson) {
       }
   }
 
-  claim lesson is :thing(_) or @things == old @things
-
-  // Describing one thing leaves what's found under the name of any other, taught or familiar.
-  claim every word: Text {
-    if lesson is :thing(described)
-        and things.named(word, old @things) is some(other)
-        and things.are_different(other.noun, described.noun) {
-      things.named(word, @things) == other
-    }
-  }
-
-  // Nor does it change what another's singular or plural means. This leaves out a name, which gives
-  // way to a plural, and the lesson's own word unless that's a name.
-  claim every word: Text {
-    if lesson is :thing(described)
-        and things.look_up(word, old @things) is some(other)
-        and things.are_different(other.entry.noun, described.noun)
-        and other.as_given.noun.form is not :name
-        and (described.noun.form is :name or key_of(word) != described.key()) {
-      things.look_up(word, @things) == other
-    }
-  }
+  claim @things
+    == if lesson is :thing(thing) { things.after_lesson(old @things, thing) } else { old @things }
 
   match lesson {
-    :thing(thing) => {
-      key = thing.key()
-      has_namesake = things.keeps_name_apart(thing.noun.word, @things)
-      @things.retain(
-        other => not things.is_same_thing(other.noun, thing.noun)
-          and (has_namesake or other.key() != key)
-      )
-      @things.push(thing)
-    }
+    :thing(thing) => @things = things.after_lesson(@things, thing)
     :verb(forms) => {
       @verbs.retain(other => key_of(other.plain) != key_of(forms.plain))
       @verbs.push(forms)

@@ -3,6 +3,8 @@ import unicode
 import ./facts { Facts }
 import ./nouns { Noun }
 
+part things_lessons
+
 pub data Thing { noun: Noun, facts: Facts }
 
 // Two spellings are the same word if they have the same key. A name is saved with a capital, and
@@ -23,22 +25,13 @@ pub spec fn are_different(one: Noun, other: Noun) -> Bool {
 }
 
 // A family may teach "zorps" before "zorp", so a thing's entry can be either.
-pub fn is_same_thing(one: Noun, other: Noun) -> Bool {
+pub fn is_same_thing(one: Noun, other: Noun, taught: [Thing]) -> Bool {
   claim if are_different(one, other) { not result }
 
   (one.form is :name) == (other.form is :name)
     and (key_of(one.word) == key_of(other.word)
-      or is_plural_of(one, other)
-      or is_plural_of(other, one))
-}
-
-// Whether the word as a name is one thing, and otherwise another, as with "Socks" and "socks". If
-// not, a dog called Cookie is the cookie, and a lesson about either replaces the other.
-pub fn keeps_name_apart(word: Str, taught: [Thing]) -> Bool {
-  key = key_of(word)
-  usual = look_up(word, taught)?.as_given.noun else return false
-  usual.form is not :name
-    and (is_plural(usual) or taught.any(thing => thing.noun.form is :name and thing.key() == key))
+      or is_plural_of(one, other, taught)
+      or is_plural_of(other, one, taught))
 }
 
 // A name such as "Jaws", or a word on the game's own list such as "glasses", is a thing in its own
@@ -47,10 +40,16 @@ fn is_plural(noun: Noun) -> Bool {
   noun.form is :several and find_word(key_of(noun.word), familiar) is none
 }
 
-fn is_plural_of(several: Noun, one: Noun) -> Bool {
-  one.form is :countable(_, plural)
-    and key_of(plural) == key_of(several.word)
-    and is_plural(several)
+fn is_plural_of(several: Noun, one: Noun, taught: [Thing]) -> Bool {
+  if several.form is not :several { return false }
+  key = key_of(several.word)
+  if plural_key(one) != key or not is_plural(several) { return false }
+  first = first_with_plural(key, taught) else return true
+  first.entry.key() == key_of(one.word)
+}
+
+fn plural_key(noun: Noun) -> Text? {
+  if noun.form is :countable(_, plural) { key_of(plural) } else { none }
 }
 
 // `entry` is the thing as it's stored. `as_given` differs from it if the word was its plural.
@@ -85,14 +84,7 @@ pub fn look_up(word: Str, taught: [Thing]) -> Found? {
 
   key = key_of(word)
   if find_word(key, familiar) is some(listed) { return find_word(key, taught) else listed }
-  if taught.first_where(thing => thing.noun.form is not :name and thing.key() == key)
-      is some(entry) {
-    return Found { entry, as_given: entry }
-  }
-
-  find_plural(key, taught)
-    else find_plural(key, familiar).map(found => as_taught(found, taught))
-    else find_word(key, taught)
+  find_unless_name(key, taught) else first_with_plural(key, taught) else find_word(key, taught)
 }
 
 // What's known of the thing, even if the family has taught only its plural.
@@ -101,13 +93,18 @@ pub fn facts_of(mention: Mention, taught: [Thing]) -> Facts? {
   noun = mention.guess
   :countable(_, plural) = noun.form else return none
   several = try look_up(plural, taught)?.entry
-  if is_plural_of(several.noun, noun) { several.facts } else { none }
+  if is_plural_of(several.noun, noun, taught) { several.facts } else { none }
 }
 
-// The family may have described a familiar thing afresh, and given it another plural or none.
-fn as_taught(plural: Found, taught: [Thing]) -> Found {
-  entry = find_word(plural.entry.key(), taught)?.entry else return plural
-  Found { entry, as_given: Thing { noun: plural.as_given.noun, facts: entry.facts } }
+// A plural that things share belongs to the one that had it first. That's a familiar thing if
+// there is one, and the taught things are kept in the order that they got their plurals.
+fn first_with_plural(key: Str, taught: [Thing]) -> Found? {
+  listed = find_plural(key, familiar) else return find_plural(key, taught)
+
+  // The family may have described it afresh, and given it another plural or none.
+  entry = find_word(listed.entry.key(), taught)?.entry else return listed
+  find_plural(key, [entry])
+    else Found { entry, as_given: Thing { noun: listed.as_given.noun, facts: entry.facts } }
 }
 
 fn find_word(key: Str, things: [Thing]) -> Found? {
@@ -115,15 +112,18 @@ fn find_word(key: Str, things: [Thing]) -> Found? {
   Found { entry, as_given: entry }
 }
 
-fn find_plural(key: Str, things: [Thing]) -> Found? {
-  for entry in things {
-    if entry.noun.form is :countable(_, plural) and key_of(plural) == key {
-      as_given = Thing { noun: Noun { word: plural, form: :several }, facts: entry.facts }
-      return Found { entry, as_given }
-    }
-  }
+fn find_unless_name(key: Str, things: [Thing]) -> Found? {
+  entry = try things.first_where(thing => thing.noun.form is not :name and thing.key() == key)
+  Found { entry, as_given: entry }
+}
 
-  none
+fn find_plural(key: Str, things: [Thing]) -> Found? {
+  entry = try things.first_where(thing => plural_key(thing.noun) == key)
+  :countable(_, plural) = entry.noun.form else panic("it has a plural")
+  Found {
+    entry,
+    as_given: Thing { noun: Noun { word: plural, form: :several }, facts: entry.facts },
+  }
 }
 
 // As "sausages", "sheep" and "scissors" are, and "bus" isn't.

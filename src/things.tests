@@ -17,6 +17,24 @@ test "what a family taught comes first" {
   expect look_up("trombones", [])?.as_given.facts.floats == :no
 }
 
+test "a familiar thing's plural is spelled as the family put it right" {
+  taught = [Thing { noun: nouns.countable("Frisbee"), facts: Facts {} }]
+  expect first_mention("frisbees", taught) == "some Frisbees"
+}
+
+test "a thing that's given another's plural afresh didn't have it first" {
+  var taught = List<Thing>()
+  for (word, plural) in [("axis", "axises"), ("axe", "axes"), ("axis", "axes"), ("axe", "axes")] {
+    taught = after_lesson(taught, Thing {
+      noun: Noun { word, form: :countable(:an, plural) },
+      facts: Facts {},
+    })
+
+    expect look_up("axes", taught)?.entry.noun.word
+      == if taught.size == 1 { none } else { some("axe") }
+  }
+}
+
 test "a word of its own comes before a plural" {
   taught = [Thing { noun: nouns.countable("glass"), facts: Facts {} }]
   expect look_up("glasses", taught)?.entry.noun.word == "glasses"

@@ -1,0 +1,138 @@
+// How a lesson changes what's taught, and the proof that it leaves other things alone.
+part of things
+
+// What's taught once the family has described this thing.
+pub fn after_lesson(taught: [Thing], thing: Thing) -> List<Thing> {
+  claim every key: Text { searches_agree(key, taught, result, thing) }
+
+  placed = with_entry(taught, thing)
+  after = placed.filter(other => other == thing or not replaces(thing, other, taught))
+  proof searches_survive(
+    placed,
+    thing,
+    other => other == thing or not replaces(thing, other, taught),
+  )
+  after
+}
+
+fn replaces(described: Thing, other: Thing, taught: [Thing]) -> Bool {
+  claim if are_different(other.noun, described.noun) { not result }
+
+  is_same_thing(other.noun, described.noun, taught)
+    or (other.key() == described.key() and not keeps_name_apart(described.noun.word, taught))
+}
+
+// A thing keeps its place in the list for as long as it keeps its plural.
+fn with_entry(taught: [Thing], thing: Thing) -> List<Thing> {
+  claim every key: Text { searches_agree(key, taught, result, thing) }
+
+  var placed = copy taught
+  if plural_key(thing.noun) is some(plural)
+      and taught.find_where(
+        other => other.key() == thing.key() and plural_key(other.noun) == plural
+      ) is some(place) {
+    placed[place] = thing
+  } else {
+    placed.push(thing)
+  }
+
+  placed
+}
+
+// Whether the word as a name is one thing, and otherwise another, as with "Socks" and "socks". If
+// not, a dog called Cookie is the cookie, and a lesson about either replaces the other.
+fn keeps_name_apart(word: Str, taught: [Thing]) -> Bool {
+  key = key_of(word)
+  usual = look_up(word, taught)?.as_given.noun else return false
+  usual.form is not :name
+    and (is_plural(usual) or taught.any(thing => thing.noun.form is :name and thing.key() == key))
+}
+
+// Describing one thing leaves what's found under the name of any other, taught or familiar.
+pub proof fn lesson_leaves_own_word(word: Str, taught: [Thing], thing: Thing) {
+  claim if named(word, taught) is some(other) and are_different(other.noun, thing.noun) {
+    named(word, after_lesson(taught, thing)) == other
+  }
+
+  if key_of(word) returns key and after_lesson(taught, thing) returns after {
+    prove searches_agree(key, taught, after, thing)
+  }
+}
+
+// Nor does it change what another's singular or plural means. This leaves out a name, which gives
+// way to a plural, and the lesson's own word unless that's a name.
+pub proof fn lesson_leaves_meaning(word: Str, taught: [Thing], thing: Thing) {
+  claim if look_up(word, taught) is some(other)
+      and are_different(other.entry.noun, thing.noun)
+      and other.as_given.noun.form is not :name
+      and (thing.noun.form is :name or key_of(word) != thing.key()) {
+    look_up(word, after_lesson(taught, thing)) == other
+  }
+
+  if key_of(word) returns key and after_lesson(taught, thing) returns after {
+    prove searches_agree(key, taught, after, thing)
+    if find_plural(key, familiar) returns some(listed) and listed.entry.key() returns singular {
+      prove searches_agree(singular, taught, after, thing)
+      if first_with_plural(key, taught) returns some(found)
+          and first_with_plural(key, after) returns now
+          and are_different(found.entry.noun, thing.noun) {
+        prove found.entry
+          == (taught.first_where(other => other.key() == singular) else listed.entry)
+        prove found.entry.key() == singular
+        prove singular != thing.key()
+        prove after.first_where(other => other.key() == singular)
+          == taught.first_where(other => other.key() == singular)
+        prove now == found
+      }
+    }
+
+    if find_plural(key, taught) returns some(found)
+        and find_plural(key, after) returns now
+        and are_different(found.entry.noun, thing.noun) {
+      prove taught.first_where(other => plural_key(other.noun) == key) == found.entry
+      prove agree(taught, after, thing, other => plural_key(other.noun) == key)
+      prove after.first_where(other => plural_key(other.noun) == key) == found.entry
+      prove now?.entry == found.entry
+      prove now == found
+    }
+
+    prove if find_unless_name(key, taught) is none and find_word(key, taught) is some(found) {
+      found.as_given.noun.form is :name
+    }
+  }
+}
+
+// Each of look_up's searches finds what it did, unless that's the thing that was described.
+spec fn searches_agree(key: Str, before: [Thing], after: [Thing], described: Thing) -> Bool {
+  (key == described.key() or agree(before, after, described, thing => thing.key() == key))
+    and ((key == described.key() and described.noun.form is not :name)
+      or agree(
+        before,
+        after,
+        described,
+        thing => thing.noun.form is not :name and thing.key() == key,
+      ))
+    and (before.first_where(thing => plural_key(thing.noun) == key) is none
+      or agree(before, after, described, thing => plural_key(thing.noun) == key))
+}
+
+spec fn agree(
+  before: [Thing],
+  after: [Thing],
+  described: Thing,
+  is_sought: fn(Thing) -> Bool,
+) -> Bool {
+  first = before.first_where(is_sought)
+  (first is some(other) and not are_different(other.noun, described.noun))
+    or after.first_where(is_sought) == first
+}
+
+proof fn searches_survive(things: [Thing], described: Thing, is_kept: fn(Thing) -> Bool) {
+  require every other in things {
+    if are_different(other.noun, described.noun) { is_kept(other) }
+  }
+
+  claim every key: Text {
+    searches_agree(key, things, things.filter(is_kept), described)
+  }
+}
