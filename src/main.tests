@@ -1624,3 +1624,29 @@ test "a plural that was taught before its singular isn't taken by a third word" 
     expect told_unasked(1, with_nouns("zorps")) == before
   })
 }
+
+test "a spare tent is refused after a tent, with no questions, and a tent after a spare tent"
+    with scenarios {
+  set_time_limit(120s)
+  word = each("tent", "rock")
+  for_each_story(number => {
+    refused = play_story(number, with_nouns(word, "spare {word},sausage"))
+    expect refused.stdout.count("We've had that one") == 1 and question_count(refused) == 0
+    expect read_file("{number}.json") is none
+    expect titled_story_in(refused) == told_unasked(number, with_nouns(word))
+
+    reversed = play_story(number, with_nouns("spare {word},,like a bucket", "{word},sausage"))
+    expect reversed.stdout.count("We've had that one") == 1
+    expect titled_story_in(reversed)
+      == told_unasked(number, with_nouns("spare {word}"), "{number}.json")
+  })
+}
+
+test "a thing whose wording makes it the spare tent is refused before any more questions"
+    with scenarios {
+  on_machine(() => {
+    result = play_with(with_nouns("tent", "Spare Tent,1,sausage"))
+    expect result.stdout.count("We've had that one") == 1 and question_count(result) == 1
+    expect story_in(result).contains(" a tent, a sausage, ") and read_file(usual_file) is none
+  })
+}
