@@ -7,6 +7,7 @@ import ./facts { Answer, Facts, Property }
 import ./nouns
 import ./packing
 import ./reader
+import ./script
 import ./spelling
 import ./things
 import ./word_forms { comparisons, conjugations }
@@ -1649,4 +1650,66 @@ test "a thing whose wording makes it the spare tent is refused before any more q
     expect result.stdout.count("We've had that one") == 1 and question_count(result) == 1
     expect story_in(result).contains(" a tent, a sausage, ") and read_file(usual_file) is none
   })
+}
+
+// What the story calls each thing, as the first question lists them, in a game that starts with
+// these two nouns. A new one gets this wording, and a sausage takes the place of one that's
+// refused.
+fn called(first: Str, second: Str, wording: Int, memory: Str) -> List<Text> {
+  game = start_command("--choose --story 1 --memory {memory}")
+  var words = with_nouns(first, second).split(',').list().reversed(), read = 0
+  loop {
+    expect becomes_true(1s, () => game.stdout().size > read)
+    shown = game.stdout()[read..]
+    read += shown.size
+    if shown.contains("let me pick:") {
+      game.type_text("\n".repeat(20))
+      expect game.wait_for_exit(1s) == 0
+      return shown.lines()
+        .filter(line => line.starts_with("    "))
+        .map(line => line[7..].lower_ascii())
+    }
+
+    reply = if shown.contains("Which sounds right?") {
+      "{wording}"
+    } else if shown.contains("type what it's like") {
+      "like a pen"
+    } else if shown.contains("We've had that one") {
+      "sausage"
+    } else {
+      Text(words.pop() else panic("there are twelve words"))
+    }
+
+    game.type_text("{reply}\n")
+  }
+}
+
+// Every word that follows a "the" in the script, and two other things that it has.
+fn scenery() -> List<Text> {
+  var found = Set.of([Text("wave"), "spare room"])
+  for passage in script.passages.values().flat_map(group => copy group) {
+    words =
+      passage.text.lower_ascii().words().map(word => Text(word.trim_chars(ascii_set(`.,!?"`))))
+    for at in 1..words.size {
+      if words[at - 1] == "the" and not words[at].has('{') { found.add(words[at]) }
+    }
+  }
+
+  found.keys()
+}
+
+test "no two packed things are called by the same words, whatever the script has one of"
+    with scenarios {
+  set_time_limit(120s)
+  (wording, is_spare_first) = (each(1, 3, 4, 5), each(false, true))
+  on_machine(
+    () => for at, word in scenery() {
+      // The second game knows what the first was taught.
+      for spare in ["spare {word}", "Spare {word}"] {
+        (first, second) = if is_spare_first { (spare, word) } else { (word, spare) }
+        names = called(first, second, wording, "{at}.json")
+        expect names.size == 6 and Set.of(names).size == 6
+      }
+    }
+  )
 }
