@@ -4,6 +4,9 @@
 - If we've only ever given "mittens" in the plural, is that its own word, so that a cat called
   Mittens replaces it? For now it's a plural, and both are kept, since that loses nothing (rule 14).
   So if "james" was taken for a plural by mistake, teaching the name puts right only `James`.
+- The story speaks of "the pieces of the trombone" if it breaks. Should a noun given in just those
+  words be refused beside a trombone (rule 17)? For now it isn't, since the trombone is still "the
+  trombone" there, and most things never break.
 
 ## Rules that must always hold
 1. Every word we gave is in the story, with the right article and ending.
@@ -29,6 +32,7 @@
     except where the rules about names, numbers, shared plurals and things that would be called the
     same now read its nouns differently.
 16. Answers given before `like` stand, even "not sure".
+17. A story never calls two packed things by the same words.
 
 ## Other rules that a user would notice
 - Only nouns have properties. Adjectives describe the scenery and the family.
@@ -110,5 +114,8 @@
   A line of spaces counts as Enter.
 - A packed thing that the story has one of already is "the spare tent", "the spare rock" and so on.
   If Dad is packed, somebody else leads the trip.
+- A noun that the story would call by the same words as a packed one gets "We've had that one", and
+  nothing is asked or saved about it. If only the wording that we pick makes it so, as for `Spare
+  Tent`, it's refused after that one question.
 - A damaged memory file stops the game before it starts, and is never overwritten. If an answer
   can't be saved, the game says so and goes on.

@@ -2,6 +2,7 @@
 import random
 import ./adjectives { AdjectiveForms }
 import ./events { item_count }
+import ./nouns { Noun }
 import ./script { Blanks }
 import ./things { Thing, key_of }
 import ./verbs { VerbForms }
@@ -49,7 +50,7 @@ fn not_packed(names: [Str], words: Words) -> List<Text> {
 
 // Adds the blanks for the thing that a passage is about.
 pub fn add_thing(edit blanks: Blanks, thing: Thing) {
-  the = definite(thing)
+  the = definite(thing.noun)
   is_plural = thing.noun.form is :several
 
   // Nobody said whether a teacher is a he or a she, and "it" would be rude.
@@ -63,11 +64,16 @@ pub fn add_thing(edit blanks: Blanks, thing: Thing) {
 
 // The script has its own tent, rock and so on, which mustn't be mistaken for one that was packed.
 // It has a wave too, though it never says "the wave".
-pub fn definite(thing: Thing) -> Text {
-  is_scenery = thing.noun.form is not :name
-    and (script.has_phrase("the {thing.key()}") or thing.key() == "wave")
+pub fn definite(noun: Noun) -> Text {
+  key = key_of(noun.word)
+  is_scenery = noun.form is not :name and (script.has_phrase("the {key}") or key == "wave")
+  if is_scenery { "the spare {noun.word}" } else { noun.definite() }
+}
 
-  if is_scenery { "the spare {thing.noun.word}" } else { thing.noun.definite() }
+// Whether the story would use the same words for both, as for a tent and a spare tent.
+pub fn are_called_alike(one: Noun, other: Noun) -> Bool {
+  keys = [one.indefinite(), definite(one)].map(words => key_of(words))
+  [other.indefinite(), definite(other)].any(words => keys.has(key_of(words)))
 }
 
 pub fn in_a_list(phrases: [Text]) -> Text {

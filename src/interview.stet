@@ -114,15 +114,17 @@ fn show_forms(first: Str, second: Str, third: Str) {
   Console.print("Press Enter if so. Or type all three in that order, with slashes between.")
 }
 
-type Packing { known: List<Thing>, packed: List<Noun> = [] }
+type Packing { known: List<Thing>, packed: List<things.Found> = [] }
 
-// Two of one thing would make it look as though a lost one had come back.
+// Two of one thing, or two that are called the same, would make it look as though a lost one had
+// come back.
 fn Packing.ask_for_thing(edit self, number: Int, idea: Str, on_learned: fn(Lesson)) -> Thing {
   prompt(number, "A noun", idea)
   loop {
     if @identify(replies.mention(read_word()), on_learned) is some(found)
-        and not @has(found.entry.noun) {
-      @packed.push(found.entry.noun)
+        and not @has(found.entry.noun)
+        and not @has_one_called(found.as_given.noun) {
+      @packed.push(found)
       return found.as_given
     }
 
@@ -131,16 +133,21 @@ fn Packing.ask_for_thing(edit self, number: Int, idea: Str, on_learned: fn(Lesso
 }
 
 fn Packing.has(self, noun: Noun) -> Bool {
-  @packed.any(other => things.is_same_thing(noun, other, @known))
+  @packed.any(other => things.is_same_thing(noun, other.entry.noun, @known))
+}
+
+fn Packing.has_one_called(self, noun: Noun) -> Bool {
+  @packed.any(other => blanks.are_called_alike(noun, other.as_given.noun))
 }
 
 // Looks the thing up, or else asks about it. Returns none if it's plainly packed already, so that
 // no questions are wasted on it.
 fn Packing.identify(edit self, given: Mention, on_learned: fn(Lesson)) -> things.Found? {
   if things.meaning_of(given, @known) is some(found) { return found }
-  if @has(given.guess) { return none }
+  if @has(given.guess) or @has_one_called(given.guess) { return none }
   Console.print("That's a new one on me!")
   noun = ask_for_wording(replies.wordings(given.guess))
+  if @has_one_called(noun) { return none }
 
   // Only the wording can show that the family has described this already, as its plural.
   earlier = @known.first_where(other => things.is_same_thing(noun, other.noun, @known))
@@ -289,7 +296,7 @@ table asking(problem: Problem) -> Str {
 }
 
 fn listing(item: Item, words: Words, so_far: Trip) -> Text {
-  the = blanks.definite(words.things[item])
+  the = blanks.definite(words.things[item].noun)
   if so_far.fate(item) == :broken { return "the pieces of {the}" }
   if item == so_far.pole() { "{the} (the tent's pole)" } else { the }
 }

@@ -160,7 +160,8 @@ fn flaw_name(flaw: Flaw) -> Text {
 // Says what came home, what didn't, and what else we had to show for the trip.
 fn Narrator.take_stock(edit self) {
   kept = every_item().filter(item => @so_far.fate(item) == :at_hand)
-  @blanks["survivors"] = blanks.in_a_list(kept.map(item => blanks.definite(@words.things[item])))
+  @blanks["survivors"] =
+    blanks.in_a_list(kept.map(item => blanks.definite(@words.things[item].noun)))
   has_pieces = every_item().any(item => @so_far.fate(item) == :broken)
   @say(if not kept.is_empty() { "home" } else if has_pieces { "home pieces" } else { "home empty" })
   for item in every_item() {

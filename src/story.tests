@@ -397,7 +397,7 @@ fn words_after(first: Str) -> List<Text> {
 test "nothing that's packed is called what the script calls something else" {
   for word in words_after("the") {
     thing = Thing { noun: nouns.countable(word), facts: Facts {} }
-    expect blanks.definite(thing) != "the {word}"
+    expect blanks.definite(thing.noun) != "the {word}"
   }
 }
 
