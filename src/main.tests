@@ -1713,3 +1713,25 @@ test "no two packed things are called by the same words, whatever the script has
     }
   )
 }
+
+// These lines can't go through as_input, since one has a comma.
+fn play_with_line(number: Int, line: Str, rest: Str) -> CommandResult {
+  run_command("--story {number}", input: as_input("trombone,wobbly") + "{line}\n" + as_input(rest))
+}
+
+test "however many sausages we give, they're some sausages" with scenarios {
+  set_time_limit(120s)
+  count = each("one hundred", "1,000", "one hundred and one", "a hundred", "a dozen", "a 100")
+  rest = "sneeze,bucket,orange,scissors,yodel,pillow,grumpy,jam,hop"
+  on_machine(() => {
+    for number in 0..story_count {
+      expect play_with_line(number, "{count} sausages", rest)
+        == play_with_line(number, "sausages", rest)
+    }
+
+    twice = play_with_line(1, "{count} sausages", rest.replace("bucket", "sausage,bucket"))
+    expect twice.stdout.count("We've had that one") == 1
+    expect story_in(twice).contains(" some sausages, a bucket, ")
+    expect marked_wordings(play_with("one man band")) == ["a one man band, two one man bands"]
+  })
+}
