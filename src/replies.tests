@@ -45,6 +45,72 @@ test "every familiar thing is recognised, whatever is said before it and however
   }
 }
 
+const small_numbers = """
+  one two three four five six seven eight nine ten eleven twelve thirteen fourteen fifteen sixteen
+  seventeen eighteen nineteen
+  """
+
+const tens = ["twenty", "thirty", "forty", "fifty", "sixty", "seventy", "eighty", "ninety"]
+
+fn in_words(number: Int) -> Text {
+  for (size, name) in [
+    (1_000_000_000, "billion"),
+    (1_000_000, "million"),
+    (1000, "thousand"),
+    (100, "hundred"),
+  ] {
+    if number < size { continue }
+    rest = number % size
+    front = "{in_words(number / size)} {name}"
+    return if rest == 0 {
+      front
+    } else if rest < 100 {
+      "{front} and {in_words(rest)}"
+    } else {
+      "{front} {in_words(rest)}"
+    }
+  }
+
+  if number < 20 { return small_numbers.words().list()[number - 1] }
+  if number % 10 == 0 {
+    tens[number / 10 - 2]
+  } else {
+    "{tens[number / 10 - 2]}-{in_words(number % 10)}"
+  }
+}
+
+fn expect_count(count: Str) {
+  for front in ["", "my ", "the "] {
+    expect noun("{front}{count} zorps") == Noun { word: "zorps", form: :several }
+  }
+
+  expect noun("a {count} sausages") == Noun { word: "sausages", form: :several }
+  expect noun("{count} piece jigsaw").word == "{count} piece jigsaw"
+}
+
+type Count = Int where 2 <= it < 1_000_000_000_000
+
+test "any count before a plural is dropped, in words or in digits" (count: Count) {
+  expect_count(each(in_words(count), "{count}", count.with_commas()))
+}
+
+test "so is any round count, however big" {
+  power = 10.pow(each(1..12))
+  for count in [in_words(power), in_words(power + 1), power.with_commas(), "one dozen"] {
+    expect_count(count)
+  }
+
+  for count in ["{power}000000000000", "{power.with_commas()},000,000,000,000"] {
+    expect_count(count)
+  }
+}
+
+test "digits with commas anywhere else aren't a count, and nor is one by itself" {
+  word =
+    "{each("1,2,3", "1,00", "1,0000", "1000,000", "1,,000", "1,00x", "one eyed", "one two")} zorps"
+  expect noun(word).word == word
+}
+
 test "a number that's part of a noun is kept" {
   word = each("two piece dress", "one man band", "7 up", "One Direction", "Her Majesty", "ten")
   expect noun(word).word == word
