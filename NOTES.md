@@ -57,6 +57,9 @@
   the name is spelled, with nothing before it. A name that's no known plural is found in any case.
 - An article, an owner such as "my" or "his", or a count before a noun is dropped, since the story
   supplies its own. A number before a singular, as in "two piece dress", is kept.
+- Before a plural, a count may start with "one hundred", "one thousand", "one million", "one
+  billion" or "one dozen". Its digits may have commas between their thousands. "One man band" stays
+  whole.
 - After "a" or "an", a number is part of the noun, and the game guesses a singular. "Many" and
   "several" count as numbers. The exceptions may still start a count: "a hundred", "a thousand", "a
   million", "a billion", "a dozen", "a few", and a number before a plural on the game's own list.

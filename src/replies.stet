@@ -88,7 +88,8 @@ fn without_count(phrase: Str) -> Str {
   while rest.cut(' ') is (first, some(after)) {
     word = first.lower_ascii()
     goes_on = rest.size < phrase.size and word is "and" | "one"
-    if not is_count(word) and not goes_on { break }
+    starts_round = word == "one" and is_among(after.cut(' ').0.lower_ascii(), round_counts)
+    if not (is_count(word) or goes_on or starts_round) { break }
     rest = after
   }
 
@@ -96,11 +97,18 @@ fn without_count(phrase: Str) -> Str {
 }
 
 fn is_count(word: Str) -> Bool {
-  word.to_u64() is not none
+  is_in_digits(word)
     or is_among(word, counts)
     or (word.cut('-') is (tens, some(units))
       and is_among(tens, counts)
       and (units == "one" or is_among(units, counts)))
+}
+
+// As "1000" and "1,000" are.
+fn is_in_digits(word: Str) -> Bool {
+  groups = word.split(',').list()
+  groups.all(group => not group.is_empty() and group.bytes.all(byte => byte.is_digit()))
+    and (groups.size == 1 or (groups[0].size <= 3 and groups[1..].all(group => group.size == 3)))
 }
 
 const counts = """
