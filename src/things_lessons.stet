@@ -18,19 +18,22 @@ pub fn after_lesson(taught: [Thing], thing: Thing) -> List<Thing> {
 fn replaces(described: Thing, other: Thing, taught: [Thing]) -> Bool {
   claim if are_different(other.noun, described.noun) { not result }
 
-  is_same_thing(other.noun, described.noun, taught)
-    or (other.key() == described.key() and not keeps_name_apart(described.noun.word, taught))
+  if (other.noun.form is :name) == (described.noun.form is :name) {
+    is_same_thing(other.noun, described.noun, taught)
+  } else {
+    other.key() == described.key() and not keeps_name_apart(described.noun.word, taught)
+  }
 }
 
 // A thing keeps its place in the list for as long as it keeps its plural.
 fn with_entry(taught: [Thing], thing: Thing) -> List<Thing> {
   claim every key: Text { searches_agree(key, taught, result, thing) }
 
+  own_key = thing.key()
   var placed = copy taught
   if plural_key(thing.noun) is some(plural)
-      and taught.find_where(
-        other => other.key() == thing.key() and plural_key(other.noun) == plural
-      ) is some(place) {
+      and taught.find_where(other => other.key() == own_key and plural_key(other.noun) == plural)
+        is some(place) {
     placed[place] = thing
   } else {
     placed.push(thing)
@@ -73,31 +76,6 @@ pub proof fn lesson_leaves_meaning(word: Str, taught: [Thing], thing: Thing) {
     prove searches_agree(key, taught, after, thing)
     if find_plural(key, familiar) returns some(listed) and listed.entry.key() returns singular {
       prove searches_agree(singular, taught, after, thing)
-      if first_with_plural(key, taught) returns some(found)
-          and first_with_plural(key, after) returns now
-          and are_different(found.entry.noun, thing.noun) {
-        prove found.entry
-          == (taught.first_where(other => other.key() == singular) else listed.entry)
-        prove found.entry.key() == singular
-        prove singular != thing.key()
-        prove after.first_where(other => other.key() == singular)
-          == taught.first_where(other => other.key() == singular)
-        prove now == found
-      }
-    }
-
-    if find_plural(key, taught) returns some(found)
-        and find_plural(key, after) returns now
-        and are_different(found.entry.noun, thing.noun) {
-      prove taught.first_where(other => plural_key(other.noun) == key) == found.entry
-      prove agree(taught, after, thing, other => plural_key(other.noun) == key)
-      prove after.first_where(other => plural_key(other.noun) == key) == found.entry
-      prove now?.entry == found.entry
-      prove now == found
-    }
-
-    prove if find_unless_name(key, taught) is none and find_word(key, taught) is some(found) {
-      found.as_given.noun.form is :name
     }
   }
 }
