@@ -42,9 +42,9 @@
   only if the family said that it can be.
 - A thing is asked about once, as soon as it's given, and saved at once. "Not sure" is remembered
   too.
-- What a family has taught comes before the game's own list. Case doesn't matter, and a plural has
-  the facts of its singular. If the plural was taught first, only the singular's wording is asked
-  about.
+- What a family has taught about a thing comes before the game's own list. Case doesn't matter,
+  except to tell a name from a plural, and a plural has the facts of its singular. If the plural was
+  taught first, only the singular's wording is asked about.
 - A word and its own plural are one thing, which can't be packed twice. A plural that's on the
   game's own list, such as "glasses", is a thing in its own right, and so is a name such as "Jaws".
 - A plural that two things share stays with the one that had it first, even if either is taught

@@ -27,6 +27,13 @@ grep -qxF "I don't know that one." out
 if grep -qF 'Does the ibbet float?' out; then exit 1; fi
 grep -qF 'THE END' out
 
+# So can a count, and a name that looks like a plural.
+long_count=$(yes 'one hundred 1,000' | head -n 20000 | tr '\n' ' ')
+printf '%s\n' 4 'like a cat' | "$PROGRAM" --teach "Z$(echo "$long_word" | cut -c 1-50000)s" > out
+grep -q '4  Zz*s (a name)' out
+printf '%s\n' "$long_count sausages" $other_words | "$PROGRAM" | tr '\n' ' ' > out
+grep -qF ' some sausages, a bucket' out
+
 # So can a verb with spaces in it, and the forms that are typed for it.
 long_verb=$(yes kick | head -n 40000 | tr '\n' ' ')
 printf '%s\n' trombone big bucket "$long_verb" "${long_word}ed / kicking / kicks" > in
