@@ -78,7 +78,10 @@ pub fn meaning_of(mention: Mention, taught: [Thing]) -> Found? {
 // What the family has taught comes before the game's own list. A word that's a thing in its own
 // right, such as "glasses", comes before a plural, and a plural comes before a taught name.
 pub fn look_up(word: Str, taught: [Thing]) -> Found? {
-  claim if named(word, taught) is some(thing) and thing.noun.form is not :name {
+  claim if named(word, taught) is some(thing)
+      and (thing.noun.form is not :name
+        or (find_unless_name(key_of(word), taught) is none
+          and first_with_plural(key_of(word), taught) is none)) {
     result == Found { entry: thing, as_given: thing }
   }
 
