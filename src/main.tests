@@ -14,7 +14,7 @@ import ./word_forms { comparisons, conjugations }
 
 const usual_file = "home/.local/share/trombone/things.json"
 
-fn on_machine(scene: fn()) {
+pub fn on_machine(scene: fn()) {
   scenarios.run(main, autostart: false, settings: ["HOME=home"], scene)
 }
 
@@ -39,20 +39,6 @@ fn story_in(result: CommandResult) -> Text {
 
 fn question_count(result: CommandResult) -> Int {
   result.stdout.count("not sure") + result.stdout.count("Which sounds right?")
-}
-
-test "familiar words need no questions, and all appear in the story" with scenarios {
-  on_machine(() => {
-    result = play_with("trombone,{other_words}")
-    expect question_count(result) == 0
-    text = story_in(result)
-    expect text.contains("a trombone, a bucket, some geese, an egg, some sand and Grandma.")
-    for form in ["biggest", "swam", "an honest", "yodelling", "smellier", "cries"] {
-      expect text.contains(form)
-    }
-
-    expect play_with("trombone,{other_words}") == result
-  })
 }
 
 test "the story's article takes the place of a count or an owner" with scenarios {
@@ -201,40 +187,6 @@ test "nobody is asked whether a creature can be eaten" with scenarios {
   })
 }
 
-test "a slip is asked about again" with scenarios {
-  on_machine(() => {
-    slips = ",?!,trombone,biggest,big,Trombones,bucket,swam,swim,geese,honest,egg,yodel,sand,smelly,Grandma,cry"
-    result = play_with(slips)
-    expect story_in(result) == story_in(play_with("trombone,{other_words}"))
-    expect result.stdout.count("I need a word") == 2
-      and result.stdout.count("I add the endings") == 2
-    expect result.stdout.count("We've had that one") == 1
-  })
-}
-
-test "a word with an ending of its own is asked for again" with scenarios {
-  (plain, slip) = each(
-    ("big", "greener"),
-    ("big", "worse"),
-    ("big", "very big"),
-    ("swim", "missing"),
-    ("swim", "overslept"),
-  )
-
-  on_machine(() => {
-    replies = "trombone,{other_words}"
-    expect story_in(play_with(replies.replace(plain, "{slip},{plain}")))
-      == story_in(play_with(replies))
-  })
-}
-
-test "quotation marks around a word don't get between it and its ending" with scenarios {
-  on_machine(() => {
-    replies = "trombone,{other_words}"
-    expect story_in(play_with(replies.replace("swim", "'swim'"))) == story_in(play_with(replies))
-  })
-}
-
 const last_words = "swim,geese,honest,egg,yodel,sand,smelly,Grandma,cry"
 
 test "a new thing can't be packed twice, as its plural and then its singular" with scenarios {
@@ -273,46 +225,6 @@ test "a name isn't the plural of anything" with scenarios {
     result = play_with("Jaws,,y,y,n,1,big,jaw,{about_zorp},{last_words}")
     expect question_count(result) == 11 and story_in(result).contains("Jaws, a jaw, some geese")
     expect question_count(play_with("Jaws,big,jaw,{last_words}")) == 0
-  })
-}
-
-test "a word that only seems to have an ending can be insisted on" with scenarios {
-  on_machine(() => {
-    replies = "trombone,{other_words}".replace("swim", "kerching,kerching")
-    expect story_in(play_with(replies)).contains("kerchinged")
-  })
-}
-
-test "each prompt comes before its reply, and the story only after the last" with scenarios {
-  on_machine(() => {
-    game = start_command("", has_terminal: true)
-    for at, word in "trombone,{other_words}".split(',').list() {
-      expect becomes_true(1s, () => game.terminal_output().contains("{at + 1} of 12."))
-      shown = game.terminal_output()
-      expect not ["tent", "tide", "camp", "Packed"].any(spoiler => shown.contains(spoiler))
-      game.type_text("{word}\n")
-    }
-
-    expect game.wait_for_exit(1s) == 0 and game.terminal_output().contains("THE END")
-  })
-}
-
-test "a game that stops at any question has shown nothing of the story" with scenarios {
-  start = "?!,zorp,9,1,what,n,y,n,n,10,1 4,bigger,big,zorps,bucket,swam"
-  replies = "{start},{last_words.replace("yodel", "throw up,no,")}".split(',').list()
-  spoilers = "tent tide camp beach sea trip pack supper gull rock"
-  on_machine(() => {
-    expect play_with(replies.join(",")).stdout.contains("THE END")
-    for count in 1..replies.size {
-      input = as_input(replies[..count].join(","))
-      first = run_command("--story 1 --memory first{count}.json", input)
-      expect first.exit_code == 1
-      expect run_command("--story 2 --memory second{count}.json", input) == first
-      expect reader.read(first.stdout, []).is_empty()
-      expect not first.stdout.lower_ascii()
-        .words()
-        .any(word => spelling.starts_with_any(word, spoilers))
-    }
   })
 }
 
