@@ -10,7 +10,6 @@ import ./reader
 import ./script
 import ./spelling
 import ./things
-import ./word_forms { comparisons, conjugations }
 
 const usual_file = "home/.local/share/trombone/things.json"
 
@@ -54,57 +53,6 @@ test "the story's article takes the place of a count or an owner" with scenarios
   on_machine(() => {
     expect story_in(play_with("{typed},{other_words}")).contains(" {told}, a bucket")
   })
-}
-
-// Each word is a list of its forms, with the plain one first.
-fn story_with_words(verbs: [List<Text>], adjectives: [List<Text>], number: Int) -> Text {
-  // Enter accepts the guess for a verb with a space in it, which a new memory file has yet to hear.
-  typed = verbs.map(forms => if forms[0].has(' ') { "{forms[0]}," } else { forms[0] })
-  replies = "trombone,{adjectives[0][0]},bucket,{typed[0]},geese,{adjectives[1][0]},"
-    + "egg,{typed[1]},sand,{adjectives[2][0]},Grandma,{typed[2]}"
-  story_in(run_command("--story {number} --memory {number}.json", input: as_input(replies)))
-}
-
-fn verb_forms(line: Str) -> List<Text> { line.split(',').map(form => Text(form)) }
-
-fn adjective_forms(line: Str) -> List<Text> {
-  forms = verb_forms(line)
-  (_, some(plain)) = forms[0].cut(' ') else panic("the first form has an article")
-  [Text(plain), forms[0], forms[1], forms[2]]
-}
-
-// A real word such as "went" may be in the script already. So each story is compared with the same
-// story in nonsense words, which shows exactly where each form belongs.
-test "every listed verb and adjective is right in every place in a story" with scenarios {
-  stand_in_verbs =
-    ["blick", "florp", "grunk"].map(verb => verb_forms("{verb},{verb}s,{verb}ed,{verb}ing"))
-  stand_in_adjectives =
-    ["zant", "yolm", "thosk"].map(word => adjective_forms("a {word},more {word},most {word}"))
-  verb_lines = conjugations.lines()
-  adjective_lines = comparisons.lines()
-  on_machine(
-    () => for turn in 0..max(verb_lines.size, adjective_lines.size) {
-      verbs = List.filled_by(3, place => verb_forms(verb_lines[(turn + place) % verb_lines.size]))
-      adjectives = List.filled_by(
-        3,
-        place => adjective_forms(adjective_lines[(turn + place) % adjective_lines.size]),
-      )
-      var expected = story_with_words(stand_in_verbs, stand_in_adjectives, turn)
-      for form in ["blicked", "florping", "grunks", "the most zant", "a yolm wave", "more thosk"] {
-        expect expected.contains(form)
-      }
-
-      expect expected.count("thosk gull") == expected.count("a thosk gull")
-      for at, forms in verbs + adjectives {
-        stand_in = (stand_in_verbs + stand_in_adjectives)[at]
-
-        // The plain form goes last, since it's part of the others.
-        for form in reverse 0..4 { expected = expected.replace(stand_in[form], forms[form]) }
-      }
-
-      expect story_with_words(verbs, adjectives, turn) == expected
-    }
-  )
 }
 
 test "the answers about an unfamiliar thing decide what it can do" with scenarios {
@@ -449,67 +397,7 @@ fn with_verbs(first: Str, second: Str = "yodel", third: Str = "hop") -> Text {
 
 fn shows_line(result: CommandResult, line: Str) -> Bool { result.stdout.lines().has(line) }
 
-fn forms_question_count(result: CommandResult) -> Int {
-  result.stdout.count("Do these sound right?")
-}
-
 const kick_box_forms = "kick boxed / kick boxing / kick boxes"
-
-test "a verb with a space in it is asked about once, and can be put right" with scenarios {
-  on_machine(() => {
-    first = play_with(with_verbs("kick box,kick boxed,{kick_box_forms}", "kick box", "kick box"))
-    expect shows_line(first, "kicked box / kicking box / kicks box")
-    expect forms_question_count(first) == 1 and first.stdout.count("Type all three forms") == 1
-    text = story_in(first)
-    expect kick_box_forms.split_text(" / ").all(form => text.contains(form))
-    expect not text.contains("kicked box")
-
-    second = play_with(with_verbs("Kick Box", "KICK BOX", "to kick box"))
-    expect forms_question_count(second) == 0 and story_in(second) == text
-  })
-}
-
-test "a guess that's accepted is remembered, even if the game is abandoned" with scenarios {
-  on_machine(() => {
-    first = play_with("trombone,wobbly,sausage,throw up,")
-    expect first.exit_code == 1 and shows_line(first, "threw up / throwing up / throws up")
-    second = play_with(with_verbs("throw up"))
-    expect forms_question_count(second) == 0 and story_in(second).contains("threw up")
-  })
-}
-
-test "a question about forms that isn't answered saves nothing" with scenarios {
-  on_machine(() => {
-    expect play_with("trombone,wobbly,sausage,throw up,threw up").exit_code == 1
-    expect read_file(usual_file) is none
-  })
-}
-
-test "a one-word verb and any adjective are guessed with no question" with scenarios {
-  on_machine(() => {
-    result = play_with(with_verbs("to sneeze", "belly-flop").replace("orange", "bright orange"))
-    expect story_in(result).contains("belly-flopping") and forms_question_count(result) == 0
-    expect read_file(usual_file) is none
-  })
-}
-
-test "a verb that only seems to have an ending is insisted on just once" with scenarios {
-  on_machine(() => {
-    first = play_with(with_verbs("boxing match,boxing match,a / b / c", "boxing match"))
-    expect first.exit_code == 0 and first.stdout.count("I add the endings") == 1
-    second = play_with(with_verbs("boxing match", "swam,boxing match"))
-    expect story_in(second) == story_in(first) and second.stdout.count("I add the endings") == 1
-  })
-}
-
-test "a verb's forms hold for the whole game even if they can't be saved" with scenarios {
-  on_machine(() => {
-    replies = with_verbs("kick box,{kick_box_forms}", "kick box")
-    result = play_with(replies, "--memory nowhere/things.json")
-    expect result.exit_code == 3 and result.stderr.count("I can't save that for next time") == 1
-    expect result.stdout.words().list().join(" ").contains("kick boxing")
-  })
-}
 
 test "a verb can be added to a memory file that has only things" with scenarios {
   on_machine(() => {
@@ -532,39 +420,6 @@ test "two games at once keep each other's verbs and things" with scenarios {
 }
 
 const kayak_forms = "kayaked / kayaking / kayaks"
-
-test "any verb can be taught, and is remembered apart from the noun" with scenarios {
-  on_machine(() => {
-    lesson = run_command("--teach-verb kayak", input: as_input(kayak_forms))
-    expect lesson.exit_code == 0 and shows_line(lesson, "kayakked / kayakking / kayaks")
-    again = run_command("--teach-verb KAYAK", input: "\n")
-    expect again.exit_code == 0 and shows_line(again, kayak_forms)
-
-    replies = with_verbs("kayak").replace("trombone", "kayak")
-    text = story_in(play_with(replies))
-    expect text.contains("a kayak, a sausage") and text.contains("kayaked")
-
-    expect run_command("--teach kayak", input: as_input(about_zorp)).exit_code == 0
-    expect story_in(play_with(replies)).contains("kayaked")
-  })
-}
-
-test "a verb that was taught isn't doubted for seeming to have an ending" with scenarios {
-  on_machine(() => {
-    expect run_command("--teach-verb kerching", input: "\n").exit_code == 0
-    expect story_in(play_with(with_verbs("kerching"))).contains("kerchinged")
-  })
-}
-
-test "a guess that was accepted by mistake can be put right" with scenarios {
-  on_machine(() => {
-    expect story_in(play_with(with_verbs("sit down and cry,"))).contains("sat down and cry")
-    forms = "sat down and cried / sitting down and crying / sits down and cries"
-    expect run_command(`--teach-verb "sit down and cry"`, input: as_input(forms)).exit_code == 0
-    expect story_in(play_with(with_verbs("sneeze", "yodel", "sit down and cry")))
-      .contains("sits down and cries")
-  })
-}
 
 test "every teaching option exits in the same way" with scenarios {
   (option, replies) = each(("--teach", about_zorp), ("--teach-verb", ""), ("--teach-adjective", ""))
@@ -603,65 +458,6 @@ test "a crash or a failing disk loses no earlier verb" with scenarios {
     expect run_command("--teach-verb kayak", input: as_input(kayak_forms)).exit_code == 0
     check_all_or_nothing("--teach-verb zorp", input: "\n")
   })
-}
-
-test "an adjective's article can be put right" with scenarios {
-  endings = "unidirectional / more unidirectional / most unidirectional"
-  on_machine(() => {
-    replies = usual_words.replace("orange", "Unidirectional")
-    expect story_in(play_with(replies)).contains(" an unidirectional wave")
-
-    input = as_input("the {endings},a {endings}")
-    lesson = run_command("--teach-adjective unidirectional", input)
-    expect lesson.exit_code == 0 and shows_line(lesson, "an {endings}")
-    expect lesson.stdout.count("Type all three forms") == 1
-    expect story_in(play_with(replies)).contains(" a unidirectional wave")
-    expect shows_line(run_command("--teach-adjective unidirectional"), "a {endings}")
-  })
-}
-
-test "an adjective that was taught isn't doubted for seeming to have an ending" with scenarios {
-  on_machine(() => {
-    replies = usual_words.replace("wobbly", "somber")
-    expect play_with(replies).stdout.contains("I add the endings")
-    expect run_command("--teach-adjective somber", input: "\n").exit_code == 0
-    expect story_in(play_with(replies)).contains("the most somber beach")
-  })
-}
-
-type Kind = noun | verb | adjective
-
-// A run with a teaching option. If `is_typed`, the family types new forms, or else presses Enter.
-data Teaching { kind: Kind, is_typed: Bool, is_shouted: Bool }
-
-type Teachings = List<Teaching> where it.size <= 5
-
-test "every story has the forms that were last typed or accepted, for each kind of word" (
-  teachings: Teachings,
-) with scenarios {
-  var verb = "zorped / zorping / zorps", adjective = "a zorp / more zorp / most zorp"
-  on_machine(
-    () => for turn, teaching in teachings {
-      word = if teaching.is_shouted { "ZORP" } else { "zorp" }
-      match teaching.kind {
-        :noun => expect run_command("--teach {word}", input: as_input(about_zorp)).exit_code == 0
-        :verb => {
-          typed = if teaching.is_typed { "Zarp{turn} / zorpin{turn}' / zorpz{turn}" } else { "" }
-          expect shows_line(run_command("--teach-verb {word}", input: "{typed}\n"), verb)
-          if teaching.is_typed { verb = typed }
-        }
-        :adjective => {
-          typed = if teaching.is_typed { "an Zorp / zorper{turn} / zorpest{turn}" } else { "" }
-          expect shows_line(run_command("--teach-adjective {word}", input: "{typed}\n"), adjective)
-          if teaching.is_typed { adjective = typed }
-        }
-      }
-
-      replies = "trombone,{word},sausage,zorp,bucket,zorp,scissors,{word},pillow,zorp,jam,zorp"
-      text = story_in(play_with(replies))
-      expect "{verb} / {adjective}".split_text(" / ").all(form => text.contains(" {form}"))
-    }
-  )
 }
 
 // A question of a game with choices. `told` is the story since the last one, on one line, and

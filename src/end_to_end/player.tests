@@ -92,3 +92,18 @@ pub fn question_count(result: CommandResult) -> Int {
 
 // How many nouns the game wouldn't pack.
 pub fn refusal_count(result: CommandResult) -> Int { result.stdout.count("We've had that one") }
+
+pub fn shows_line(result: CommandResult, line: Str) -> Bool { result.stdout.lines().has(line) }
+
+pub table Kind | option: Str {
+  noun         | "--teach"
+  verb         | "--teach-verb"
+  adjective    | "--teach-adjective"
+}
+
+// Runs a teaching option, and expects the lesson to be learned.
+pub fn teach(word: Str, lines: Lines, kind: Kind = :noun, memory: Str? = none) -> CommandResult {
+  result = run("{kind.option} \"{word}\"{memory_option(memory)}", lines)
+  expect result.exit_code == 0
+  result
+}
