@@ -55,85 +55,9 @@ test "the story's article takes the place of a count or an owner" with scenarios
   })
 }
 
-test "the answers about an unfamiliar thing decide what it can do" with scenarios {
-  on_machine(() => {
-    rest = "big,pen,swim,sock,honest,comb,yodel,leaf,smelly,book,cry"
-    stiff = play_with("zorp,{about_zorp},{rest}")
-    expect question_count(stiff) == 6
-    expect story_in(stiff).starts_with("a Zorp")
-    expect story_in(stiff).contains("didn't bend") or story_in(stiff).contains("long and stiff")
-
-    bendy = story_in(play_with("ibbet,1,n,y,y,n,1 4,{rest}"))
-    expect bendy.contains("spread the tent out flat") or bendy.contains("tent stayed flat")
-  })
-}
-
-// The words by which a family knows what's being asked.
-table asked_as(property: Property) -> Str {
-  :creature  => "Is the zorp a person or an animal?"
-  :floats    => "Does the zorp float"
-  :bends     => "Does the zorp bend"
-  :edible    => "Can you eat the zorp?"
-  :long      => "as long as an umbrella"
-  :big       => "big enough to ride on"
-  :heavy     => "as heavy as a brick"
-  :loud      => "a loud noise"
-  :shiny     => "gives light"
-  :hollow    => "hold water"
-  :soft      => "cuddle"
-  :sticky    => "glue"
-  :breakable => "break if you sat"
-}
-
-// Answers the questions as they're worded and numbered on the screen.
-fn replies_to(screen: Str, zorp: Facts) -> Text {
-  var typed = "1", picked = ""
-  for line in screen.lines() {
-    property = Property.all.first_where(each => line.contains(asked_as(each))) else continue
-    answer = zorp.get(property)
-    if line.contains("(y, n") {
-      if property == :edible and zorp.creature == :yes { continue }
-      typed.add(match answer {
-        :yes => ",y"
-        :no => ",n"
-        :unsure => ",?"
-      })
-    } else if answer != :no {
-      picked.add(" {line.trim().cut(' ').0}{if answer == :unsure { "?" } else { "" }}")
-    }
-  }
-
-  "{typed},{picked}"
-}
-
-test "each answer is kept as the fact that was asked about, and decides every later story" (
-  zorp: Facts,
-) with scenarios {
-  facts = if zorp.creature == :yes { Facts { ..zorp, edible: :no } } else { zorp }
-  var packed = packing.familiar_things(["pen", "pen", "sock", "comb", "leaf", "book"])
-  packed[0] = things.Thing { noun: nouns.countable("zorp"), facts }
-  expected = story.tell(packing.words_with(packed), 1).lines().join("\n")
-  rest = "big,pen,swim,sock,honest,comb,yodel,leaf,smelly,book,cry"
-  on_machine(() => {
-    screen = run_command("--teach zorp --memory other.json", input: as_input(about_zorp)).stdout
-    expect play_with("zorp,{replies_to(screen, zorp)},{rest}").stdout.contains(expected)
-    saved = json.decode<SavedMemory>(read_file(usual_file) else "")
-    expect saved.things == [packed[0]]
-    expect play_with("zorp,{rest}").stdout.contains(expected)
-  })
-}
-
 data SavedMemory { things: List<things.Thing> }
 
 SavedMemory is json.Json
-
-test "nobody is asked whether a creature can be eaten" with scenarios {
-  on_machine(() => {
-    result = play_with("Elvis,,y,y,y,4,{other_words}")
-    expect question_count(result) == 5 and not result.stdout.contains("Can you eat")
-    expect story_in(result).contains(" Elvis, a bucket")
-  })
-}
 
 const last_words = "swim,geese,honest,egg,yodel,sand,smelly,Grandma,cry"
 
@@ -182,24 +106,6 @@ test "input that ends early is reported" with scenarios {
     expect result.exit_code == 1 and not result.stdout.contains("We Packed")
     expect result.stderr == "trombone: the input ended before the questions did\n"
     expect run_command("--story many").exit_code == 2
-  })
-}
-
-test "answers are remembered for later games, even doubts and corrections" with scenarios {
-  on_machine(() => {
-    first = run_command(
-      "--story 1",
-      input: "zorp\nan zorp, two zorpen\n" + as_input("n,?,n,n,1 4?,{other_words}"),
-    )
-    expect question_count(first) == 6 and story_in(first).contains("an zorp")
-
-    second = play_with("Zorp,{other_words}")
-    expect question_count(second) == 0 and story_in(second) == story_in(first)
-
-    plural = play_with("zorpen,{other_words}")
-    expect question_count(plural) == 0 and story_in(plural).contains("some zorpen")
-
-    expect question_count(play_with("zorp,{about_zorp},{other_words}", "--memory other.json")) == 6
   })
 }
 
@@ -283,22 +189,6 @@ test "answers hold whether the singular or the plural is given first" with scena
   ])
 }
 
-// Turkish has an ı as well as an i, and the capital of both is I in the game.
-test "a thing is remembered even if it was given a capital" with scenarios {
-  word = each("zorp", "élan", "ırmak")
-  on_machine(() => {
-    expect question_count(play_with("{word},4,n,y,n,n,1,{other_words}")) == 6
-    expect play_with("{word},{other_words}").exit_code == 0
-  })
-}
-
-test "answers are remembered even if the game is abandoned" with scenarios {
-  on_machine(() => {
-    expect play_with("zorp,{about_zorp}").exit_code == 1
-    expect question_count(play_with("zorp,{other_words}")) == 0
-  })
-}
-
 // This has every form of noun, and both entries that an earlier version kept for one thing.
 const saved_sample = """
   \{"things": [
@@ -310,67 +200,6 @@ const saved_sample = """
   ]}
   """
 
-test "a memory file from an earlier game is read, and can be added to" with scenarios {
-  on_machine(() => {
-    write_file(usual_file, saved_sample)
-    replies = "zorps,big,gunk,swim,elvis,honest,sun,yodel,ibbet,{about_zorp},smelly,pen,cry"
-    expect story_in(play_with(replies)).contains("some zorps, some gunk, Elvis, the sun, an ibbet")
-    expect question_count(play_with("zorp,big,ibbet,{last_words}")) == 0
-  })
-}
-
-test "a damaged memory is reported before any word is asked for, and left alone" with scenarios {
-  damaged = each("", `{"things": [`, `{"things": [], "from_the_future": 1}`)
-  on_machine(() => {
-    write_file(usual_file, damaged)
-    result = play_with("zorp,{about_zorp},{other_words}")
-    expect result.exit_code == 2 and result.stdout == "" and result.stderr.contains("is damaged")
-    expect read_file(usual_file) == damaged
-  })
-}
-
-test "the story is still told if the answers can't be saved" with scenarios {
-  on_machine(() => {
-    result = play_with("zorp,{about_zorp},{other_words}", "--memory nowhere/things.json")
-    expect result.exit_code == 3 and result.stdout.contains("THE END")
-    expect result.stderr.contains("I can't save that for next time")
-  })
-}
-
-test "a game can be played in a home folder that can't be changed" with scenarios {
-  on_machine(() => {
-    main_host().edit_disk(disk => { disk.failing_changes = List.filled_by(100, change => change) })
-    expect story_in(play_with("trombone,{other_words}")).contains("a trombone, a bucket")
-    result = play_with("zorp,{about_zorp},{other_words}")
-    expect result.exit_code == 3 and result.stdout.contains("THE END")
-    expect result.stderr.contains("I can't save that for next time")
-  })
-}
-
-test "two games at once keep each other's answers" with scenarios {
-  on_machine(
-    () => check_concurrent(
-      "--story 1",
-      "--story 2",
-      first_input: as_input("zorp,{about_zorp},{other_words}"),
-      second_input: as_input("ibbet,{about_zorp},{other_words}"),
-    )
-  )
-}
-
-test "a thing can be taught afresh, even a familiar one" with scenarios {
-  on_machine(() => {
-    _ = run_command("--teach trombones", input: "a trombone, two tromboni\n" + as_input("n,n,n,n,"))
-    lesson = run_command("--teach trombone", input: as_input(",n,n,n,y,"))
-    expect lesson.exit_code == 0 and lesson.stdout.contains("* 1  a trombone, two tromboni")
-    expect read_file(usual_file)?.count("tromboni") == 1
-
-    text = story_in(play_with("trombone,big,pen,swim,sock,honest,comb,yodel,leaf,smelly,book,cry"))
-    expect text.contains("ate the trombone") or text.contains("look at the trombone. We ate it")
-    expect run_command("--teach ?").exit_code == 2
-  })
-}
-
 test "a thing that was taken for a name can be put right" with scenarios {
   on_machine(() => {
     expect story_in(play_with("Zorp,,n,y,n,n,1,{other_words}")).contains(" Zorp, a bucket")
@@ -380,46 +209,10 @@ test "a thing that was taken for a name can be put right" with scenarios {
   })
 }
 
-test "a crash or a failing disk loses no earlier answer" with scenarios {
-  on_machine(() => {
-    expect run_command("--teach ibbet", input: as_input(about_zorp)).exit_code == 0
-    check_all_or_nothing("--teach zorp", input: as_input(about_zorp))
-  })
-}
-
 const usual_words =
   "trombone,wobbly,sausage,sneeze,bucket,orange,scissors,yodel,pillow,grumpy,jam,hop"
 
-// The usual words, with these replies in place of the three verbs.
-fn with_verbs(first: Str, second: Str = "yodel", third: Str = "hop") -> Text {
-  "trombone,wobbly,sausage,{first},bucket,orange,scissors,{second},pillow,grumpy,jam,{third}"
-}
-
 fn shows_line(result: CommandResult, line: Str) -> Bool { result.stdout.lines().has(line) }
-
-const kick_box_forms = "kick boxed / kick boxing / kick boxes"
-
-test "a verb can be added to a memory file that has only things" with scenarios {
-  on_machine(() => {
-    write_file(usual_file, saved_sample)
-    expect play_with(with_verbs("throw up,")).exit_code == 0
-    result = play_with(with_verbs("throw up").replace("jam", "gunk"))
-    expect story_in(result).contains("some gunk") and question_count(result) == 0
-  })
-}
-
-test "two games at once keep each other's verbs and things" with scenarios {
-  on_machine(
-    () => check_concurrent(
-      "--story 1",
-      "--story 2",
-      first_input: as_input(with_verbs("kick box,{kick_box_forms}")),
-      second_input: as_input(each(with_verbs("throw up,"), "zorp,{about_zorp},{other_words}")),
-    )
-  )
-}
-
-const kayak_forms = "kayaked / kayaking / kayaks"
 
 test "every teaching option exits in the same way" with scenarios {
   (option, replies) = each(("--teach", about_zorp), ("--teach-verb", ""), ("--teach-adjective", ""))
@@ -450,13 +243,6 @@ test "two teaching options together are refused" with scenarios {
   on_machine(() => {
     result = run_command(options, input: as_input(",{about_zorp}"))
     expect result.exit_code == 2 and result.stdout == "" and read_file(usual_file) is none
-  })
-}
-
-test "a crash or a failing disk loses no earlier verb" with scenarios {
-  on_machine(() => {
-    expect run_command("--teach-verb kayak", input: as_input(kayak_forms)).exit_code == 0
-    check_all_or_nothing("--teach-verb zorp", input: "\n")
   })
 }
 
@@ -906,17 +692,6 @@ test "a thing can be like one from this game, even if that couldn't be saved" wi
     expect result.exit_code == 3 and result.stdout.contains("THE END")
     expect question_count(result) == 8
   })
-}
-
-test "two games at once keep each other's things when both type like" with scenarios {
-  on_machine(
-    () => check_concurrent(
-      "--story 1",
-      "--story 2",
-      first_input: as_input("zorp,,like a trombone,{other_words}"),
-      second_input: as_input("ibbet,,like a trombone,{other_words}"),
-    )
-  )
 }
 
 // Each story number has a memory of its own, which starts empty.

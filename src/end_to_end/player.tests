@@ -1,5 +1,9 @@
 // Plays the real program, for the tests in this folder and in src/main.tests.
-import server/scenarios { CommandResult, run_command }
+import json
+import server/scenarios { CommandResult, read_file, run_command }
+import ../facts { Answer }
+import ../memory { Memory }
+import ../reader
 
 // What's typed, a line at a time.
 pub type Lines = List<Text>
@@ -52,12 +56,39 @@ pub const tricky_words = Replies {
   verb3: ["cry"],
 }
 
+// Nothing here can be eaten, so any meal is the noun that a test puts first.
+pub const inedible_words = Replies {
+  ..tricky_words,
+  noun2: ["pen"],
+  noun3: ["sock"],
+  noun4: ["comb"],
+  noun5: ["leaf"],
+  noun6: ["book"],
+}
+
 // A zorp is a new thing. It floats, is stiff and can't be eaten, and is long and loud.
 pub const about_zorp: Lines = ["1", "n", "y", "n", "n", "1 4"]
 
 pub const new_zorp: Lines = ["zorp"] + about_zorp
 
 pub const usual_file = "home/.local/share/trombone/things.json"
+
+// This has every form of noun, and both entries that an earlier version kept for one thing.
+pub const earlier_memory = """
+  \{"things": [
+    \{"noun": \{"word": "zorps", "form": "several"}, "facts": \{"creature": "no", "edible": "no"}},
+    \{"noun": \{"word": "zorp", "form": \{"countable": ["a", "zorps"]}}, "facts": \{"floats": "yes"}},
+    \{"noun": \{"word": "gunk", "form": "stuff"}, "facts": \{"sticky": "yes", "bends": "unsure"}},
+    \{"noun": \{"word": "Elvis", "form": "name"}, "facts": \{"creature": "yes", "loud": "yes"}},
+    \{"noun": \{"word": "sun", "form": "only_one"}, "facts": \{"shiny": "yes", "floats": "no"}}
+  ]}
+  """
+
+pub table typed_as(answer: Answer) -> Str {
+  :yes    => "y"
+  :no     => "n"
+  :unsure => "?"
+}
 
 pub fn as_input(lines: Lines) -> Text { lines.map(line => "{line}\n").join("") }
 
@@ -69,6 +100,19 @@ pub fn run(arguments: Str, lines: Lines = []) -> CommandResult {
 // Plays a whole game. Unless `memory` names a file, it has the usual one.
 pub fn play(replies: Replies = Replies {}, story: Int = 1, memory: Str? = none) -> CommandResult {
   run("--story {story}{memory_option(memory)}", replies.lines())
+}
+
+pub table Kind | option: Str {
+  noun         | "--teach"
+  verb         | "--teach-verb"
+  adjective    | "--teach-adjective"
+}
+
+// Runs a teaching option, and expects the lesson to be learned.
+pub fn teach(word: Str, lines: Lines, kind: Kind = :noun, memory: Str? = none) -> CommandResult {
+  result = run("{kind.option} \"{word}\"{memory_option(memory)}", lines)
+  expect result.exit_code == 0
+  result
 }
 
 pub fn memory_option(file: Str?) -> Text {
@@ -95,15 +139,10 @@ pub fn refusal_count(result: CommandResult) -> Int { result.stdout.count("We've 
 
 pub fn shows_line(result: CommandResult, line: Str) -> Bool { result.stdout.lines().has(line) }
 
-pub table Kind | option: Str {
-  noun         | "--teach"
-  verb         | "--teach-verb"
-  adjective    | "--teach-adjective"
+pub fn has_meal(result: CommandResult) -> Bool {
+  reader.read(story_in(result), []).any(reading => reading.meaning == "ended eaten")
 }
 
-// Runs a teaching option, and expects the lesson to be learned.
-pub fn teach(word: Str, lines: Lines, kind: Kind = :noun, memory: Str? = none) -> CommandResult {
-  result = run("{kind.option} \"{word}\"{memory_option(memory)}", lines)
-  expect result.exit_code == 0
-  result
+pub fn saved() -> Memory {
+  json.decode<Memory>(read_file(usual_file) else panic("something was saved"))
 }
