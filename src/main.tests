@@ -3,6 +3,8 @@ import server/scenarios {
   CommandResult, becomes_true, check_all_or_nothing, check_concurrent, main_host, read_file,
   run_command, start_command, write_file,
 }
+import ./end_to_end/chooser { choose, statements_in }
+import ./end_to_end/player { Replies, enter, for_each_story, story_count }
 import ./facts { Answer, Facts, Property }
 import ./nouns
 import ./packing
@@ -246,119 +248,6 @@ test "two teaching options together are refused" with scenarios {
   })
 }
 
-// A question of a game with choices. `told` is the story since the last one, on one line, and
-// `listed` has its numbers, as in "1 3 4".
-data Exchange { told: Text, question: Text, listed: Text, refused: List<Text> = [] }
-
-data Game { exchanges: List<Exchange>, story: Text, title: Text }
-
-// The questions that have these words in them.
-fn Game.asked(self, topic: Str) -> List<Exchange> {
-  @exchanges.filter(exchange => exchange.question.contains(topic))
-}
-
-fn on_one_line(lines: [Str]) -> Text { lines.join(" ").words().list().join(" ") }
-
-// Plays as a family would, reading each question before it replies. Each plan has some words of a
-// question, and the replies to give there. Once those run out, or at any other question, it presses
-// Enter.
-fn choose(
-  number: Int,
-  plans: [(Str, Str)] = [],
-  words: Str = usual_words,
-  options: Str = "",
-) -> Game {
-  var unused = plans.map(((_, typed)) => typed.split(',').list().reversed())
-  var exchanges = List<Exchange>(), read = 0, reply = ""
-  game = start_command("--choose --story {number} {options}".trim())
-  game.type_text(as_input(words))
-  loop {
-    expect becomes_true(
-      1s,
-      () => game.exit_code() is not none
-        or game.stdout()[read..].ends_with("Enter:\n")
-        or game.stdout()[read..].ends_with("let me pick:\n"),
-    )
-
-    shown = game.stdout()
-    fresh = if read == 0 { after_last_word(shown) } else { shown[read..] }
-    read = shown.size
-    if game.exit_code() is some(code) {
-      expect code == 0 and game.stderr() == ""
-      return finished_game(exchanges, fresh, number)
-    }
-
-    if fresh.starts_with("  I need") {
-      expect fresh.lines().size == 1
-      exchanges[exchanges.size - 1].refused.push(reply)
-    } else {
-      exchanges.push(exchange_in(fresh))
-    }
-
-    plan = plans.find_where(((topic, _)) => exchanges[exchanges.size - 1].question.contains(topic))
-    reply = if plan is some(at) { unused[at].pop() else "" } else { "" }
-    game.type_text("{reply}\n")
-  }
-}
-
-fn after_last_word(shown: Str) -> Str {
-  (interview, some(rest)) = shown.cut_text("any that you like:\n") else panic("no twelfth word")
-  expect reader.read(interview, []).is_empty()
-  rest
-}
-
-fn exchange_in(shown: Str) -> Exchange {
-  (told, some(question)) = shown.cut_text("\n\n  ") else panic("there's no question")
-  expect not told.contains("We Packed") and not told.contains("\n ")
-  expect question.lines()[1..].all(line => line.starts_with("  "))
-  listed = question.lines().filter(line => line.starts_with("    ")).map(line => line[4..5])
-  Exchange { told: on_one_line(told.lines()), question, listed: listed.join(" ") }
-}
-
-fn finished_game(exchanges: [Exchange], ending: Str, number: Int) -> Game {
-  lines = ending.lines()
-  [.., "", title, underline, "", last] = lines else panic("the title isn't last")
-  expect underline.starts_with("===") and last == "THE END (of story number {number})"
-  parts = exchanges.map(exchange => exchange.told) + [on_one_line(lines[..lines.size - 4])]
-  Game { exchanges: copy exchanges, story: parts.join(" "), title }
-}
-
-// The ticket's cases are each for these stories.
-const story_count = 200
-
-test "pressing Enter throughout gives the story and the title of a game without choices"
-    with scenarios {
-  set_time_limit(120s)
-  on_machine(
-    () => for number in 0..story_count {
-      game = choose(number)
-      usual = story_in(run_command("--story {number}", input: as_input(usual_words)))
-      expect "We Packed {usual}"
-        == "{game.title} {"=".repeat(game.title.size)} {game.story} THE END (of story number {number})"
-    }
-  )
-}
-
-test "a game whose input ends at a question has told no more, but has learned" with scenarios {
-  words = usual_words.replace("trombone", "zorp")
-  on_machine(() => {
-    for number in 0..story_count {
-      result = run_command("--choose --story {number}", input: as_input(usual_words))
-      expect result.exit_code == 1
-      expect reader.read(exchange_in(after_last_word(result.stdout)).told, [])
-          .map(reading => reading.meaning)
-        == ["packing", "journey", "scene pitching"]
-      expect result.stdout.ends_with("let me pick:\n")
-    }
-
-    options = "--choose --memory ours.json"
-    first = play_with(words.replace("zorp", "zorp,{about_zorp}"), options)
-    expect first.exit_code == 1 and question_count(first) == 6
-    second = play_with(words, options)
-    expect question_count(second) == 0 and second.stdout.contains("1  the zorp")
-  })
-}
-
 test "--choose is refused with a teaching option" with scenarios {
   option = each("--teach", "--teach-verb", "--teach-adjective")
   on_machine(() => {
@@ -366,205 +255,6 @@ test "--choose is refused with a teaching option" with scenarios {
     expect result.exit_code == 2 and result.stdout == "" and result.stderr.contains("--choose")
     expect read_file(usual_file) is none
   })
-}
-
-// The usual words pack these, so the trombone is number 1 in a question.
-const usual_things = ["trombone", "sausage", "bucket", "scissors", "pillow", "jam"]
-
-// What the text says, as in "scene pitching" or "solved prop_tent: trombone".
-fn statements_in(text: Str, names: [Str] = usual_things) -> List<Text> {
-  reader.read(text, names).map(reading => {
-    is_about_thing = not spelling.starts_with_any(reading.meaning, "scene home after moral next")
-    if is_about_thing and reading.subject is some(at) {
-      "{reading.meaning}: {names[at]}"
-    } else {
-      reading.meaning
-    }
-  })
-}
-
-// Whether the story says these things, one straight after another.
-fn Game.says(self, statements: [Str]) -> Bool {
-  "|{statements_in(@story).join("|")}|".contains("|{statements.join("|")}|")
-}
-
-// The questions that come after the last one about the topic.
-fn Game.asked_after(self, topic: Str) -> List<Exchange> {
-  at = @exchanges.find_last_where(exchange => exchange.question.contains(topic))
-    else panic("it was asked")
-  copy @exchanges[at + 1..]
-}
-
-fn for_each_story(check: fn(Int)) {
-  on_machine(() => for number in 0..story_count { check(number) })
-}
-
-test "a slip costs nothing, a failed thing can't be tried again, and the pole is marked"
-    with scenarios {
-  for_each_story(number => {
-    game = choose(number, [("hold up", "7,1 2,yes,2,2,1")])
-    [first, second, next, ..] = game.exchanges else panic("there are more questions than that")
-    expect first.listed == "1 2 3 4 5 6" and first.refused == ["7", "1 2", "yes"]
-    expect usual_things.all(name => first.question.contains("  the {name}\n"))
-    expect statements_in(second.told) == ["tried prop_tent: sausage", "flaw too_bendy: sausage"]
-    expect second.listed == "1 3 4 5 6" and second.refused == ["2"]
-    expect statements_in(next.told)[0] == "solved prop_tent: trombone"
-    expect next.question.contains("1  the trombone (the tent's pole)\n")
-    expect next.question.count("pole") == 1
-  })
-}
-
-test "after two failures or a 0, the tent stays flat though the trombone would have done"
-    with scenarios {
-  (typed, tries) = each(("2,5", 2), ("0", 0))
-  for_each_story(number => {
-    game = choose(number, [("hold up", typed)])
-    said = statements_in(game.story)
-    expect game.asked("hold up").size == max(tries, 1)
-    expect said.count(
-      statement => spelling.starts_with_any(statement, "tried")
-        and (statement.contains("prop_tent") or statement.contains("drape_tent"))
-    ) == tries
-    expect game.says(["overlooked: trombone", "scene tent_stays_flat"])
-    expect game.story.contains("The trombone would have done")
-    expect not said.any(statement => statement.starts_with("solved prop_tent"))
-    expect not said.has("scene rain_on_tent") and game.asked("drip").is_empty()
-    expect said.has("scene darkness") or said.has("scene soaked_in_the_open")
-    for form in usual_things[..]
-        + ["wobbliest", "sneezed", "orange", "yodelling", "grumpier", "hops"] {
-      expect game.story.contains(form)
-    }
-  })
-}
-
-test "a bucket that may be loud doesn't scare the gull, and the tent's pole does" with scenarios {
-  var gulls = 0
-  for_each_story(number => {
-    game = choose(number, [("gull", "3,1")])
-    if not game.says(["scene gull_arrives"]) { return }
-    gulls += 1
-    expect statements_in(game.asked("gull")[1].told)
-      == ["tried scare_gull: bucket", "doubt loud: bucket"]
-    expect statements_in(game.asked_after("gull")[0].told)[..3] == [
-      "appeared pulled_from_tent: trombone",
-      "solved scare_gull: trombone",
-      "solved prop_tent again: trombone",
-    ]
-
-    expect game.asked("hold up").size == 1
-  })
-
-  expect gulls > 50
-}
-
-test "a gull that we leave alone eats something, though we had the trombone" with scenarios {
-  var meals = Set<Text>()
-  for_each_story(number => {
-    game = choose(number, [("gull", "0")])
-    if not game.says(["scene gull_arrives"]) { return }
-    meal = if game.says(["lost gull_ate: jam"]) { "jam" } else { "sausage" }
-    meals.add(meal)
-    expect game.says([
-      "overlooked: trombone",
-      "lost gull_ate: {meal}",
-      "scene gull_stays needlessly",
-    ])
-    expect not game.asked_after("gull").any(later => later.question.contains(meal))
-    expect not game.story.contains("nothing to scare")
-  })
-
-  expect meals.size == 2
-}
-
-test "we have the jam for supper, and not the sausage" with scenarios {
-  for_each_story(number => {
-    game = choose(number, [("supper", "6")])
-    expect game.says(["scene suppertime", "solved be_supper: jam"])
-      and game.says(["ended eaten: jam"])
-    expect not game.says(["ended eaten: sausage"])
-    expect not game.asked_after("supper").any(later => later.listed.contains("6"))
-  })
-}
-
-test "we save the bucket and the pillow, and spend the night on the rock" with scenarios {
-  for_each_story(number => {
-    game = choose(number, [("save", "1 3 5,3 3,3 5")])
-    expect game.asked("We may take 2 things.").map(tide => tide.refused) == [["1 3 5", "3 3"]]
-    expect game.says([
-      "scene tide_comes_in",
-      "appeared carried: bucket",
-      "appeared carried: pillow",
-      "scene tide_takes_camp",
-    ])
-
-    expect game.says(["lost sank: trombone"]) and game.says(["lost sank: scissors"])
-    expect game.says(["scene long_night"])
-  })
-}
-
-test "a trombone that we saved brings the lifeboat as a noise, and sinks as a raft" with scenarios {
-  for_each_story(number => {
-    noisy = choose(number, [("save", "1 5"), ("off the rock", "1,noise 1")])
-    expect noisy.asked("off the rock").map(rock => rock.refused) == [["1"]]
-    expect noisy.says(["scene stranded", "solved call_help: trombone", "scene lifeboat"])
-
-    sunk = choose(number, [("save", "1 5"), ("off the rock", "raft 1")])
-    [first, second] = sunk.asked("off the rock") else panic("we get two tries")
-    expect first.listed.contains("1") and not second.listed.contains("1")
-    expect statements_in(second.told)
-      == ["tried be_raft: trombone", "flaw floats: trombone", "lost launched: trombone"]
-  })
-}
-
-test "after the boat fails as a noise we can't pick it, but Enter sails it" with scenarios {
-  names = ["boat", "pen", "sock", "comb", "pillow", "book"]
-  words = "boat,wobbly,pen,sneeze,sock,orange,comb,yodel,pillow,grumpy,book,hop"
-  for_each_story(number => {
-    game = choose(number, [("save", "1 5"), ("off the rock", "noise 1,raft 1")], words)
-    [_, second] = game.asked("off the rock") else panic("we get two tries")
-    expect statements_in(second.told, names) == ["tried call_help: boat", "flaw loud: boat"]
-    expect second.refused == ["raft 1"]
-    expect statements_in(game.story, names).has("solved be_raft: boat")
-  })
-}
-
-test "if we save nothing, there's no question on the rock" with scenarios {
-  for_each_story(number => {
-    game = choose(number, [("save", "0")])
-    expect game.says(["scene tide_comes_in", "scene tide_takes_camp"])
-    expect game.asked_after("save").is_empty()
-  })
-}
-
-test "the dog saves itself, and we paddle the boat ashore with the oar" with scenarios {
-  names = ["piano", "dog", "boat", "oar", "pillow", "sausage"]
-  words = "piano,wobbly,dog,sneeze,boat,orange,oar,yodel,pillow,grumpy,sausage,hop"
-  for_each_story(number => {
-    game = choose(number, [("save", "3 4"), ("off the rock", "raft 3"), ("paddle", "4")], words)
-    expect game.asked("supper").map(supper => supper.listed) == ["1 3 4 5 6"]
-    expect game.asked("save").map(tide => tide.listed) == ["3 4 5"]
-    expect game.asked("off the rock")[0].question.contains("2  the dog")
-    [paddling] = game.asked("paddle") else panic("we're asked once")
-    expect paddling.listed is "4" | "4 5"
-    said = statements_in(game.story, names)
-    expect said.has("appeared swam: dog")
-    expect said.has("solved paddle: oar") and said.has("scene paddled_ashore")
-  })
-}
-
-test "the tide's list has the pieces of a broken thing, and they can be saved" with scenarios {
-  words = usual_words.replace("jam", "spoon")
-  var breakages = 0
-  for_each_story(number => {
-    game = choose(number, [("save", "1")], words)
-    if not game.says(["lost snapped: trombone"]) { return }
-    breakages += 1
-    expect game.asked("save")[0].question.contains("1  the pieces of the trombone\n")
-    expect game.says(["pieces saved: trombone", "scene tide_takes_camp"])
-    expect game.asked_after("save").is_empty() and game.says(["ended broken: trombone"])
-  })
-
-  expect breakages > 50
 }
 
 fn saved_things(file: Str = usual_file) -> List<things.Thing> {
@@ -732,7 +422,12 @@ test "a pail that's like buckets is one pail, and nobody is sure that it's loud"
     told = titled_story_in(play_story(number, words))
     expect told == retold(number, usual_words, "bucket", "pail") and told.contains(", a pail, ")
 
-    game = choose(number, [("gull", "3")], words, "--memory chosen{number}.json")
+    game = choose(
+      number,
+      [("gull", ["3"])],
+      Replies { noun3: ["pail", enter, "n", "y", "Like buckets"] },
+      "chosen{number}.json",
+    )
     [_, after_try] = game.asked("gull") else return
     gulls += 1
     expect statements_in(after_try.told, names) == ["tried scare_gull: pail", "doubt loud: pail"]
@@ -768,13 +463,14 @@ test "three things that are alike are all packed, and any of them holds up the t
     with scenarios {
   set_time_limit(120s)
   names = ["trombone", "euphonium", "sousaphone", "scissors", "pillow", "jam"]
-  words = usual_words
-    .replace("sausage", "euphonium,,like trombone")
-    .replace("bucket", "sousaphone,,like euphonium")
+  words = Replies {
+    noun2: ["euphonium", enter, "like trombone"],
+    noun3: ["sousaphone", enter, "like euphonium"],
+  }
 
   pole = each(0..3)
   for_each_story(number => {
-    game = choose(number, [("hold up", "{pole + 1}")], words, "--memory {number}.json")
+    game = choose(number, [("hold up", ["{pole + 1}"])], words, "{number}.json")
     expect game.story.contains("a trombone, a euphonium, a sousaphone, some scissors")
     expect statements_in(game.exchanges[1].told, names)[0] == "solved prop_tent: {names[pole]}"
   })
@@ -787,7 +483,7 @@ test "a euphonium stays stiff after we teach that the trombone is like a sausage
     expect teach("euphonium", "like trombone").exit_code == 0
     expect teach("trombone", "like sausage").exit_code == 0
     for number in 0..story_count {
-      game = choose(number, [("hold up", "1,3")], usual_words.replace("bucket", "euphonium"))
+      game = choose(number, [("hold up", ["1", "3"])], Replies { noun3: ["euphonium"] })
       expect statements_in(game.exchanges[1].told, names)
         == ["tried prop_tent: trombone", "flaw too_bendy: trombone"]
       expect statements_in(game.exchanges[2].told, names)[0] == "solved prop_tent: euphonium"

@@ -2,6 +2,7 @@
 import json
 import server/scenarios { CommandResult, read_file, run_command }
 import ../facts { Answer }
+import ../main { on_machine }
 import ../memory { Memory }
 import ../reader
 
@@ -145,4 +146,11 @@ pub fn has_meal(result: CommandResult) -> Bool {
 
 pub fn saved() -> Memory {
   json.decode<Memory>(read_file(usual_file) else panic("something was saved"))
+}
+
+// What has to hold in every story is tried in stories 0 to 199.
+pub const story_count = 200
+
+pub fn for_each_story(check: fn(Int)) {
+  on_machine(() => for number in 0..story_count { check(number) })
 }
