@@ -3,8 +3,7 @@ import server/scenarios {
   CommandResult, becomes_true, check_all_or_nothing, check_concurrent, main_host, read_file,
   run_command, start_command, write_file,
 }
-import ./end_to_end/chooser { choose, statements_in }
-import ./end_to_end/player { Replies, enter, for_each_story, story_count }
+import ./end_to_end/player { for_each_story, story_count }
 import ./facts { Answer, Facts, Property }
 import ./nouns
 import ./packing
@@ -270,120 +269,6 @@ fn teach(word: Str, replies: Str) -> CommandResult {
   run_command("--teach {word}", input: as_input(",{replies}"))
 }
 
-test "only the first question about properties says that we can type like" with scenarios {
-  on_machine(() => {
-    screen = teach("zorp", "n,y,n,n,1").stdout
-    expect screen.count("like a trombone") == 1
-    expect screen.cut_text("person or an animal?").1?.cut_text("float?").0 is some(first)
-      and first.contains("like a trombone")
-  })
-}
-
-test "like is no answer to the question about wording, and doesn't copy any" with scenarios {
-  on_machine(() => {
-    result = play_with("zorp,like sand,,like sand,{other_words}")
-    expect result.stdout.count("Type a number from 1 to 5") == 1
-    expect story_in(result).contains(" a zorp, a bucket, some geese, an egg, some sand")
-  })
-}
-
-table typed_as(answer: Answer) -> Str {
-  :yes    => "y"
-  :no     => "n"
-  :unsure => "?"
-}
-
-type FirstAnswers = List<Answer> where it.size <= 4
-
-// Teaches a zorp with these answers, and then says that it's like an ibbet.
-fn check_likeness(ibbet: Facts, answers: [Answer]) {
-  is_creature = answers.first() == :yes
-  given = answers.first_items(if is_creature { 3 } else { 4 })
-  expected = Facts {
-    ..ibbet,
-    creature: given.get(0) else ibbet.creature,
-    floats: given.get(1) else ibbet.floats,
-    bends: given.get(2) else ibbet.bends,
-    edible: if is_creature { :no } else { given.get(3) else ibbet.edible },
-  }
-
-  other = things.Thing { noun: nouns.countable("ibbet"), facts: ibbet }
-  on_machine(() => {
-    write_file(usual_file, json.encode(SavedMemory { things: [other] }))
-    lesson = teach("zorp", given.map(answer => "{typed_as(answer)},").join("") + "like ibbets")
-    expect lesson.exit_code == 0 and question_count(lesson) == given.size + 2
-    expect saved_things()
-      == [other, things.Thing { noun: nouns.countable("zorp"), facts: expected }]
-  })
-}
-
-test "like fills in just what we haven't answered, and leaves the other thing alone" (
-  ibbet: Facts,
-  answers: FirstAnswers,
-) with scenarios {
-  check_likeness(ibbet, answers)
-}
-
-test "like is taken at each question, and a creature that's like a sausage can't be eaten"
-    with scenarios {
-  check_likeness(familiar_facts("sausage"), List.filled(each(0..=4), each(Answer.all)))
-}
-
-test "at each question, a bare like is a slip, and an unknown thing costs nothing" with scenarios {
-  at = each(0..5)
-  on_machine(() => {
-    answers = ["n", "y", "n", "n", "1 4"]
-    with_slip = ["banana", "like", "like a flumph"].map(slip => {
-      lesson = teach("zorp", (answers[..at] + [slip] + answers[at..]).join(","))
-      expect lesson.exit_code == 0 and question_count(lesson) == 6
-      expect saved_things().map(thing => thing.facts)
-        == [facts.parse("floats long loud") else panic("those are properties")]
-
-      lesson.stdout
-    })
-
-    [nonsense, bare, unknown] = with_slip else panic("there were three slips")
-    expect bare == nonsense and bare.count("a thing that I know:") == 1
-    expect unknown.count("I don't know that one.\n") == 1
-    expect unknown.replace("I don't know that one.\n", "") == bare
-  })
-}
-
-test "the other thing may be written in any way that we could pack it" with scenarios {
-  (typed, other) = each(
-    ("LIKE MY TWO GEESE!", "goose"),
-    ("like a 'rubber  duck'", "rubber duck"),
-    ("Like The Moon", "moon"),
-    ("like grandma", "Grandma"),
-    ("like glasses", "glasses"),
-    ("like a maraca", "drum"),
-  )
-
-  on_machine(() => {
-    expect teach("maracas", "like a drum").exit_code == 0
-    expect teach("zorp", typed).exit_code == 0
-    expect saved_things()[1].facts == familiar_facts(other)
-  })
-}
-
-test "a thing that's taught afresh may be like itself, but a new one can't" with scenarios {
-  on_machine(() => {
-    expect teach("zorp", "like a zorp").exit_code == 1 and read_file(usual_file) is none
-    expect teach("trombone", "n,y,like a trombone").exit_code == 0
-    expect saved_things().map(thing => thing.facts)
-      == [Facts { ..familiar_facts("trombone"), floats: :yes }]
-  })
-}
-
-test "a thing can be like one from this game, even if that couldn't be saved" with scenarios {
-  on_machine(() => {
-    replies = "zorp,{about_zorp},big,ibbet,,like a zorp,{last_words}"
-    result = play_with(replies, "--memory nowhere/things.json")
-    expect result.exit_code == 3 and result.stdout.contains("THE END")
-    expect question_count(result) == 8
-  })
-}
-
 // Each story number has a memory of its own, which starts empty.
 fn play_story(number: Int, replies: Str) -> CommandResult {
   run_command("--story {number} --memory {number}.json", input: as_input(replies))
@@ -398,128 +283,6 @@ fn retold(number: Int, words: Str, noun: Str, other: Str) -> Text {
 
 // The title's underline is left out, since it's as long as the title.
 fn titled_story_in(result: CommandResult) -> Text { story_in(result).replace("=", "") }
-
-test "a euphonium that's like a trombone has the trombone's story, and is remembered"
-    with scenarios {
-  set_time_limit(120s)
-  for_each_story(number => {
-    first = play_story(number, usual_words.replace("trombone", "euphonium,,like a trombone"))
-    expect first.stdout.cut_text("Is the euphonium a person or an animal?").1 is some(rest)
-      and rest.lines()[2..4] == ["", "2 of 12. An adjective, like \"wobbly\":"]
-    expect titled_story_in(first) == retold(number, usual_words, "trombone", "euphonium")
-
-    second = play_story(number, usual_words.replace("trombone", "euphonium"))
-    expect question_count(second) == 0 and story_in(second) == story_in(first)
-  })
-}
-
-test "a pail that's like buckets is one pail, and nobody is sure that it's loud" with scenarios {
-  set_time_limit(120s)
-  words = usual_words.replace("bucket", "pail,,n,y,Like buckets")
-  names = ["trombone", "sausage", "pail", "scissors", "pillow", "jam"]
-  var gulls = 0
-  for_each_story(number => {
-    told = titled_story_in(play_story(number, words))
-    expect told == retold(number, usual_words, "bucket", "pail") and told.contains(", a pail, ")
-
-    game = choose(
-      number,
-      [("gull", ["3"])],
-      Replies { noun3: ["pail", enter, "n", "y", "Like buckets"] },
-      "chosen{number}.json",
-    )
-    [_, after_try] = game.asked("gull") else return
-    gulls += 1
-    expect statements_in(after_try.told, names) == ["tried scare_gull: pail", "doubt loud: pail"]
-  })
-
-  expect gulls > 50
-}
-
-test "a poodle that's like a dog has the dog's story" with scenarios {
-  set_time_limit(120s)
-  for_each_story(number => {
-    expect titled_story_in(play_story(number, usual_words.replace("sausage", "poodle,,like dog")))
-      == retold(number, usual_words.replace("sausage", "dog"), "dog", "poodle")
-  })
-}
-
-test "secateurs can't be like a flumph, or like nothing, but can be like scissors" with scenarios {
-  set_time_limit(120s)
-  start = "trombone,wobbly,sausage,sneeze,bucket,orange,secateurs,,like flumph"
-  for_each_story(number => {
-    stopped = play_story(number, start)
-    expect stopped.exit_code == 1 and read_file("{number}.json") is none
-
-    result = play_story(number, "{start},like,like scissors,yodel,pillow,grumpy,jam,hop")
-    expect result.stdout.count("I don't know that one.") == 1
-    expect result.stdout.count("Type y, n or ?") == 2
-    expect question_count(result) == 2 and not result.stdout.contains("flumph")
-    expect titled_story_in(result) == retold(number, usual_words, "scissors", "secateurs")
-  })
-}
-
-test "three things that are alike are all packed, and any of them holds up the tent"
-    with scenarios {
-  set_time_limit(120s)
-  names = ["trombone", "euphonium", "sousaphone", "scissors", "pillow", "jam"]
-  words = Replies {
-    noun2: ["euphonium", enter, "like trombone"],
-    noun3: ["sousaphone", enter, "like euphonium"],
-  }
-
-  pole = each(0..3)
-  for_each_story(number => {
-    game = choose(number, [("hold up", ["{pole + 1}"])], words, "{number}.json")
-    expect game.story.contains("a trombone, a euphonium, a sousaphone, some scissors")
-    expect statements_in(game.exchanges[1].told, names)[0] == "solved prop_tent: {names[pole]}"
-  })
-}
-
-test "a euphonium stays stiff after we teach that the trombone is like a sausage" with scenarios {
-  set_time_limit(120s)
-  names = ["trombone", "sausage", "euphonium", "scissors", "pillow", "jam"]
-  on_machine(() => {
-    expect teach("euphonium", "like trombone").exit_code == 0
-    expect teach("trombone", "like sausage").exit_code == 0
-    for number in 0..story_count {
-      game = choose(number, [("hold up", ["1", "3"])], Replies { noun3: ["euphonium"] })
-      expect statements_in(game.exchanges[1].told, names)
-        == ["tried prop_tent: trombone", "flaw too_bendy: trombone"]
-      expect statements_in(game.exchanges[2].told, names)[0] == "solved prop_tent: euphonium"
-    }
-  })
-}
-
-// The game's own list has the last two.
-type Known = zorp | ibbet | trombone | sausage
-
-// A run with --teach, which says that one thing is like another.
-data Comparison { taught: Known, other: Known, is_plural: Bool }
-
-type Comparisons = List<Comparison> where it.size <= 6
-
-test "a lesson changes one thing and its plural, whatever was said to be like what" (
-  lessons: Comparisons,
-) with scenarios {
-  var expected = Map.of([Known.trombone, :sausage], known => (known, familiar_facts(known.name)))
-  on_machine(() => {
-    write_file(usual_file, `{"things": []}`)
-    for lesson in lessons {
-      result = teach(
-        lesson.taught.name,
-        "like {lesson.other.name}{if lesson.is_plural { "s" } else { "" }}",
-      )
-      expect result.exit_code == if expected.has(lesson.other) { 0 } else { 1 }
-      if expected.get(lesson.other) is some(copied) { expected[lesson.taught] = copied }
-      for known in Known.all {
-        for word in [Text(known.name), "{known.name}s"] {
-          expect things.look_up(word, saved_things())?.as_given.facts == expected.get(known)
-        }
-      }
-    }
-  })
-}
 
 // Picks the fourth wording, which is the name.
 fn teach_name(word: Str, replies: Str) -> CommandResult {

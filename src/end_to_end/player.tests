@@ -1,10 +1,12 @@
 // Plays the real program, for the tests in this folder and in src/main.tests.
 import json
 import server/scenarios { CommandResult, read_file, run_command }
-import ../facts { Answer }
+import ../facts { Answer, Facts }
 import ../main { on_machine }
 import ../memory { Memory }
 import ../reader
+import ../spelling { capitalize }
+import ../things
 
 // What's typed, a line at a time.
 pub type Lines = List<Text>
@@ -130,6 +132,11 @@ pub fn story_in(result: CommandResult) -> Text {
   on_one_line("We Packed{rest.replace("=", "")}")
 }
 
+// That story, with another noun for one of its own.
+pub fn retold(result: CommandResult, noun: Str, other: Str) -> Text {
+  story_in(result).replace(noun, other).replace(capitalize(noun), capitalize(other))
+}
+
 // How many questions the game asked about things.
 pub fn question_count(result: CommandResult) -> Int {
   result.stdout.count("not sure") + result.stdout.count("Which sounds right?")
@@ -146,6 +153,10 @@ pub fn has_meal(result: CommandResult) -> Bool {
 
 pub fn saved() -> Memory {
   json.decode<Memory>(read_file(usual_file) else panic("something was saved"))
+}
+
+pub fn familiar_facts(word: Str) -> Facts {
+  things.look_up(word, [])?.entry.facts else panic("the word is familiar")
 }
 
 // What has to hold in every story is tried in stories 0 to 199.
