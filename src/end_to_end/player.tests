@@ -76,6 +76,9 @@ pub const new_zorp: Lines = ["zorp"] + about_zorp
 
 pub const usual_file = "home/.local/share/trombone/things.json"
 
+// Nothing is ever saved here.
+pub const empty_file = "empty.json"
+
 // This has every form of noun, and both entries that an earlier version kept for one thing.
 pub const earlier_memory = """
   \{"things": [
@@ -132,7 +135,13 @@ pub fn story_in(result: CommandResult) -> Text {
   on_one_line("We Packed{rest.replace("=", "")}")
 }
 
-// That story, with another noun for one of its own.
+// The same, for a game in which nothing should have been asked or refused.
+pub fn unasked_story_in(result: CommandResult) -> Text {
+  expect question_count(result) == 0 and refusal_count(result) == 0
+  story_in(result)
+}
+
+// The story, with another noun for one of its own.
 pub fn retold(result: CommandResult, noun: Str, other: Str) -> Text {
   story_in(result).replace(noun, other).replace(capitalize(noun), capitalize(other))
 }
