@@ -1,5 +1,5 @@
 // Names, and the things and plurals that they're spelled like.
-import server/scenarios
+import server/scenarios { read_file, write_file }
 import ../facts { Facts }
 import ../main { on_machine }
 import ../nouns { Noun }
@@ -8,8 +8,9 @@ import ../spelling { capitalize }
 import ../story
 import ../things { Thing }
 import ./player {
-  Replies, about_zorp, empty_file, enter, familiar_facts, inedible_words, play, question_count, run,
-  saved, shows_line, story_count, story_in, teach, unasked_story_in,
+  Replies, about_zorp, empty_file, enter, familiar_facts, for_each_story, inedible_words,
+  on_one_line, play, question_count, run, saved, shows_line, story_count, story_in, teach,
+  unasked_story_in, usual_file,
 }
 
 // The reply that picks the name among the wordings.
@@ -105,6 +106,34 @@ test "a plural that was taken for a name can be put right" with scenarios {
     expect story_in(first).contains(" Maracas, a sausage")
     _ = teach("Maracas", ["3", "like a drum"])
     expect story_with("Maracas").contains(" some Maracas, a sausage")
+  })
+}
+
+test "a cat that an earlier game saved over the sock can be put right" with scenarios {
+  on_machine(() => {
+    write_file(
+      usual_file,
+      `{"things": [{"noun": {"word": "Sock", "form": "name"}, "facts": {"creature": "yes"}}]}`,
+    )
+    expect story_with("a sock").contains(" Sock, a sausage")
+
+    _ = teach("sock", ["a sock, two socks", "like a glove"])
+    _ = teach("Socks", [as_name, "like a cat"])
+    expect read_file(usual_file)?.contains(`"Sock"`) == false
+    expect story_with("Socks", "a sock").contains(" Socks, a sock")
+  })
+}
+
+test "if we pack Mum and Dad, Gran or Grandpa does the packing" with scenarios {
+  for_each_story(number => {
+    // The title may name a packed thing, so this starts after its underline.
+    (_, some(text)) = play(Replies { noun1: ["Mum"], noun2: ["Dad"] }, number).stdout
+        .cut_text("=\n")
+      else panic("there's a title")
+    expect on_one_line(text).cut_text("Mum, Dad, a bucket") is (opening, some(_))
+      and (opening.contains("Gran") or opening.contains("Grandpa"))
+      and not opening.contains("Mum")
+      and not opening.contains("Dad")
   })
 }
 

@@ -74,3 +74,24 @@ test "two octopuses with different numbers of heads are two things" with scenari
     expect story_in(result).contains(" a two headed octopus, a ten headed octopus, ")
   })
 }
+
+test "without a or an, a number before a plural is a count, unless it has a hyphen" with scenarios {
+  (typed, told) = each(
+    ("four leaf clovers", "some leaf clovers"),
+    ("four-leaf clovers", "some four-leaf clovers"),
+  )
+  on_machine(() => {
+    result = play(Replies { noun1: [typed, enter, "like a leaf"] })
+    expect story_in(result).contains(" {told}, a sausage")
+  })
+}
+
+test "a noun keeps the comma in its number, though no correction can be typed for it"
+    with scenarios {
+  correction = "a 1,000 piece jigsaw, two 1,000 piece jigsaws"
+  on_machine(() => {
+    result = play(Replies { noun1: ["a 1,000 piece jigsaw", correction, enter, "like a book"] })
+    expect result.stdout.count("Type a number from 1 to 5") == 1
+    expect story_in(result).contains(" a 1,000 piece jigsaw, a sausage")
+  })
+}

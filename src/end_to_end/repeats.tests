@@ -66,6 +66,14 @@ test "a thing whose wording makes it the spare tent is refused before any more q
   })
 }
 
+test "pieces of the trombone may be packed beside a trombone" with scenarios {
+  on_machine(() => {
+    result = play(Replies { noun2: ["pieces of the trombone", enter, "like a fork"] })
+    expect refusal_count(result) == 0
+    expect story_in(result).contains(" a trombone, some pieces of the trombone")
+  })
+}
+
 // What the story calls each thing, as the first question lists them, in a game that starts with
 // these two nouns. A new one gets this wording, and a sausage takes the place of one that's
 // refused.

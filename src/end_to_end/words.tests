@@ -1,9 +1,12 @@
 // Giving the twelve words, and slipping up over them.
-import server/scenarios { becomes_true, start_command }
+import server/scenarios { becomes_true, run_command, start_command }
 import ../main { on_machine }
 import ../reader
 import ../spelling
-import ./player { Replies, enter, play, question_count, refusal_count, run, story_in, tricky_words }
+import ./player {
+  Replies, as_input, enter, for_each_story, play, question_count, refusal_count, run, story_in,
+  tricky_words,
+}
 
 test "familiar words need no questions, and all appear in the story" with scenarios {
   on_machine(() => {
@@ -61,6 +64,25 @@ test "quotation marks around a word don't get between it and its ending" with sc
   on_machine(() => {
     quoted = Replies { ..tricky_words, verb1: ["'swim'"] }
     expect story_in(play(quoted)) == story_in(play(tricky_words))
+  })
+}
+
+test "a line may end in CR LF" with scenarios {
+  input = as_input(Replies {}.lines()).replace("\n", "\r\n")
+  on_machine(() => {
+    result = run_command("--story 4", input)
+    expect result.exit_code == 0 and result == play(story: 4)
+  })
+}
+
+test "a line that isn't text is asked for again" with scenarios {
+  input = [u8(0xFF), '\n'] + as_input(Replies {}.lines()).bytes
+  first_prompt = "any thing at all:\n"
+  on_machine(() => {
+    result = run_command("--story 4", input)
+    expect result.exit_code == 0 and result.stderr == ""
+    expect result.stdout
+      == play(story: 4).stdout.replace(first_prompt, "{first_prompt}I need a word. Try again:\n")
   })
 }
 
