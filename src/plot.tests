@@ -3,6 +3,12 @@ import ./packing { facts_of, made_up_facts }
 
 const seeds = 200
 
+// The trips of stories 0 to 199, with these familiar things.
+fn numbered_trips(words: [Str; item_count]) -> List<Trip> {
+  things = facts_of(words)
+  List.filled_by(seeds, seed => plot(things, u32(seed)))
+}
+
 fn made_up_trips() -> List<Trip> {
   List.filled_by(600, seed => plot(made_up_facts(seed), u32(seed)))
 }
@@ -20,17 +26,14 @@ fn follows(trip: Trip, first: Event, second: Event) -> Bool {
 }
 
 test "if the only food is the tent pole, supper costs us the tent" {
-  things = facts_of(["baguette", "brick", "bell", "spoon", "sock", "key"])
-  for seed in 0..seeds {
-    trip = plot(things, u32(seed))
+  for trip in numbered_trips(["baguette", "brick", "bell", "spoon", "sock", "key"]) {
     expect trip.events.has(:solved(:prop_tent, 0))
     expect follows(trip, :appeared(:pulled_from_tent, 0), :solved(:be_supper, 0))
   }
 }
 
 test "if the gull gets the only food, we go hungry and remember it" {
-  things = facts_of(["sausage", "brick", "pen", "spoon", "sock", "key"])
-  trips = List.filled_by(seeds, seed => plot(things, u32(seed)))
+  trips = numbered_trips(["sausage", "brick", "pen", "spoon", "sock", "key"])
   expect trips.any(trip => trip.has_scene(:gull_arrives))
   for trip in trips {
     has_gull = trip.has_scene(:gull_arrives)
@@ -121,8 +124,7 @@ test "whatever we choose, the game still glues, hooks and puts a fallen tent up 
 }
 
 test "the tent's pole isn't pulled out to catch the drips" {
-  things = facts_of(["umbrella", "brick", "sausage", "spoon", "sock", "bell"])
-  trips = List.filled_by(seeds, seed => plot(things, u32(seed)))
+  trips = numbered_trips(["umbrella", "brick", "sausage", "spoon", "sock", "bell"])
   expect trips.any(trip => trip.has_scene(:soaked_in_tent))
   expect not trips.any(trip => trip.events.has(:solved(:catch_drips, 0)))
 }
@@ -263,11 +265,6 @@ test "the tent may go up never, once or several times" {
   expect Set.of(made_up_trips().map(trip => check_pitching(trip))).has_all(Set.of([0, 1, 2, 3]))
 }
 
-fn numbered_trips(words: [Str; item_count]) -> List<Trip> {
-  things = facts_of(words)
-  List.filled_by(seeds, seed => plot(things, u32(seed)))
-}
-
 // What happens after the event, as far as the next trouble or the tide.
 fn sequel(trip: Trip, event: Event) -> List<Event>? {
   rest = trip.events[(try trip.events.find(event)) + 1..]
@@ -323,8 +320,7 @@ test "an umbrella that's no longer the pole catches the drips" {
 }
 
 test "a trombone may hold up the tent, summon help or sink" {
-  things = facts_of(["trombone", "sausage", "sock", "bucket", "brick", "pencil"])
-  trips = List.filled_by(seeds, seed => plot(things, u32(seed)))
+  trips = numbered_trips(["trombone", "sausage", "sock", "bucket", "brick", "pencil"])
   expect trips.all(trip => trip.events.has(:solved(:prop_tent, 0)))
   expect trips.any(trip => follows(trip, :solved(:call_help, 0), :scene(:lifeboat)))
   expect trips.any(trip => trip.events.has(:lost(:sank, 0)))
@@ -336,8 +332,7 @@ test "a trombone may hold up the tent, summon help or sink" {
 }
 
 test "a raft isn't its own paddle" {
-  things = facts_of(["surfboard", "sausage", "sock", "ball", "brick", "pencil"])
-  trips = List.filled_by(seeds, seed => plot(things, u32(seed)))
+  trips = numbered_trips(["surfboard", "sausage", "sock", "ball", "brick", "pencil"])
   expect trips.any(trip => trip.has_scene(:drifted_ashore))
   expect not trips.any(trip => trip.has_scene(:paddled_ashore))
 }
@@ -391,13 +386,13 @@ test "we save two things from the tide, or fewer if we must" {
 }
 
 test "the sea gets the only thing that isn't a creature" {
-  things = facts_of(["dog", "cat", "horse", "Dad", "frog", "spoon"])
-  for seed in 0..seeds { expect plot(things, u32(seed)).events.has(:lost(:sank, 5)) }
+  for trip in numbered_trips(["dog", "cat", "horse", "Dad", "frog", "spoon"]) {
+    expect trip.events.has(:lost(:sank, 5))
+  }
 }
 
 test "any of the things may be saved from the tide, and any may be left" {
-  things = facts_of(["spoon", "fork", "knife", "key", "coin", "crown"])
-  trips = List.filled_by(seeds, seed => plot(things, u32(seed)))
+  trips = numbered_trips(["spoon", "fork", "knife", "key", "coin", "crown"])
   for item in events.every_item() {
     expect seeds / 5 < trips.count(trip => trip.events.has(:appeared(:carried, item))) < seeds / 2
   }

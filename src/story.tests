@@ -20,6 +20,12 @@ fn nonsense_words(known: [Facts; item_count]) -> Words {
 
 fn story_text(words: Words, seed: u32) -> Text { tell(words, seed).lines().join(" ") }
 
+// Stories 0 to 199, or as many as `count` says.
+fn numbered_stories(packed: [Thing; item_count], count: Size = 200) -> List<Text> {
+  words = words_with(packed)
+  List.filled_by(count, seed => story_text(words, u32(seed)))
+}
+
 // All the parts of a story, put together. Once the choices run out, it's up to the game.
 fn chosen_story(known: [Facts; item_count], seed: u32, made: [Choice]) -> Story {
   var told = List<Text>(), count = 0
@@ -326,21 +332,16 @@ test "the title names the most useful thing, and the last line doubles it" {
   expect title_for(nouns.countable("bag of iPads")) == "We Packed a Bag of iPads"
 }
 
-// The first forty stories that these things can have.
-fn stories_with(packed: [Str; item_count]) -> List<Text> {
-  words = words_with(familiar_things(packed))
-  List.filled_by(40, seed => story_text(words, u32(seed)))
-}
-
 // This story once left the pencil to the tide, and then had it at home.
 test "a broken thing that's at home in the end was saved from the tide" {
-  text = stories_with(["underpants", "pencil", "unicorn", "bike", "apple", "scooter"])[11]
+  packed = familiar_things(["underpants", "pencil", "unicorn", "bike", "apple", "scooter"])
+  text = story_text(words_with(packed), 11)
   expect text.contains("scooped up the pieces of the pencil")
   expect text.contains("The pencil is still in pieces")
 }
 
 test "pieces that were left to the tide aren't at home in the end" {
-  texts = stories_with(["sock", "pencil", "pen", "comb", "book", "leaf"])
+  texts = numbered_stories(familiar_things(["sock", "pencil", "pen", "comb", "book", "leaf"]), 40)
   left = texts.filter(text => text.contains("tidied away the pieces of the pencil"))
   expect not left.is_empty()
   for text in left {
@@ -350,7 +351,8 @@ test "pieces that were left to the tide aren't at home in the end" {
 }
 
 test "a family that saved only pieces doesn't go home with nothing at all" {
-  texts = stories_with(["egg", "plate", "piano", "fridge", "bike", "scooter"])
+  texts =
+    numbered_stories(familiar_things(["egg", "plate", "piano", "fridge", "bike", "scooter"]), 40)
   expect texts.any(text => text.contains("nothing that was in one piece."))
   expect not texts.any(text => text.contains("nothing at all") and text.contains("still in pieces"))
 }
@@ -360,7 +362,7 @@ fn stories_about(word: Str, properties: Str) -> List<Text> {
   var packed = familiar_things(["pen", "pen", "sock", "comb", "leaf", "surfboard"])
   known = facts.parse(properties) else panic("the list names only properties")
   packed[0] = Thing { noun: nouns.countable(word), facts: known }
-  List.filled_by(40, seed => story_text(words_with(packed), u32(seed)))
+  numbered_stories(packed, 40)
 }
 
 test "the lighthouse keeper who came with us isn't the one in the lighthouse" {
@@ -407,12 +409,6 @@ test "the script denies only what's so whatever was packed" {
   expect denied.sorted() == ["getting", "help", "light", "louder", "supper", "tune", "water"]
 }
 
-// Stories 0 to 199, with these things.
-fn numbered_stories(packed: [Str; item_count]) -> List<Text> {
-  words = words_with(familiar_things(packed))
-  List.filled_by(200, seed => story_text(words, u32(seed)))
-}
-
 fn speaks_of_tent(text: Str) -> Bool {
   text.lower_ascii()
     .split_in(ascii_set(` .,!?"'`))
@@ -427,11 +423,11 @@ fn after_the_camp(text: Str) -> Str {
 }
 
 test "the piano that held up the tent sinks, and the tent isn't heard of again" {
-  for text in numbered_stories(["piano", "sausage", "bucket", "scissors", "pillow", "jam"]) {
+  packed = ["piano", "sausage", "bucket", "scissors", "pillow", "jam"]
+  for text in numbered_stories(familiar_things(packed)) {
     rest = after_the_camp(text)
     expect not speaks_of_tent(rest)
-    expect reader.read(rest, ["piano", "sausage", "bucket", "scissors", "pillow", "jam"])
-      .has(reader.Reading { meaning: "lost sank", subject: 0 })
+    expect reader.read(rest, packed).has(reader.Reading { meaning: "lost sank", subject: 0 })
   }
 }
 
@@ -473,7 +469,8 @@ test "no story speaks of a tent that the wind or the sea has taken, on the made-
 
 test "the trombone is mended, the tent goes up on it, and we aren't rained on in the open" {
   packed = ["trombone", "sausage", "bucket", "scissors", "pillow", "jam"]
-  meanings = reader.read(numbered_stories(packed)[1], packed).map(reading => reading.meaning)
+  meanings = reader.read(numbered_stories(familiar_things(packed))[1], packed)
+    .map(reading => reading.meaning)
   expect meanings.find("recovered glued") is some(at)
     and meanings[at + 1] == "solved prop_tent again"
   expect not meanings.has("scene soaked_in_the_open")
@@ -527,7 +524,9 @@ test "a story that names a thing that would have done doesn't go on to say that 
 // The number was taken before the game had choices, so that `--story N` still tells the story that
 // a family remembers. It should change only when the stories are meant to.
 test "each story number tells the story that it always has" {
-  var texts = numbered_stories(["trombone", "sausage", "bucket", "scissors", "pillow", "jam"])
+  var texts = numbered_stories(familiar_things([
+    "trombone", "sausage", "bucket", "scissors", "pillow", "jam",
+  ]))
   for seed in 0..600 {
     texts.push(story_text(nonsense_words(made_up_facts(seed)), u32(seed)))
   }
