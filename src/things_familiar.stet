@@ -1,10 +1,16 @@
-// Reads the game's own list of things, which is in familiar.txt.
+// The game's own list of things, which is in familiar.txt.
 part of things
 
 const familiar_list: Str = embed "familiar.txt"
 
 // A mistake in the list stops the build.
 pub const familiar: List<Thing> = parse_list(familiar_list)
+
+// As "sausages", "sheep" and "scissors" are, and "bus" isn't.
+pub fn is_familiar_plural(word: Str) -> Bool {
+  key = key_of(word)
+  first_with_plural(key, familiar) is not none or entry_for(key, familiar)?.noun.form == :several
+}
 
 fn parse_list(list: Str) -> List<Thing> {
   var things = List<Thing>()

@@ -74,7 +74,7 @@ pub proof fn lesson_leaves_meaning(word: Str, taught: [Thing], thing: Thing) {
 
   if key_of(word) returns key and after_lesson(taught, thing) returns after {
     prove searches_agree(key, taught, after, thing)
-    if find_plural(key, familiar) returns some(listed) and listed.entry.key() returns singular {
+    if first_with_plural(key, familiar) returns some(listed) and listed.key() returns singular {
       prove searches_agree(singular, taught, after, thing)
     }
   }
