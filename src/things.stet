@@ -24,22 +24,35 @@ pub spec fn are_different(one: Noun, other: Noun) -> Bool {
       and key_of(plural) == key_of(one.word))
 }
 
-// A family may teach "zorps" before "zorp", so a thing's entry can be either.
+type Kinship =
+  | same_thing  // "zorp" and "ZORP", or "zorp" and its plural, which may have been taught first
+  | namesakes   // a name and another noun with its spelling, such as "Socks" and "socks"
+  | unrelated
+
+fn kinship(one: Noun, other: Noun, taught: [Thing]) -> Kinship {
+  claim if are_different(one, other) { result == :unrelated }
+
+  if key_of(one.word) == key_of(other.word) {
+    if (one.form is :name) == (other.form is :name) { :same_thing } else { :namesakes }
+  } else if is_plural_of(one, other, taught) or is_plural_of(other, one, taught) {
+    :same_thing
+  } else {
+    :unrelated
+  }
+}
+
 pub fn is_same_thing(one: Noun, other: Noun, taught: [Thing]) -> Bool {
   claim if are_different(one, other) { not result }
 
-  (one.form is :name) == (other.form is :name)
-    and (key_of(one.word) == key_of(other.word)
-      or is_plural_of(one, other, taught)
-      or is_plural_of(other, one, taught))
+  kinship(one, other, taught) == :same_thing
 }
 
-// A name such as "Jaws", or a word on the game's own list such as "glasses", is a thing in its own
-// right.
+// A word on the game's own list, such as "glasses", is a thing in its own right.
 fn is_plural(noun: Noun) -> Bool {
   noun.form is :several and entry_for(key_of(noun.word), familiar) is none
 }
 
+// A plural that things share is that of only one of them.
 fn is_plural_of(several: Noun, one: Noun, taught: [Thing]) -> Bool {
   if several.form is not :several { return false }
   key = key_of(several.word)

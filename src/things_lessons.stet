@@ -18,11 +18,20 @@ pub fn after_lesson(taught: [Thing], thing: Thing) -> List<Thing> {
 fn replaces(described: Thing, other: Thing, taught: [Thing]) -> Bool {
   claim if are_different(other.noun, described.noun) { not result }
 
-  if (other.noun.form is :name) == (described.noun.form is :name) {
-    is_same_thing(other.noun, described.noun, taught)
-  } else {
-    other.key() == described.key() and not keeps_name_apart(described.noun.word, taught)
+  match kinship(other.noun, described.noun, taught) {
+    :same_thing => true
+    :namesakes => not has_room_for_namesakes(described.noun.word, taught)
+    :unrelated => false
   }
+}
+
+// A name can be kept beside a plural, as "Socks" is beside "socks", and once both are kept they
+// stay so. Any other word has one meaning, so a dog called Cookie takes the cookie's place.
+fn has_room_for_namesakes(word: Str, taught: [Thing]) -> Bool {
+  key = key_of(word)
+  usual = look_up(word, taught)?.as_given.noun else return false
+  usual.form is not :name
+    and (is_plural(usual) or taught.any(thing => thing.noun.form is :name and thing.key() == key))
 }
 
 // A thing keeps its place in the list for as long as it keeps its plural.
@@ -40,15 +49,6 @@ fn with_entry(taught: [Thing], thing: Thing) -> List<Thing> {
   }
 
   placed
-}
-
-// Whether the word as a name is one thing, and otherwise another, as with "Socks" and "socks". If
-// not, a dog called Cookie is the cookie, and a lesson about either replaces the other.
-fn keeps_name_apart(word: Str, taught: [Thing]) -> Bool {
-  key = key_of(word)
-  usual = look_up(word, taught)?.as_given.noun else return false
-  usual.form is not :name
-    and (is_plural(usual) or taught.any(thing => thing.noun.form is :name and thing.key() == key))
 }
 
 // Describing one thing leaves what's found under the name of any other, taught or familiar.
