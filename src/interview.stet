@@ -8,8 +8,10 @@ import ./choices { Choice, Problem, Question }
 import ./events { Item }
 import ./facts { Answer, Answers, Facts, Property }
 import ./memory { Lesson, Memory }
+import ./noun_phrases
 import ./nouns { Noun }
 import ./replies { Wordings }
+import ./spelling
 import ./things { Mention, Thing }
 import ./trip { Trip }
 import ./verbs { VerbForms }
@@ -49,7 +51,7 @@ fn read_reply<T: Owned>(hint: Str, understand: fn(Str) -> T?) -> T {
   }
 }
 
-fn read_word() -> Text { read_reply("I need a word. Try again:", replies.tidy) }
+fn read_word() -> Text { read_reply("I need a word. Try again:", spelling.tidy) }
 
 fn prompt(number: Int, kind: Str, idea: Str) { Console.print("\n{number} of 12. {kind}, {idea}:") }
 
@@ -121,7 +123,7 @@ type Packing { known: List<Thing>, packed: List<things.Found> = [] }
 fn Packing.ask_for_thing(edit self, number: Int, idea: Str, on_learned: fn(Lesson)) -> Thing {
   prompt(number, "A noun", idea)
   loop {
-    if @identify(replies.mention(read_word()), on_learned) is some(found)
+    if @identify(noun_phrases.mention(read_word()), on_learned) is some(found)
         and not @has(found.entry.noun)
         and not @has_one_called(found.as_given.noun) {
       @packed.push(found)

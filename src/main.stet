@@ -6,7 +6,9 @@ import settings
 import ./blanks { Words }
 import ./interview
 import ./memory { Lesson }
+import ./noun_phrases
 import ./replies
+import ./spelling
 import ./story
 
 // Asks for twelve words, and tells a story with them.
@@ -96,13 +98,13 @@ fn print_lines(lines: [Text]) {
 }
 
 fn teach_thing(file: MemoryFile, word: Str) -> u8 {
-  tidied = replies.tidy(word) else return io.report(2, "trombone: --teach needs a noun")
+  tidied = spelling.tidy(word) else return io.report(2, "trombone: --teach needs a noun")
   taught = memory.load(file.path).things
-  finish_lesson(file, :thing(interview.ask_about(replies.mention(tidied), taught)))
+  finish_lesson(file, :thing(interview.ask_about(noun_phrases.mention(tidied), taught)))
 }
 
 fn teach_verb(file: MemoryFile, word: Str) -> u8 {
-  tidied = replies.tidy(word) else return io.report(2, "trombone: --teach-verb needs a verb")
+  tidied = spelling.tidy(word) else return io.report(2, "trombone: --teach-verb needs a verb")
   verb = replies.verb(tidied)
   forms = memory.load(file.path).find_verb(verb) else verb.guess_forms()
   finish_lesson(file, :verb(interview.ask_about_verb(forms)))
@@ -110,7 +112,7 @@ fn teach_verb(file: MemoryFile, word: Str) -> u8 {
 
 fn teach_adjective(file: MemoryFile, word: Str) -> u8 {
   tidied =
-    replies.tidy(word) else return io.report(2, "trombone: --teach-adjective needs an adjective")
+    spelling.tidy(word) else return io.report(2, "trombone: --teach-adjective needs an adjective")
   adjective = replies.adjective(tidied)
   forms = memory.load(file.path).find_adjective(adjective) else adjective.guess_forms()
   finish_lesson(file, :adjective(interview.ask_about_adjective(forms)))

@@ -2,6 +2,16 @@
 // functions take are in lower case, unless a comment says otherwise.
 import unicode
 
+// Tidies the spaces and the punctuation around a word, which keeps its capitals. Returns none if
+// there's no word there.
+pub fn tidy(line: Str) -> Text? {
+  word = unicode.words(unicode.trim_where(line, is_wrapping)).join(" ")
+  if word.char_list().any(c => c.is_unsafe_to_print()) { return none }
+  if word.char_list().any(c => unicode.is_letter(c) or c.is_digit()) { word } else { none }
+}
+
+fn is_wrapping(c: Char) -> Bool { c.is_space() or `.,;:!?…"'“”‘’«»`.contains("{c}") }
+
 pub fn is_vowel(letter: u8) -> Bool { letter is 'a' | 'e' | 'i' | 'o' | 'u' }
 
 pub fn has_vowel(word: Str) -> Bool { word.bytes.any(letter => is_vowel(letter) or letter == 'y') }
@@ -43,6 +53,9 @@ pub fn capitalize(text: Str) -> Text {
 }
 
 expect capitalize("éclair time") == "Éclair time"
+
+// As "Socks" is, and "socks" and "SOCKS" aren't.
+pub fn is_capitalized(word: Str) -> Bool { word != unicode.upper(word) and word[0] is 'A'..='Z' }
 
 expect ["box", "fly", "toy", "quiz", "stomach"].map(word => add_s(word))
   == ["boxes", "flies", "toys", "quizzes", "stomachs"]

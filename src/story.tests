@@ -3,9 +3,9 @@ import ./events { Cameo, Fate, Loss, Recovery, Scene, item_count }
 import ./facts { Answer, Facts }
 import ./family
 import ./jobs { Job }
+import ./noun_phrases
 import ./packing { familiar_things, made_up_facts, words_with }
 import ./reader
-import ./replies
 import ./things { Thing }
 
 // Nonsense words can't turn up in the script by chance.
@@ -88,7 +88,8 @@ test "every familiar noun is packed as the list words it" {
   for first in 0..phrases.size by item_count {
     packed = one_per_item(item => phrases[(first + item) % phrases.size])
     found = one_per_item(item => {
-      things.look_up(replies.noun(packed[item]).word, [])?.as_given else panic("it's on the list")
+      things.look_up(noun_phrases.noun(packed[item]).word, [])?.as_given
+        else panic("it's on the list")
     })
 
     expect story_text(words_with(found), u32(first))
