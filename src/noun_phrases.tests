@@ -93,8 +93,7 @@ test "so is any round count, however big" {
 }
 
 test "digits with commas anywhere else aren't a count, and nor is one by itself" {
-  word =
-    "{each("1,2,3", "1,00", "1,0000", "1000,000", "1,,000", "1,00x", "one eyed", "one two")} zorps"
+  word = "{each("1,2,3", "1,00", "1,0000", "1000,000", "1,,000", "1,00x", "one eyed", "one two", "one-two")} zorps"
   expect noun(word).word == word
 }
 
