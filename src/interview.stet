@@ -10,11 +10,12 @@ import ./facts { Answer, Answers, Facts, Property }
 import ./memory { Lesson, Memory }
 import ./noun_phrases
 import ./nouns { Noun }
-import ./replies { Wordings }
+import ./replies
 import ./spelling
 import ./things { Mention, Thing }
 import ./trip { Trip }
 import ./verbs { VerbForms }
+import ./wordings { Wordings }
 
 pub data InputEnded {}
 
@@ -148,7 +149,7 @@ fn Packing.identify(edit self, given: Mention, on_learned: fn(Lesson)) -> things
   if things.meaning_of(given, @known) is some(found) { return found }
   if @has(given.guess) or @has_one_called(given.guess) { return none }
   Console.print("That's a new one on me!")
-  noun = ask_for_wording(replies.wordings(given.guess))
+  noun = ask_for_wording(wordings.for_new(given.guess))
   if @has_one_called(noun) { return none }
 
   // Only the wording can show that the family has described this already, as its plural.
@@ -161,7 +162,7 @@ fn Packing.identify(edit self, given: Mention, on_learned: fn(Lesson)) -> things
 
 // Asks up to six questions, or five about a creature.
 pub fn ask_about(given: Mention, taught: [Thing]) -> Thing {
-  noun = ask_for_wording(replies.wordings_afresh(given, taught))
+  noun = ask_for_wording(wordings.afresh(given, taught))
   Thing { noun, facts: ask_for_facts(noun, taught) }
 }
 

@@ -8,42 +8,10 @@ import ./facts { Answer, Property }
 import ./jobs { Job }
 import ./noun_phrases { mention }
 import ./nouns { Noun }
-import ./spelling { capitalize, ends_with_any, is_among, is_capitalized, tidy }
-import ./things { Mention, Thing, key_of }
+import ./spelling { ends_with_any, is_among, tidy }
+import ./things { Mention, key_of }
 import ./verbs { Verb, VerbForms }
-
-// The ways that a noun might be used, in the order that the family is shown them. Enter takes the
-// one that's marked.
-pub data Wordings { offered: [Noun; 5], marked: Noun }
-
-const name_at = 3
-
-pub fn wordings(guess: Noun) -> Wordings {
-  word = guess.word
-  offered = [
-    if guess.form is :countable(_, _) { guess } else { nouns.countable(word) },
-    Noun { word, form: :stuff },
-    Noun { word, form: :several },
-    Noun { word: capitalize(word), form: :name },
-    Noun { word, form: :only_one },
-  ]
-
-  Wordings { offered, marked: guess }
-}
-
-// For a word that the game may know. The name is the word that was typed, so "Socks" offers that
-// beside the wordings of a sock.
-pub fn wordings_afresh(given: Mention, taught: [Thing]) -> Wordings {
-  word = given.guess.word
-  var shown = wordings(things.look_up(word, taught)?.entry.noun else given.guess)
-  meant = things.meaning_of(given, taught)?.entry.noun else given.guess
-
-  // A name such as "McDonald" keeps its capitals if it's typed without them.
-  keeps_spelling = key_of(meant.word) == key_of(word) and not is_capitalized(word)
-  shown.offered[name_at].word = capitalize(if keeps_spelling { meant.word } else { word })
-  if meant.form is :name { shown.marked = shown.offered[name_at] }
-  shown
-}
+import ./wordings { Wordings }
 
 // Reads a choice among the wordings, or a correction such as "an ox, two oxen".
 pub fn wording(line: Str, shown: Wordings) -> Noun? {

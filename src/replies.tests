@@ -1,9 +1,10 @@
 import ./facts
 import ./noun_phrases { noun }
+import ./things { Thing }
 
 test "the family can take the guess, choose another or correct it" {
   guess = nouns.countable("herb")
-  shown = wordings(guess)
+  shown = wordings.for_new(guess)
   expect wording(each("", "y", "1"), shown) == guess
   expect wording("4", shown) == Noun { word: "Herb", form: :name }
   expect wording("an herb, two herben", shown)?.form == :countable(:an, "herben")
@@ -27,17 +28,17 @@ test "the name that's offered afresh is the word that we typed" {
     ("zorps", "Zorps", "some zorps"),
   )
 
-  shown = wordings_afresh(mention(typed), taught)
+  shown = wordings.afresh(mention(typed), taught)
   expect wording("4", shown) == Noun { word: name, form: :name }
   expect wording("", shown)?.indefinite() == marked and shown.offered.has(shown.marked)
 }
 
 test "a correction is what the story says, to the letter, whatever was guessed" {
   spellings = each(["zorp", "Zorp", "ZORP"], ["ipod", "iPod", "Ipod"], ["ırmak", "Irmak", "IRMAK"])
-  guess = wordings(nouns.countable(spellings[each(0..3)])).offered[each(0..5)]
+  guess = wordings.for_new(nouns.countable(spellings[each(0..3)])).offered[each(0..5)]
   one = "{each("a", "an")} {spellings[each(0..3)]}"
   two = "two {spellings[each(0..3)]}en"
-  expect wording("{one}, {two}", wordings(guess)) is some(corrected)
+  expect wording("{one}, {two}", wordings.for_new(guess)) is some(corrected)
     and corrected.indefinite() == one
     and corrected.doubled() == two
 }
@@ -132,7 +133,7 @@ test "any line can be read" (line: Text) {
   _ = extra_answers(line)
   word = tidy(line) else return
   guess = noun(word)
-  _ = wording(line, wordings(guess))
+  _ = wording(line, wordings.for_new(guess))
   _ = verb_forms(line, verb(word).guess_forms())
   _ = adjective_forms(line, adjective(word).guess_forms())
   expect [guess.word, verb(word).plain, adjective(word).plain].all(text => not text.is_blank())
