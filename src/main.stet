@@ -3,13 +3,16 @@ import cli
 import io
 import json
 import settings
+import ./asking
 import ./blanks { Words }
 import ./interview
 import ./memory { Lesson }
+import ./menus
 import ./noun_phrases
 import ./replies
 import ./spelling
 import ./story
+import ./teaching
 
 // Asks for twelve words, and tells a story with them.
 data Options {
@@ -85,7 +88,7 @@ fn play(file: MemoryFile, seed: u32, has_choices: Bool) -> u8 {
 fn tell_with_choices(words: Words, seed: u32) {
   ending = story.tell_in_parts(words, seed, part => {
     print_lines(story.as_lines(part.paragraphs))
-    interview.ask_for_choice(part.question, words, part.so_far)
+    menus.ask_for_choice(part.question, words, part.so_far)
   })
 
   print_lines(story.as_lines(ending.paragraphs))
@@ -100,14 +103,14 @@ fn print_lines(lines: [Text]) {
 fn teach_thing(file: MemoryFile, word: Str) -> u8 {
   tidied = spelling.tidy(word) else return io.report(2, "trombone: --teach needs a noun")
   taught = memory.load(file.path).things
-  finish_lesson(file, :thing(interview.ask_about(noun_phrases.mention(tidied), taught)))
+  finish_lesson(file, :thing(teaching.ask_about_thing(noun_phrases.mention(tidied), taught)))
 }
 
 fn teach_verb(file: MemoryFile, word: Str) -> u8 {
   tidied = spelling.tidy(word) else return io.report(2, "trombone: --teach-verb needs a verb")
   verb = replies.verb(tidied)
   forms = memory.load(file.path).find_verb(verb) else verb.guess_forms()
-  finish_lesson(file, :verb(interview.ask_about_verb(forms)))
+  finish_lesson(file, :verb(teaching.ask_about_verb(forms)))
 }
 
 fn teach_adjective(file: MemoryFile, word: Str) -> u8 {
@@ -115,7 +118,7 @@ fn teach_adjective(file: MemoryFile, word: Str) -> u8 {
     spelling.tidy(word) else return io.report(2, "trombone: --teach-adjective needs an adjective")
   adjective = replies.adjective(tidied)
   forms = memory.load(file.path).find_adjective(adjective) else adjective.guess_forms()
-  finish_lesson(file, :adjective(interview.ask_about_adjective(forms)))
+  finish_lesson(file, :adjective(teaching.ask_about_adjective(forms)))
 }
 
 fn finish_lesson(file: MemoryFile, lesson: Lesson) -> u8 {
@@ -139,7 +142,7 @@ fn main() -> u8 {
   file = memory_file(options) catch e { return io.report(2, "trombone: {e}") }
   run(options, file) catch e {
     match e {
-      interview.InputEnded(_) => io.report(1, "trombone: the input ended before the questions did")
+      asking.InputEnded(_) => io.report(1, "trombone: the input ended before the questions did")
       io.Error(reason) => io.report(2, "trombone: {reason}")
       json.Error(reason) =>
         io.report(2, "trombone: {file.path} is damaged, so mend or remove it: {reason}")
