@@ -9,7 +9,12 @@ pub data Thing { noun: Noun, facts: Facts }
 
 // Two spellings are the same word if they have the same key. A name is saved with a capital, and
 // the capital of a Turkish ı is I, so that has to count as an i.
-pub fn key_of(word: Str) -> Text { unicode.name_key(word).replace("ı", "i") }
+pub fn key_of(word: Str) -> Text {
+  key = unicode.name_key(word)
+
+  // This runs for every known thing in every search, so it copies a key only if it has to.
+  if key.is_ascii() { key } else { key.replace("ı", "i") }
+}
 
 pub fn Thing.key(self) -> Text { key_of(@noun.word) }
 

@@ -5,13 +5,13 @@ part of things
 pub fn after_lesson(taught: [Thing], thing: Thing) -> List<Thing> {
   claim every key: Text { searches_agree(key, taught, result, thing) }
 
-  placed = with_entry(taught, thing)
-  after = placed.filter(other => other == thing or not replaces(thing, other, taught))
+  var after = with_entry(taught, thing)
   proof searches_survive(
-    placed,
+    after,
     thing,
     other => other == thing or not replaces(thing, other, taught),
   )
+  after.retain(other => other == thing or not replaces(thing, other, taught))
   after
 }
 

@@ -76,7 +76,7 @@ fn first_with_plural(key: Str, things: [Thing]) -> read Thing? {
   things.first_where(thing => plural_key(thing.noun) == key)
 }
 
-fn as_stored(entry: Thing) -> Found { Found { entry, as_given: entry } }
+pub fn as_stored(entry: Thing) -> Found { Found { entry, as_given: entry } }
 
 fn in_plural(entry: Thing, spelled_as: Noun) -> Found {
   :countable(_, plural) = spelled_as.form else panic("it was found by its plural")

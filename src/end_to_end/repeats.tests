@@ -32,6 +32,9 @@ test "a thing is refused if its corrected plural was packed" with scenarios {
     })
 
     expect story_in(result).contains("some zorpen, a sausage, a bucket")
+
+    // The correction was saved all the same.
+    expect unasked_story_in(play(Replies { noun1: ["zorp"] })).contains(" a zorp, a sausage")
   })
 }
 
