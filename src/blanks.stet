@@ -50,7 +50,7 @@ fn not_packed(names: [Str], words: Words) -> List<Text> {
 
 // Adds the blanks for the thing that a passage is about.
 pub fn add_thing(edit blanks: Blanks, thing: Thing) {
-  the = definite(thing.noun)
+  the = story_name(thing.noun)
   is_plural = thing.noun.form is :several
 
   // Nobody said whether a teacher is a he or a she, and "it" would be rude.
@@ -62,18 +62,17 @@ pub fn add_thing(edit blanks: Blanks, thing: Thing) {
   blanks["is"] = if is_plural { "are" } else { "is" }
 }
 
-// The script has its own tent, rock and so on, which mustn't be mistaken for one that was packed.
-// It has a wave too, though it never says "the wave".
-pub fn definite(noun: Noun) -> Text {
-  key = key_of(noun.word)
-  is_scenery = noun.form is not :name and (script.has_phrase("the {key}") or key == "wave")
-  if is_scenery { "the spare {noun.word}" } else { noun.definite() }
+// What the story and its menus call a packed thing, once they have mentioned it. That's "the spare
+// tent" for a tent, so that it isn't mistaken for the script's own.
+pub fn story_name(noun: Noun) -> Text {
+  is_spare = noun.form is not :name and script.has_its_own(key_of(noun.word))
+  if is_spare { "the spare {noun.word}" } else { noun.definite() }
 }
 
 // Whether the story would use the same words for both, as for a tent and a spare tent.
 pub fn are_called_alike(one: Noun, other: Noun) -> Bool {
-  keys = [one.indefinite(), definite(one)].map(words => key_of(words))
-  [other.indefinite(), definite(other)].any(words => keys.has(key_of(words)))
+  keys = [one.indefinite(), story_name(one)].map(words => key_of(words))
+  [other.indefinite(), story_name(other)].any(words => keys.has(key_of(words)))
 }
 
 pub fn in_a_list(phrases: [Text]) -> Text {

@@ -26,5 +26,6 @@ test "pronouns and verbs agree with the thing" {
 
 test "nothing that was packed is mistaken for the scenery or the family" {
   expect filled(`{the}`, 5) == "the spare tent"
+  expect story_name(nouns.countable("wave")) == "the spare wave"
   expect filled(`{leader} {partner}`, seed: each(0..10)) is "Mum Grandpa" | "Grandpa Mum"
 }

@@ -46,7 +46,7 @@ table heading_for(problem: Problem) -> Str {
 }
 
 fn listing(item: Item, words: Words, so_far: Trip) -> Text {
-  the = blanks.definite(words.things[item].noun)
+  the = blanks.story_name(words.things[item].noun)
   if so_far.fate(item) == :broken { return "the pieces of {the}" }
   if item == so_far.pole() { "{the} (the tent's pole)" } else { the }
 }

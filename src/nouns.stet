@@ -25,6 +25,7 @@ pub fn Noun.indefinite(self) -> Text {
   }
 }
 
+// The noun with "the", for the questions about it. A story has to call `blanks.story_name` instead.
 pub fn Noun.definite(self) -> Text {
   if @form is :name { @word } else { "the {@word}" }
 }

@@ -3,7 +3,7 @@
 // "= cue" starts a group of passages, any one of which tells the same event. A passage starts with
 // "> " if it opens a paragraph, or else "- ", and goes on in indented lines. It has blanks such as
 // {the}, and one that's written {The} starts with a capital.
-import ./spelling { capitalize }
+import ./spelling { capitalize, is_among }
 
 pub data Passage { text: Text, opens_paragraph: Bool }
 
@@ -18,8 +18,13 @@ const prose: Text = passages.values()
   .flat_map(text => text.split_in(ascii_set(`.,!?"`)).map(clause => " {clause} "))
   .join(".")
 
-// Whether any passage has these words, which are in lower case.
-pub fn has_phrase(phrase: Str) -> Bool { prose.contains(" {phrase} ") }
+// Scenery that the passages speak of without ever saying "the", as in "an orange wave".
+const other_scenery = "wave"
+
+// Whether the story has one of these already, as it has a tent. The word is in lower case.
+pub fn has_its_own(word: Str) -> Bool {
+  prose.contains(" the {word} ") or is_among(word, other_scenery)
+}
 
 fn parse(script: Str) -> Map<Text, List<Passage>> {
   var groups = Map<Text, List<Passage>>(), cue = ""

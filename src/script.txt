@@ -5,7 +5,8 @@
 # One that ends in "needlessly" is used when we passed over a thing that would have done, so it can't
 # say that we had nothing.
 # Every passage of a cue marked "Has" must keep those blanks, so that every word gets in the story.
-# A packed thing is called "the spare" one if any passage has "the" before the same words.
+# A packed thing is called "the spare" one if any passage has "the" before the same words. Other
+# scenery has to be listed in src/script.stet.
 # Every passage needs a phrase in src/reader.tests, by which the tests tell what it says.
 
 # ---- Setting off

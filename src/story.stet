@@ -161,7 +161,7 @@ fn flaw_name(flaw: Flaw) -> Text {
 fn Narrator.take_stock(edit self) {
   kept = every_item().filter(item => @so_far.fate(item) == :at_hand)
   @blanks["survivors"] =
-    blanks.in_a_list(kept.map(item => blanks.definite(@words.things[item].noun)))
+    blanks.in_a_list(kept.map(item => blanks.story_name(@words.things[item].noun)))
   has_pieces = every_item().any(item => @so_far.fate(item) == :broken)
   @say(if not kept.is_empty() { "home" } else if has_pieces { "home pieces" } else { "home empty" })
   for item in every_item() {

@@ -400,7 +400,7 @@ fn words_after(first: Str) -> List<Text> {
 test "nothing that's packed is called what the script calls something else" {
   for word in words_after("the") {
     thing = Thing { noun: nouns.countable(word), facts: Facts {} }
-    expect blanks.definite(thing.noun) != "the {word}"
+    expect blanks.story_name(thing.noun) != "the {word}"
   }
 }
 
