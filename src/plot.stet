@@ -1,4 +1,9 @@
 // Plots a trip. This code only proposes events, and the Trip decides which of them can happen.
+//
+// A story's number seeds one stream of random draws, so the order of the draws fixes what each
+// number tells. Adding, dropping or moving one changes stories that families remember, even if its
+// result isn't used. `candidates` and `find_solution` both draw. The last tests in story.tests pin
+// the stories.
 import random
 import ./choices { Choice, Problem, Question }
 import ./consequences {
@@ -150,7 +155,8 @@ fn Plotter.settle(edit self, problem: Problem, may_flop: Bool) -> (Job, Item)? {
 
   jobs = problem.jobs()
 
-  // Pulling out the pole to catch the drips would only make us wetter.
+  // Pulling out the pole to catch the drips would only make us wetter. One search would find
+  // that out, but each search draws, so the numbered stories depend on there being two.
   if problem == :drip and @find_solution(jobs) is some((_, item)) and item == @trip.pole() {
     return none
   }

@@ -23,7 +23,8 @@ fn Plotter.tide(edit self) {
   picked = @ask_what_to_save()
   var objects = @see_creatures_off()
 
-  // Unless the family has picked, we grab things at random.
+  // The shuffle decides what we grab unless the family has picked. It's needed after a pick too,
+  // since it's the order in which the sea takes the rest, and every later draw follows on from it.
   @rng.shuffle(edit objects)
   carried = picked else {
     portable = objects.filter(item => is_portable(@trip.things[item]))

@@ -522,6 +522,12 @@ test "a story that names a thing that would have done doesn't go on to say that 
   expect count > 100
 }
 
+fn checksum_of(texts: [Text]) -> Int {
+  var checksum = 0
+  for byte in texts.join("\n").bytes { checksum = (checksum * 257 + Int(byte)) % 1_000_000_007 }
+  checksum
+}
+
 // The number was taken before the game had choices, so that `--story N` still tells the story that
 // a family remembers. It should change only when the stories are meant to.
 test "each story number tells the story that it always has" {
@@ -532,7 +538,14 @@ test "each story number tells the story that it always has" {
     texts.push(story_text(nonsense_words(made_up_facts(seed)), u32(seed)))
   }
 
-  var checksum = 0
-  for byte in texts.join("\n").bytes { checksum = (checksum * 257 + Int(byte)) % 1_000_000_007 }
-  expect checksum == 473_316_879
+  expect checksum_of(texts) == 473_316_879
+}
+
+test "each story number tells the story that it always has, given the same choices" {
+  texts = List.filled_by(600, seed => {
+    known = made_up_facts(seed)
+    chosen_story(known, u32(seed), family.random_choices(known, u32(seed))).lines().join(" ")
+  })
+
+  expect checksum_of(texts) == 832_620_146
 }
