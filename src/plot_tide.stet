@@ -20,12 +20,18 @@ fn Plotter.tide(edit self) {
   @has_fled = true
   @scene(:tide_comes_in)
   spec before = @trip.events
-  picked = @ask_what_to_save()
-  var objects = @see_creatures_off()
+  in_turn = @candidates()
+  var objects = @objects_in_camp(in_turn)
+  picked = @ask_what_to_save(objects)
+  @see_creatures_off(in_turn)
 
   // The shuffle decides what we grab unless the family has picked. It's needed after a pick too,
   // since it's the order in which the sea takes the rest, and every later draw follows on from it.
   @rng.shuffle(edit objects)
+  prove every item in 0..item_count {
+    objects.has(item) == (is_ours(before, item) and @trip.things[item].creature != :yes)
+  }
+
   carried = picked else {
     portable = objects.filter(item => is_portable(@trip.things[item]))
     copy portable.first_items(most_to_carry(objects.size))
@@ -56,17 +62,25 @@ fn Plotter.tide(edit self) {
 // We always leave the sea at least one thing.
 fn most_to_carry(object_count: Size) -> Size { min(armfuls, max(object_count - 1, 0)) }
 
-// Returns none if it's up to the game.
-fn Plotter.ask_what_to_save(edit self) -> List<Item>? {
-  claim if result is some(items) {
-    every item in items { is_ours(@trip.events, item) }
+// Those of the items that the tide could take, whole or in pieces.
+fn Plotter.objects_in_camp(self, items: [Item]) -> List<Item> {
+  claim every item in 0..item_count {
+    result.has(item)
+      == (items.has(item) and is_ours(@trip.events, item) and @trip.things[item].creature != :yes)
   }
 
-  objects = events.every_item().filter(item => {
+  items.filter(item => {
     @trip.fate(item) is :at_hand | :broken and not @trip.things[item].has(:creature)
   })
+}
 
-  listed = objects.filter(item => is_portable(@trip.things[item]))
+// Returns none if it's up to the game.
+fn Plotter.ask_what_to_save(edit self, objects: [Item]) -> List<Item>? {
+  claim if result is some(items) {
+    every item in items { objects.has(item) and is_portable(@trip.things[item]) }
+  }
+
+  listed = events.every_item().filter(item => objects.has(item) and is_portable(@trip.things[item]))
   limit = min(most_to_carry(objects.size), listed.size)
   if limit == 0 { return none }
   match @ask(:what_to_save(limit, listed)) {
@@ -76,40 +90,22 @@ fn Plotter.ask_what_to_save(edit self) -> List<Item>? {
   }
 }
 
-// Returns the other things that are in the camp, whole or in pieces.
-fn Plotter.see_creatures_off(edit self) -> List<Item> {
-  proved require @raft is none
-  claim every item in 0..item_count {
-    if is_left_in_camp(@trip.events, item) { result.has(item) }
-  }
-
-  claim every item in 0..item_count {
-    if is_ours(@trip.events, item) and @trip.things[item].creature != :yes { result.has(item) }
+fn Plotter.see_creatures_off(edit self, items: [Item]) {
+  claim every item in items {
+    if is_left_in_camp(@trip.events, item) { @trip.things[item].creature != :yes }
   }
 
   claim changes_only(old @trip.events, @trip.events, none)
-  claim every item in result { @trip.things[item].creature != :yes }
   claim carried_count(@trip.events) == carried_count(old @trip.events)
   claim @trip.things == old @trip.things
 
-  var objects = List<Item>()
-  items = @candidates()
   for at, item in items {
-    invariant every other in 0..item_count {
-      if is_left_in_camp(@trip.events, other) { objects.has(other) or items[at..].has(other) }
-    }
-
     invariant every other in items[..at] {
-      if is_ours(@trip.events, other) and @trip.things[other].creature != :yes {
-        objects.has(other)
-      }
+      if is_left_in_camp(@trip.events, other) { @trip.things[other].creature != :yes }
     }
 
-    if @trip.fate(item) is not :at_hand | :broken { continue }
-    if @trip.things[item].has(:creature) { @leave_on_foot(item) } else { objects.push(item) }
+    if @trip.things[item].has(:creature) { @leave_on_foot(item) }
   }
-
-  objects
 }
 
 fn Plotter.carry(edit self, item: Item) {
