@@ -99,11 +99,7 @@ fn Plotter.see_creatures_off(edit self, items: [Item]) {
   claim carried_count(@trip.events) == carried_count(old @trip.events)
   claim @trip.things == old @trip.things
 
-  for at, item in items {
-    invariant every other in items[..at] {
-      if is_left_in_camp(@trip.events, other) { @trip.things[other].creature != :yes }
-    }
-
+  for item in items {
     if @trip.things[item].has(:creature) { @leave_on_foot(item) }
   }
 }
