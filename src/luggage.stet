@@ -26,7 +26,7 @@ fn Luggage.clash_of(self, as_given: Noun, entry: Noun, taught: [Thing]) -> Clash
   none
 }
 
-// Why a new thing with this wording would be refused.
+// Why a new thing with this wording would be refused. If both reasons hold, it's `same_words`.
 pub fn Luggage.clash_with(self, noun: Noun, taught: [Thing]) -> Clash? {
   @clash_of(noun, noun, taught)
 }

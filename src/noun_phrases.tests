@@ -93,7 +93,8 @@ test "so is any round count, however big" {
 }
 
 test "digits with commas anywhere else aren't a count, and nor is one by itself" {
-  word = "{each("1,2,3", "1,00", "1,0000", "1000,000", "1,,000", "1,00x", "one eyed", "one two", "one-two")} zorps"
+  digits = ["1,2,3", "1,00", "1,0000", "1000,000", "1,,000", "1,00x"]
+  word = "{each(digits[..] + ["one eyed", "one two", "one-two"])} zorps"
   expect noun(word).word == word
 }
 
